@@ -1,0 +1,77 @@
+// Reads the robot's log, and sorts its visits into a history for each cow.
+import csv
+import time
+
+pub type CowName = Text where not it.is_empty(), "can't be blank"
+pub type Outcome = complete | interrupted
+
+// Python's dates run from year 1 to year 9999. This leaves room for any time zone, and for the
+// days before and after a visit.
+pub type VisitTime = Moment where 1 < time.date(it).year < 9999, "must be in the years 2 to 9998"
+
+pub data Visit { cow: CowName, ended_at: VisitTime, grams: u32, outcome: Outcome }
+Visit is csv.Csv
+
+// One cow's visits, from the earliest to the latest.
+pub type History { pub readonly cow: Text, pub readonly visits: List<Visit> }
+  claim is_in_order(@visits)
+
+pub spec fn is_in_order(visits: [Visit]) -> Bool {
+  every later in 0..visits.size {
+    every earlier in 0..later { visits[earlier].ended_at < visits[later].ended_at }
+  }
+}
+
+pub spec fn collected(visits: [Visit]) -> Int { visits.sum(visit => Int(visit.grams)) }
+
+// A cow can't end two visits at once. It's most likely one row that was exported twice, whose milk
+// would count double.
+pub data RepeatedVisit { cow: Text, ended_at: Moment }
+
+RepeatedVisit is Shown {
+  fn text(self) -> Text {
+    "cow {@cow} has two visits that end at {time.Timestamp.of(@ended_at)}"
+  }
+}
+
+pub fn parse(log: Str) -> List<Visit> {
+  csv.decode<Visit>(log, ',', csv.RecordOptions { trim_cells: true })
+}
+
+pub fn History.of(cow: Str, take visits: List<Visit>) -> History {
+  claim if succeeds {
+    result.cow == cow and is_permutation(result.visits, old visits)
+  }
+
+  claim if succeeds { collected(result.visits) == collected(old visits) }
+
+  visits.sort_by(visit => visit.ended_at)
+  for index in 1..visits.size {
+    invariant is_in_order(visits[..min(index, visits.size)])
+
+    ended_at = visits[index].ended_at
+    if ended_at == visits[index - 1].ended_at { fail RepeatedVisit { cow, ended_at } }
+  }
+
+  History { cow, visits }
+}
+
+// Returns a history for each cow, in order of their names.
+pub fn by_cow(visits: [Visit]) -> List<History> {
+  claim if succeeds {
+    result.sum(history => collected(history.visits)) == collected(visits)
+  }
+
+  groups = visits.group_by(visit => visit.cow)
+  proof sum_by_groups(visits, visit => visit.cow, groups, visit => Int(visit.grams))
+  var histories = List<History>()
+  for index, group in groups.entry_list() {
+    invariant histories.sum(history => collected(history.visits))
+      == groups.entry_list()[..index].sum(entry => collected(entry.value))
+
+    histories.push(History.of(group.key, group.value))
+  }
+
+  histories.sort_by(history => history.cow)
+  histories
+}

@@ -1,0 +1,53 @@
+const header = "cow,ended_at,grams,outcome\n"
+
+fn problem_with(log: Str) -> Text {
+  _ = by_cow(parse(log)) catch e { return "{e}" }
+  "none"
+}
+
+test "visits are sorted by cow and by time, whatever their offsets" {
+  histories = by_cow(parse("""
+    outcome,cow,robot,ended_at,grams
+    complete,Clover,1,2027-01-01T05:00:00Z,4
+    complete,Bella,2,2027-01-01T06:00:00Z,2
+    interrupted, Bella ,1,2027-01-01T06:30:00+01:00,1
+    """))
+
+  expect histories.map(history => history.cow) == ["Bella", "Clover"]
+  expect histories[0].visits.map(visit => (visit.grams, visit.outcome))
+    == [(1, :interrupted), (2, :complete)]
+}
+
+test "a bad row is refused, with its line and column" {
+  for (row, problem) in [
+    (" ,2027-01-01T05:00:00Z,4,complete", "cow: can't be blank"),
+    (
+      "Bella,2027-01-01T05:00:00,4,complete",
+      "ended_at: must be a date and time, such as 2026-01-02T03:04:05Z",
+    ),
+    ("Bella,0001-12-31T23:59:59Z,4,complete", "ended_at: must be in the years 2 to 9998"),
+    ("Bella,9999-01-01T00:00:00Z,4,complete", "ended_at: must be in the years 2 to 9998"),
+    ("Bella,2027-01-01T05:00:00Z,-4,complete", "grams: must be from 0 to 4294967295"),
+    ("Bella,2027-01-01T05:00:00Z,4.5,complete", "grams: must be a whole number"),
+    ("Bella,2027-01-01T05:00:00Z,,complete", "grams: is empty, but must be a whole number"),
+    (
+      "Bella,2027-01-01T05:00:00Z,4,done",
+      "outcome: must be one of the allowed values (complete, interrupted)",
+    ),
+    ("Bella,2027-01-01T05:00:00Z,4", "a row has a different number of cells than the header"),
+  ] {
+    expect problem_with(header + row) == "{problem}, on line 2"
+  }
+}
+
+test "an empty file isn't taken for a log with no visits" {
+  expect problem_with("") == "cow: there's no column with this name, on line 1"
+  expect by_cow(parse(header)).is_empty()
+}
+
+test "two cows can end their visits at once, but one cow can't" {
+  log = header + "Bella,2027-01-01T05:00:00Z,4,complete\nClover,2027-01-01T05:00:00Z,4,complete\n"
+  expect problem_with(log) == "none"
+  expect problem_with(log + "Bella,2027-01-01T06:00:00+01:00,4,complete")
+    == "cow Bella has two visits that end at 2027-01-01T05:00:00Z"
+}
