@@ -1,0 +1,17 @@
+// Short ways to write a test's visits. Times are in hours from the start of 2027 in UTC.
+import time
+import ./visits { History, Visit }
+
+pub fn january(day: time.Day) -> time.Date { time.Date { year: 2027, month: 1, day } }
+
+pub fn hour(hours: Int) -> Moment { january(1).start_of_day() + 1h * hours }
+
+pub fn complete(hours: Int, grams: u32) -> Visit {
+  Visit { cow: "Bella", ended_at: hour(hours), grams, outcome: :complete }
+}
+
+pub fn interrupted(hours: Int, grams: u32) -> Visit {
+  Visit { ..complete(hours, grams), outcome: :interrupted }
+}
+
+pub fn bella(visits: [Visit]) -> History { History.of("Bella", visits) }
