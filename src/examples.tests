@@ -1,6 +1,14 @@
-// Short ways to write a test's visits. Times are in hours from the start of 2027 in UTC.
+// Short ways to write a test's times and visits. Hours count from the start of 2027 in UTC.
 import time
+import tzdata
+import zone { Zone }
 import ./visits { History, Visit }
+
+pub fn zone_named(name: Str) -> Zone { tzdata.load(name) else panic("a test names a real zone") }
+
+pub fn moment(timestamp: Str) -> Moment {
+  time.parse(timestamp) else panic("a test's time is valid")
+}
 
 pub fn january(day: time.Day) -> time.Date { time.Date { year: 2027, month: 1, day } }
 
