@@ -13,7 +13,7 @@ pub data Unassigned {
   no_end: Grams = 0,    // from interrupted attempts that no complete milking has followed
 }
 
-pub fn Unassigned.total(self) -> Int { @no_start + @no_end }
+pub spec fn Unassigned.total(self) -> Int { @no_start + @no_end }
 
 pub data Production { intervals: List<Interval>, unassigned: Unassigned }
 

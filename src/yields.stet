@@ -1,0 +1,116 @@
+// Adds up a cow's spread milk by day, and works out which days her intervals fully cover.
+import time
+import zone { Zone }
+import ./calendar { Day }
+import ./intervals { Grams, Interval, Production, Unassigned, is_between_milkings }
+import ./spreading { Piece }
+import ./visits { History, Visit, collected }
+
+// Intervals cover the day without a break from its start to `covered_until`.
+pub data DayYield { day: Day, grams: Grams, covered_until: Moment }
+
+pub fn DayYield.is_fully_covered(self) -> Bool { @covered_until == @day.end }
+
+// The days are in order of date. One that no interval reaches isn't there.
+pub data CowYield { cow: Text, days: Map<time.Date, DayYield>, unassigned: Unassigned }
+
+spec fn milk_on(days: Map<time.Date, DayYield>) -> Int { days.values().sum(each => each.grams) }
+
+pub spec fn milk_of(cow: CowYield) -> Int { milk_on(cow.days) + cow.unassigned.total() }
+
+spec fn is_recorded(intervals: [Interval], moment: Moment) -> Bool {
+  any interval in intervals { interval.start <= moment < interval.end }
+}
+
+spec fn covers(intervals: [Interval], start: Moment, end: Moment) -> Bool {
+  every moment: Moment {
+    if start <= moment < end { is_recorded(intervals, moment) }
+  }
+}
+
+spec fn is_milked_on_both_sides(log: [Visit], day: Day) -> Bool {
+  (any visit in log { visit.outcome == :complete and visit.ended_at <= day.start })
+    and any visit in log { visit.outcome == :complete and visit.ended_at >= day.end }
+}
+
+// The intervals that hold a day's first and last moments lead to those two milkings.
+proof fn covered_day_has_milkings(log: [Visit], recorded: [Interval], day: Day) {
+  require every interval in recorded { is_between_milkings(interval, log) }
+  claim if covers(recorded, day.start, day.end) { is_milked_on_both_sides(log, day) }
+
+  if covers(recorded, day.start, day.end) {
+    prove is_recorded(recorded, day.start)
+    prove is_recorded(recorded, day.end - 1us)
+  }
+}
+
+fn DayYield.add(edit self, piece: Piece) {
+  @grams += piece.grams
+  if piece.start == @covered_until { @covered_until = piece.end }
+}
+
+fn spread(intervals: [Interval], barn_zone: Zone) -> Map<time.Date, DayYield> {
+  claim milk_on(result) == intervals.sum(interval => interval.grams)
+  claim every _, each in result { covers(intervals, each.day.start, each.covered_until) }
+
+  var days = Map<time.Date, DayYield>()
+  for index, interval in intervals {
+    invariant milk_on(days) == intervals[..index].sum(each => each.grams)
+    invariant every _, each in days { covers(intervals, each.day.start, each.covered_until) }
+
+    pieces = spreading.split_by_day(interval, barn_zone)
+    for piece_index, piece in pieces {
+      invariant milk_on(days)
+        == intervals[..index].sum(each => each.grams)
+          + pieces[..piece_index].sum(each => each.grams)
+      invariant every _, each in days { covers(intervals, each.day.start, each.covered_until) }
+
+      empty = DayYield { day: piece.day, grams: 0, covered_until: piece.day.start }
+      days.get_or_insert(piece.day.date, empty).add(piece)
+    }
+  }
+
+  days
+}
+
+pub fn CowYield.of(history: History, barn_zone: Zone) -> CowYield {
+  // Every gram is on a day or in the remainder.
+  claim milk_of(result) == collected(history.visits)
+
+  // Every moment of a fully covered day lies in one of her production intervals.
+  claim every _, each in result.days {
+    if each.is_fully_covered() {
+      covers(Production.of(history).intervals, each.day.start, each.day.end)
+    }
+  }
+
+  // No day counts as covered while some of its milk may be missing from either end of the log.
+  claim every _, each in result.days {
+    if each.is_fully_covered() { is_milked_on_both_sides(history.visits, each.day) }
+  }
+
+  production = Production.of(history)
+  days = spread(production.intervals, barn_zone)
+  prove every _, each in days {
+    if each.is_fully_covered() { is_milked_on_both_sides(history.visits, each.day) }
+  } by {
+    covered_day_has_milkings(history.visits, production.intervals, each.day)
+  }
+
+  CowYield { cow: history.cow, days, unassigned: production.unassigned }
+}
+
+pub fn of_herd(log: [Visit], barn_zone: Zone) -> List<CowYield> {
+  claim if succeeds { result.sum(each => milk_of(each)) == collected(log) }
+
+  histories = visits.by_cow(log)
+  var herd = List<CowYield>()
+  for index, history in histories {
+    invariant herd.sum(each => milk_of(each))
+      == histories[..index].sum(each => collected(each.visits))
+
+    herd.push(CowYield.of(history, barn_zone))
+  }
+
+  herd
+}

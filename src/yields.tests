@@ -1,0 +1,74 @@
+import ./examples { bella, complete, hour, interrupted, january }
+
+// Each day of January, with its grams and whether it's fully covered.
+fn days_of(log: [Visit]) -> List<(Int, Int, Bool)> {
+  CowYield.of(bella(log), Zone.new_utc()).days
+    .map((date, each) => (Int(date.day), Int(each.grams), each.is_fully_covered()))
+}
+
+test "a steady cow has steady days, however her visits fall" {
+  log = [
+    complete(22, 900),
+    complete(33, 1100),
+    complete(47, 1400),
+    complete(60, 1300),
+    complete(73, 1300),
+  ]
+  expect days_of(log) == [(1, 200, false), (2, 2400, true), (3, 2400, true), (4, 100, false)]
+}
+
+test "milkings at both midnights just cover a day" {
+  expect days_of([complete(24, 900), complete(48, 2400)]) == [(2, 2400, true)]
+
+  too_early = Visit { ..complete(48, 2400), ended_at: hour(48) - 1us }
+  expect days_of([complete(24, 900), too_early]) == [(2, 2400, false)]
+
+  too_late = Visit { ..complete(24, 900), ended_at: hour(24) + 1us }
+  expect days_of([too_late, complete(48, 2400)]) == [(2, 2400, false)]
+}
+
+test "an interrupted attempt doesn't cover the end of a day" {
+  expect days_of([complete(24, 900), complete(40, 1600), interrupted(50, 300)])
+    == [(2, 1600, false)]
+}
+
+type HoursLater = Int where 1 <= it <= 40
+data Step { hours_later: HoursLater, grams: u16, is_complete: Bool }
+
+// The model gives each hour a share of the first complete milking after it, and of the attempts
+// that led up to that one. It returns none for an hour that isn't between
+// two complete milkings.
+fn made_in_hour(log: [Visit], hours: Int) -> F64? {
+  milkings = log.filter(visit => visit.outcome == :complete).map(visit => visit.ended_at)
+  start = try milkings.filter(at => at <= hour(hours)).max()
+  end = try milkings.filter(at => at > hour(hours)).min()
+  pooled = log.filter(visit => start < visit.ended_at <= end).sum(visit => Int(visit.grams))
+  F64(pooled) / F64((end - start) / 1h)
+}
+
+test "days agree with a model that goes hour by hour" (steps: List<Step>) {
+  var log = List<Visit>(), now = 0
+  for step in steps {
+    now += step.hours_later
+    log.push(
+      if step.is_complete { complete(now, step.grams) } else { interrupted(now, step.grams) }
+    )
+  }
+
+  days = CowYield.of(bella(log.reversed()), Zone.new_utc()).days
+  var dates = List<time.Date>()
+  for index in 0..=now / 24 {
+    hourly =
+      List.filled_by(24, hours => made_in_hour(log, index * 24 + hours)).filter_map(each => each)
+    if hourly.is_empty() { continue }
+
+    date = january(1).plus_days(index) else panic("the log is short")
+    dates.push(date)
+    expect days[date].is_fully_covered() == (hourly.size == 24)
+
+    // The running total is rounded down at both midnights, so a day is off by less than a gram.
+    expect (F64(days[date].grams) - hourly.sum()).abs() < 1.000001
+  }
+
+  expect days.keys() == dates
+}
