@@ -12,7 +12,7 @@ pub data DayYield { day: Day, grams: Grams, covered_until: Moment }
 pub fn DayYield.is_fully_covered(self) -> Bool { @covered_until == @day.end }
 
 // The days are in order of date. One that no interval reaches isn't there.
-pub data CowYield { cow: Text, days: Map<time.Date, DayYield>, unassigned: Unassigned }
+pub data CowYield { name: Text, days: Map<time.Date, DayYield>, unassigned: Unassigned }
 
 spec fn milk_on(days: Map<time.Date, DayYield>) -> Int { days.values().sum(each => each.grams) }
 
@@ -97,7 +97,7 @@ pub fn CowYield.of(history: History, barn_zone: Zone) -> CowYield {
     covered_day_has_milkings(history.visits, production.intervals, each.day)
   }
 
-  CowYield { cow: history.cow, days, unassigned: production.unassigned }
+  CowYield { name: history.cow, days, unassigned: production.unassigned }
 }
 
 pub fn of_herd(log: [Visit], barn_zone: Zone) -> List<CowYield> {

@@ -1,0 +1,54 @@
+// Lists where all of the herd's milk went, with a row for each day and each remainder.
+import csv
+import time
+import ./intervals { Grams }
+import ./yields { CowYield, milk_of }
+
+pub type Kind = full_day | partial_day | unassigned_no_start | unassigned_no_end
+
+// A remainder has no date.
+pub data Row { cow: Text, date: time.Date?, grams: Grams, kind: Kind }
+Row is csv.Csv
+
+fn rows_of(cow: CowYield) -> List<Row> {
+  claim result.sum(row => row.grams) == milk_of(cow)
+
+  var cow_rows = cow.days.values().map(each => Row {
+    cow: cow.name,
+    date: each.day.date,
+    grams: each.grams,
+    kind: if each.is_fully_covered() { :full_day } else { :partial_day },
+  })
+
+  add_remainder(edit cow_rows, cow.name, cow.unassigned.no_start, :unassigned_no_start)
+  add_remainder(edit cow_rows, cow.name, cow.unassigned.no_end, :unassigned_no_end)
+  cow_rows
+}
+
+fn add_remainder(edit cow_rows: List<Row>, cow: Str, grams: Grams, kind: Kind) {
+  if grams > 0 { cow_rows.push(Row { cow, date: none, grams, kind }) }
+}
+
+pub fn rows(herd: [CowYield]) -> List<Row> {
+  claim result.sum(row => row.grams) == herd.sum(cow => milk_of(cow))
+
+  var all_rows = List<Row>()
+  for index, cow in herd {
+    invariant all_rows.sum(row => row.grams) == herd[..index].sum(each => milk_of(each))
+
+    all_rows.append(rows_of(cow))
+  }
+
+  all_rows
+}
+
+pub fn to_csv(herd: [CowYield]) -> Text {
+  // The first column is :general so that a tag such as 007 stays as it is in the log.
+  var sheet = csv.Writer.for_people(',', [:general], line_ending: :lf)
+  sheet.write_header<Row>()
+  for row in rows(herd) {
+    sheet.write_record(row) catch _ { panic("every field of a Row fits in a cell") }
+  }
+
+  sheet.take_text()
+}
