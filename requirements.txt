@@ -1,0 +1,1 @@
+# files: barn/milk_report.py
