@@ -1,0 +1,75 @@
+// Has the old function judge both sets of totals, and sorts its warnings by which set gave them.
+import zone { Zone }
+import ./old_report { CowDay, Totals, Verdict }
+import ./visits { Visit }
+import ./yields { CowYield }
+
+pub data Comparison { midnight: Verdict, spread: Verdict }
+
+// Whether `day` is a fully covered one, on which the cow made `grams`.
+spec fn is_full_day(herd: [CowYield], day: CowDay, grams: Int) -> Bool {
+  any cow in herd {
+    cow.name == day.cow
+      and cow.days.get(day.date) is some(each)
+      and each.is_fully_covered()
+      and each.grams == grams
+  }
+}
+
+// A partial day is left out altogether. If its warning were only hidden, its low total would still
+// pull down the cow's usual yield, and could mask a real drop on the days after it.
+fn full_days(herd: [CowYield]) -> Totals {
+  claim every day, grams in result { is_full_day(herd, day, grams) }
+
+  var totals: Totals = Map()
+  for cow in herd {
+    invariant every day, grams in totals { is_full_day(herd, day, grams) }
+
+    for date, each in cow.days {
+      invariant every day, grams in totals { is_full_day(herd, day, grams) }
+
+      if each.is_fully_covered() { totals[CowDay { cow: cow.name, date }] = each.grams }
+    }
+  }
+
+  totals
+}
+
+pub fn Comparison.of(log: [Visit], herd: [CowYield], barn_zone: Zone) -> Comparison {
+  // A day that isn't fully covered is never reported as a drop.
+  claim if succeeds {
+    every day, _ in result.spread.warnings { is_full_day(herd, day, result.spread.totals[day]) }
+  }
+
+  Comparison {
+    midnight: old_report.judge(old_report.midnight_totals(log, barn_zone)),
+    spread: old_report.judge(full_days(herd)),
+  }
+}
+
+// The warnings that only the spread totals give.
+pub fn Comparison.appeared(self) -> List<CowDay> {
+  claim every day: CowDay {
+    result.has(day) == (@spread.warnings.has(day) and not @midnight.warnings.has(day))
+  }
+
+  @spread.warnings.keys().filter(day => not @midnight.warnings.has(day))
+}
+
+// The warnings that only the midnight totals give.
+pub fn Comparison.vanished(self) -> List<CowDay> {
+  claim every day: CowDay {
+    result.has(day) == (@midnight.warnings.has(day) and not @spread.warnings.has(day))
+  }
+
+  @midnight.warnings.keys().filter(day => not @spread.warnings.has(day))
+}
+
+// The warnings that both sets of totals give.
+pub fn Comparison.stayed(self) -> List<CowDay> {
+  claim every day: CowDay {
+    result.has(day) == (@spread.warnings.has(day) and @midnight.warnings.has(day))
+  }
+
+  @spread.warnings.keys().filter(day => @midnight.warnings.has(day))
+}
