@@ -4,7 +4,12 @@ import time
 import ./intervals { Grams }
 import ./yields { CowYield, milk_of }
 
-pub type Kind = full_day | partial_day | unassigned_no_start | unassigned_no_end
+pub table Kind        | description: Str {
+  full_day            | "on fully covered days"
+  partial_day         | "on partly covered days"
+  unassigned_no_start | "unassigned, up to a cow's first complete milking"
+  unassigned_no_end   | "unassigned, with no complete milking after it"
+}
 
 // A remainder has no date.
 pub data Row { cow: Text, date: time.Date?, grams: Grams, kind: Kind }

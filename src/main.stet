@@ -1,11 +1,15 @@
+// daily-milk compare LOG --zone NAME
 // daily-milk totals LOG --zone NAME
 import cli
 import io
 import system
 import tzdata
+import zone { Zone }
+import ./comparison { Comparison }
 import ./ledger
-import ./visits
-import ./yields
+import ./report
+import ./visits { Visit }
+import ./yields { CowYield }
 
 // Spreads each milking over the hours that produced it.
 data Options {
@@ -14,7 +18,8 @@ data Options {
 }
 
 type Command =
-  | totals(log: cli.FileOrDash)  // print each cow's spread totals and unassigned milk as CSV
+  | compare(log: cli.FileOrDash)  // list the warnings that appear or vanish with spread totals
+  | totals(log: cli.FileOrDash)   // print each cow's spread totals and unassigned milk as CSV
 
 Options is cli.Cli { command as "COMMAND", zone as "--zone NAME" }
 
@@ -23,13 +28,25 @@ type Failure { exit_code: u8, message: Text }
 const bad_log: u8 = 1
 const cannot_start: u8 = 2
 const lost_output: u8 = 3
+const old_module_failed: u8 = 4
 
-fn read_log(log: cli.FileOrDash) -> Text {
-  bytes = io.reader_or_stdin(log.path()).read_all() catch e {
+fn invalid_log(problem: Str) -> Failure { Failure { exit_code: bad_log, message: problem } }
+
+fn read_log(file: cli.FileOrDash) -> List<Visit> {
+  bytes = io.reader_or_stdin(file.path()).read_all() catch e {
     fail Failure { exit_code: cannot_start, message: "{e}" }
   }
 
-  bytes.into_text() else fail Failure { exit_code: bad_log, message: "the log isn't UTF-8 text" }
+  text = bytes.into_text() else fail invalid_log("the log isn't UTF-8 text")
+  visits.parse(text) catch e { fail invalid_log("{e}") }
+}
+
+fn compare(log: [Visit], herd: [CowYield], barn_zone: Zone) -> Text {
+  comparison = Comparison.of(log, herd, barn_zone) catch e {
+    fail Failure { exit_code: old_module_failed, message: "the old module failed: {e}" }
+  }
+
+  report.text(comparison, log, ledger.rows(herd))
 }
 
 fn run(options: Options) {
@@ -38,13 +55,17 @@ fn run(options: Options) {
     message: "there's no time zone named {options.zone}",
   }
 
-  :totals(file) = options.command
-  text = read_log(file)
-  herd = yields.of_herd(visits.parse(text), barn_zone) catch e {
-    fail Failure { exit_code: bad_log, message: "{e}" }
+  log = read_log(match options.command {
+    :compare(file) | :totals(file) => file
+  })
+
+  herd = yields.of_herd(log, barn_zone) catch e { fail invalid_log("{e}") }
+  output = match options.command {
+    :compare(_) => compare(log, herd, barn_zone)
+    :totals(_) => ledger.to_csv(herd)
   }
 
-  io.with_stdout(add => add(ledger.to_csv(herd))) catch e {
+  io.with_stdout(add => add(output)) catch e {
     fail Failure { exit_code: lost_output, message: "the output is incomplete: {e}" }
   }
 }

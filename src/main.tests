@@ -1,5 +1,7 @@
 // These tests run the real main on a simulated machine.
+import glue
 import server/scenarios { CommandResult, run_command, start_command }
+import ./old_report { OldReport }
 
 const header = "cow,ended_at,grams,outcome\n"
 
@@ -39,6 +41,32 @@ test "totals lists each day and each remainder" with scenarios {
     expect run_command("totals - --zone Europe/Amsterdam", input: short_log)
       == CommandResult { stdout: expected }
   })
+}
+
+const sample_log: [u8] = embed "../sample/visits.csv"
+const sample_report: [u8] = embed "../sample/report.txt"
+
+test "compare reports on the sample herd" with scenarios {
+  with_tool(() => {
+    expect run_command("compare - --zone Europe/Amsterdam", input: sample_log)
+      == CommandResult { stdout: sample_report.utf8_lossy() }
+  })
+}
+
+test "a log with no visits has no warnings" with scenarios {
+  with_tool(() => {
+    outcome = run_command("compare - --zone UTC", input: header)
+    expect outcome.exit_code == 0
+    expect outcome.stdout.starts_with("Warnings that appear: 0\n\nWarnings that vanish: 0\n")
+  })
+}
+
+test "a failure in Python is reported, and isn't taken for a healthy herd" {
+  OldReport.flag_drops.answer_next(glue.LibraryError { message: "broken" })
+  expect compare([], [], Zone.new_utc()) fails Failure {
+    exit_code: 4,
+    message: "the old module failed: broken",
+  }
 }
 
 test "a spreadsheet can't run a cow's name" with scenarios {

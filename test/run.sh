@@ -18,6 +18,10 @@ expect_text() {
   grep -qF -- "$2" "$1" || { echo "expected '$2' in $1, but got: $(cat "$1")"; exit 1; }
 }
 
+sample=$(dirname "$0")/../sample
+expect_exit 0 "$PROGRAM" compare "$sample/visits.csv" --zone Europe/Amsterdam
+diff "$sample/report.txt" out
+
 cat > log.csv <<END
 cow,ended_at,grams,outcome
 Bella,2027-01-01T18:00:00Z,9000,complete

@@ -1,0 +1,71 @@
+// Writes a comparison out for the herd's manager.
+import unicode
+import ./comparison { Comparison }
+import ./ledger { Kind, Row }
+import ./old_report { CowDay, Verdict }
+import ./visits { Visit }
+
+fn grams(amount: Int) -> Text { "{amount.with_commas()} g" }
+
+// A day's total in one set, followed by the usual yield if the day was flagged there.
+fn verdict_cells(verdict: Verdict, day: CowDay, if_missing: Str) -> List<Text> {
+  total = verdict.totals.get(day) else return [if_missing, ""]
+  [grams(total), verdict.warnings.get(day).map(usual => grams(usual)) else ""]
+}
+
+fn warning_section(title: Str, days: [CowDay], comparison: Comparison) -> Text {
+  heading = "{title}: {days.size}\n"
+  if days.is_empty() { return heading }
+
+  var rows: List<List<Text>> = [["cow", "date", "midnight", "usual", "spread", "usual"]]
+  for day in days.sorted_by(each => (each.cow[..], each.date)) {
+    var row: List<Text> = [day.cow, "{day.date}"]
+    row += verdict_cells(comparison.midnight, day, if_missing: "no visit")
+    row += verdict_cells(comparison.spread, day, if_missing: "not covered")
+    rows.push(row)
+  }
+
+  heading + unicode.format_table(rows, [:left, :left, :right, :right, :right, :right])
+}
+
+fn cows_of(days: [CowDay]) -> Set<Text> { Set.of(days.map(day => day.cow)) }
+
+fn names(cows: Set<Text>) -> Text {
+  if cows.is_empty() { "none" } else { cows.keys().sorted().join(", ") }
+}
+
+// Most logs end partway through a day, on which the midnight totals flag nearly every cow. Counting
+// that day would hide the cows that only the spread totals catch.
+fn cow_section(comparison: Comparison) -> Text {
+  covered = comparison.spread.totals
+  by_midnight = cows_of(comparison.midnight.warnings.keys().filter(day => covered.has(day)))
+  by_spread = cows_of(comparison.spread.warnings.keys())
+  "Cows flagged on fully covered days\n" + unicode.format_table(
+    [
+      ["  only by spread totals", names(by_spread.difference(by_midnight))],
+      ["  only by midnight totals", names(by_midnight.difference(by_spread))],
+      ["  by both", names(by_spread.intersection(by_midnight))],
+    ],
+    [],
+  )
+}
+
+fn milk_section(log: [Visit], ledger_rows: [Row]) -> Text {
+  var rows: List<List<Text>> = [["Milk collected", grams(log.sum(visit => Int(visit.grams)))]]
+  for kind in Kind.all {
+    amount = ledger_rows.sum(row => if row.kind == kind { Int(row.grams) } else { 0 })
+    rows.push(["  {kind.description}", grams(amount)])
+  }
+
+  unicode.format_table(rows, [:left, :right])
+}
+
+pub fn text(comparison: Comparison, log: [Visit], ledger_rows: [Row]) -> Text {
+  [
+    warning_section("Warnings that appear", comparison.appeared(), comparison),
+    warning_section("Warnings that vanish", comparison.vanished(), comparison),
+    warning_section("Warnings that stay", comparison.stayed(), comparison),
+    cow_section(comparison),
+    milk_section(log, ledger_rows),
+  ].join("\n")
+}
