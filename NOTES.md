@@ -3,6 +3,8 @@
 ## Open questions
 - **Should a very long gap be spread?** SPEC.md spreads each milking back to the previous complete
   one, with no limit. After a dry period, that makes weeks of tiny yields, which start with a drop.
+  That's what happens by default. `--max-gap` sets a limit, and it has no default because a limit
+  also hides a sick cow who stays away for longer. The barn should choose one.
 
 ## Rules that always hold
 1. Every gram collected belongs to exactly one day or to a reported unassigned remainder.

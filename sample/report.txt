@@ -23,3 +23,4 @@ Milk collected                                      571,630 g
   on partly covered days                             79,958 g
   unassigned, up to a cow's first complete milking   26,240 g
   unassigned, with no complete milking after it       1,450 g
+  unassigned, after a gap longer than --max-gap           0 g

@@ -11,9 +11,10 @@ pub data Interval { start: Moment, end: Moment, grams: Grams } where start < end
 pub data Unassigned {
   no_start: Grams = 0,  // collected up to and including her first complete milking
   no_end: Grams = 0,    // from interrupted attempts that no complete milking has followed
+  long_gap: Grams = 0,  // from intervals that were too long to trust
 }
 
-pub spec fn Unassigned.total(self) -> Int { @no_start + @no_end }
+pub spec fn Unassigned.total(self) -> Int { @no_start + @no_end + @long_gap }
 
 pub data Production { intervals: List<Interval>, unassigned: Unassigned }
 
@@ -105,4 +106,30 @@ pub fn Production.of(history: History) -> Production {
 
   unassigned.no_end = pooled
   Production { intervals, unassigned }
+}
+
+pub fn Interval.is_longer_than(self, max_gap: Duration?) -> Bool {
+  max_gap is some(longest) and @end - @start > longest
+}
+
+// Treats each interval that's longer than `max_gap` as a hole in the records, such as a dry period.
+pub fn Production.without_gaps(self, max_gap: Duration?) -> Production {
+  claim result.intervals.sum(interval => interval.grams) + result.unassigned.total()
+    == @intervals.sum(interval => interval.grams) + @unassigned.total()
+  claim result.intervals == @intervals.filter(interval => not interval.is_longer_than(max_gap))
+
+  var kept = List<Interval>(), unassigned = @unassigned
+  for index, interval in @intervals {
+    invariant kept.sum(each => each.grams) + unassigned.total()
+      == @intervals[..index].sum(each => each.grams) + @unassigned.total()
+    invariant kept == @intervals[..index].filter(each => not each.is_longer_than(max_gap))
+
+    if interval.is_longer_than(max_gap) {
+      unassigned.long_gap += interval.grams
+    } else {
+      kept.push(interval)
+    }
+  }
+
+  Production { intervals: kept, unassigned }
 }

@@ -27,3 +27,17 @@ test "a cow who never finishes a milking has only unassigned milk" {
   expect Production.of(bella([interrupted(1, 20), interrupted(40, 5)]))
     == Production { intervals: [], unassigned: Unassigned { no_end: 25 } }
 }
+
+test "only an interval that's longer than the limit is a gap" {
+  production = Production.of(bella([
+    complete(0, 900),
+    complete(48, 500),
+    interrupted(60, 30),
+    complete(97, 700),
+  ]))
+  expect production.without_gaps(none) == production
+  expect production.without_gaps(48h) == Production {
+    intervals: [Interval { start: hour(0), end: hour(48), grams: 500 }],
+    unassigned: Unassigned { no_start: 900, long_gap: 730 },
+  }
+}

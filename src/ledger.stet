@@ -9,6 +9,7 @@ pub table Kind        | description: Str {
   partial_day         | "on partly covered days"
   unassigned_no_start | "unassigned, up to a cow's first complete milking"
   unassigned_no_end   | "unassigned, with no complete milking after it"
+  unassigned_long_gap | "unassigned, after a gap longer than --max-gap"
 }
 
 // A remainder has no date.
@@ -27,6 +28,7 @@ fn rows_of(cow: CowYield) -> List<Row> {
 
   add_remainder(edit cow_rows, cow.name, cow.unassigned.no_start, :unassigned_no_start)
   add_remainder(edit cow_rows, cow.name, cow.unassigned.no_end, :unassigned_no_end)
+  add_remainder(edit cow_rows, cow.name, cow.unassigned.long_gap, :unassigned_long_gap)
   cow_rows
 }
 

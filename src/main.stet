@@ -1,5 +1,5 @@
-// daily-milk compare LOG --zone NAME
-// daily-milk totals LOG --zone NAME
+// daily-milk compare LOG --zone NAME [--max-gap DURATION]
+// daily-milk totals LOG --zone NAME [--max-gap DURATION]
 import cli
 import io
 import system
@@ -14,14 +14,19 @@ import ./yields { CowYield }
 // Spreads each milking over the hours that produced it.
 data Options {
   command: Command,
-  zone: Text,  // the barn's time zone, such as Europe/Amsterdam
+  zone: Text,     // the barn's time zone, such as Europe/Amsterdam
+  max_gap: Gap?,  // don't spread milk over a longer interval than this, such as 72h
 }
+
+type Gap = Duration where it > 0s, "must be longer than 0s"
 
 type Command =
   | compare(log: cli.FileOrDash)  // list the warnings that appear or vanish with spread totals
   | totals(log: cli.FileOrDash)   // print each cow's spread totals and unassigned milk as CSV
 
-Options is cli.Cli { command as "COMMAND", zone as "--zone NAME" }
+Options is cli.Cli {
+  command as "COMMAND", zone as "--zone NAME", max_gap as "--max-gap DURATION"
+}
 
 type Failure { exit_code: u8, message: Text }
 
@@ -59,7 +64,7 @@ fn run(options: Options) {
     :compare(file) | :totals(file) => file
   })
 
-  herd = yields.of_herd(log, barn_zone) catch e { fail invalid_log("{e}") }
+  herd = yields.of_herd(log, barn_zone, options.max_gap) catch e { fail invalid_log("{e}") }
   output = match options.command {
     :compare(_) => compare(log, herd, barn_zone)
     :totals(_) => ledger.to_csv(herd)

@@ -53,6 +53,21 @@ test "compare reports on the sample herd" with scenarios {
   })
 }
 
+test "with --max-gap, a dry period is no drop" with scenarios {
+  var log: Text = header
+  for day in 1..=5 { log.add("Bella,2027-01-0{day}T00:00:00Z,20000,complete\n") }
+  log.add("Bella,2027-03-06T00:00:00Z,6000,complete\n")
+
+  with_tool(() => {
+    expect run_command("compare - --zone UTC", input: log).stdout
+      .contains("Bella  2027-01-05  20,000 g          100 g  20,000 g")
+    expect run_command("compare - --zone UTC --max-gap 72h", input: log).stdout
+      .starts_with("Warnings that appear: 0\n")
+    expect run_command("totals - --zone UTC --max-gap 72h", input: log).stdout
+      .ends_with("Bella,,6000,unassigned_long_gap\n")
+  })
+}
+
 test "a log with no visits has no warnings" with scenarios {
   with_tool(() => {
     outcome = run_command("compare - --zone UTC", input: header)
@@ -98,6 +113,7 @@ test "a wrong command line is refused" with scenarios {
     expect run_command("totals short.csv --zone Barn")
       == refusal(2, "there's no time zone named Barn")
     expect run_command("totals short.csv").exit_code == 2
+    expect run_command("totals short.csv --zone UTC --max-gap 0s").exit_code == 2
     expect run_command("--help").stdout.contains("usage")
   })
 }

@@ -73,14 +73,14 @@ fn spread(intervals: [Interval], barn_zone: Zone) -> Map<time.Date, DayYield> {
   days
 }
 
-pub fn CowYield.of(history: History, barn_zone: Zone) -> CowYield {
+pub fn CowYield.of(history: History, barn_zone: Zone, max_gap: Duration? = none) -> CowYield {
   // Every gram is on a day or in the remainder.
   claim milk_of(result) == collected(history.visits)
 
   // Every moment of a fully covered day lies in one of her production intervals.
   claim every _, each in result.days {
     if each.is_fully_covered() {
-      covers(Production.of(history).intervals, each.day.start, each.day.end)
+      covers(Production.of(history).without_gaps(max_gap).intervals, each.day.start, each.day.end)
     }
   }
 
@@ -89,7 +89,7 @@ pub fn CowYield.of(history: History, barn_zone: Zone) -> CowYield {
     if each.is_fully_covered() { is_milked_on_both_sides(history.visits, each.day) }
   }
 
-  production = Production.of(history)
+  production = Production.of(history).without_gaps(max_gap)
   days = spread(production.intervals, barn_zone)
   prove every _, each in days {
     if each.is_fully_covered() { is_milked_on_both_sides(history.visits, each.day) }
@@ -100,7 +100,7 @@ pub fn CowYield.of(history: History, barn_zone: Zone) -> CowYield {
   CowYield { name: history.cow, days, unassigned: production.unassigned }
 }
 
-pub fn of_herd(log: [Visit], barn_zone: Zone) -> List<CowYield> {
+pub fn of_herd(log: [Visit], barn_zone: Zone, max_gap: Duration? = none) -> List<CowYield> {
   claim if succeeds { result.sum(each => milk_of(each)) == collected(log) }
 
   histories = visits.by_cow(log)
@@ -109,7 +109,7 @@ pub fn of_herd(log: [Visit], barn_zone: Zone) -> List<CowYield> {
     invariant herd.sum(each => milk_of(each))
       == histories[..index].sum(each => collected(each.visits))
 
-    herd.push(CowYield.of(history, barn_zone))
+    herd.push(CowYield.of(history, barn_zone, max_gap))
   }
 
   herd

@@ -32,21 +32,29 @@ test "an interrupted attempt doesn't cover the end of a day" {
     == [(2, 1600, false)]
 }
 
+test "a gap in the middle of a day leaves it partly covered" {
+  log = [complete(22, 900), complete(26, 400), complete(44, 1800), complete(50, 600)]
+  days = CowYield.of(bella(log), Zone.new_utc(), max_gap: 12h).days
+  expect days[january(2)].grams == 600 and not days[january(2)].is_fully_covered()
+}
+
 type HoursLater = Int where 1 <= it <= 40
 data Step { hours_later: HoursLater, grams: u16, is_complete: Bool }
 
 // The model gives each hour a share of the first complete milking after it, and of the attempts
 // that led up to that one. It returns none for an hour that isn't between
-// two complete milkings.
-fn made_in_hour(log: [Visit], hours: Int) -> F64? {
+// two complete milkings, or is in a gap.
+fn made_in_hour(log: [Visit], hours: Int, max_gap: Duration?) -> F64? {
   milkings = log.filter(visit => visit.outcome == :complete).map(visit => visit.ended_at)
   start = try milkings.filter(at => at <= hour(hours)).max()
   end = try milkings.filter(at => at > hour(hours)).min()
+  if max_gap is some(longest) and end - start > longest { return none }
   pooled = log.filter(visit => start < visit.ended_at <= end).sum(visit => Int(visit.grams))
   F64(pooled) / F64((end - start) / 1h)
 }
 
-test "days agree with a model that goes hour by hour" (steps: List<Step>) {
+test "days agree with a model that goes hour by hour" (steps: List<Step>, max_hours: HoursLater?) {
+  max_gap = max_hours.map(hours => 1h * hours)
   var log = List<Visit>(), now = 0
   for step in steps {
     now += step.hours_later
@@ -55,11 +63,12 @@ test "days agree with a model that goes hour by hour" (steps: List<Step>) {
     )
   }
 
-  days = CowYield.of(bella(log.reversed()), Zone.new_utc()).days
+  days = CowYield.of(bella(log.reversed()), Zone.new_utc(), max_gap).days
   var dates = List<time.Date>()
   for index in 0..=now / 24 {
-    hourly =
-      List.filled_by(24, hours => made_in_hour(log, index * 24 + hours)).filter_map(each => each)
+    hourly = List
+      .filled_by(24, hours => made_in_hour(log, index * 24 + hours, max_gap))
+      .filter_map(each => each)
     if hourly.is_empty() { continue }
 
     date = january(1).plus_days(index) else panic("the log is short")
