@@ -76,6 +76,23 @@ test "a log with no visits has no warnings" with scenarios {
   })
 }
 
+test "the first and last times that are allowed work in the furthest zones" with scenarios {
+  log = """
+    cow,ended_at,grams,outcome
+    Bella,0002-01-01T00:00:00Z,4294967295,complete
+    Bella,0002-01-04T00:00:00Z,4294967295,complete
+    Clover,9998-12-28T00:00:00Z,4294967295,complete
+    Clover,9998-12-31T23:59:59Z,4294967295,complete
+    """
+
+  with_tool(() => {
+    for name in ["Etc/GMT+12", "Etc/GMT-14"] {
+      outcome = run_command("compare - --zone {name}", input: log)
+      expect outcome.exit_code == 0 and outcome.stdout.contains("17,179,869,180 g")
+    }
+  })
+}
+
 test "a failure in Python is reported, and isn't taken for a healthy herd" {
   OldReport.flag_drops.answer_next(glue.LibraryError { message: "broken" })
   expect compare([], [], Zone.new_utc()) fails Failure {
@@ -120,6 +137,7 @@ test "a wrong command line is refused" with scenarios {
 
 // Changes one byte of a valid log, or truncates the log there.
 test "a damaged log is either totaled or refused" (position: u16, new_byte: u8?) with scenarios {
+  set_time_limit(120s)  // A damaged year can stretch an interval over millions of days.
   var input = copy short_log.bytes
   index = Int(position) % input.size
   if new_byte is some(byte) { input[index] = byte } else { input.truncate(index) }

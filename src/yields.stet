@@ -51,11 +51,13 @@ fn DayYield.add(edit self, piece: Piece) {
 
 fn spread(intervals: [Interval], barn_zone: Zone) -> Map<time.Date, DayYield> {
   claim milk_on(result) == intervals.sum(interval => interval.grams)
+  claim every date, each in result { each.day.date == date }
   claim every _, each in result { covers(intervals, each.day.start, each.covered_until) }
 
   var days = Map<time.Date, DayYield>()
   for index, interval in intervals {
     invariant milk_on(days) == intervals[..index].sum(each => each.grams)
+    invariant every date, each in days { each.day.date == date }
     invariant every _, each in days { covers(intervals, each.day.start, each.covered_until) }
 
     pieces = spreading.split_by_day(interval, barn_zone)
@@ -63,6 +65,7 @@ fn spread(intervals: [Interval], barn_zone: Zone) -> Map<time.Date, DayYield> {
       invariant milk_on(days)
         == intervals[..index].sum(each => each.grams)
           + pieces[..piece_index].sum(each => each.grams)
+      invariant every date, each in days { each.day.date == date }
       invariant every _, each in days { covers(intervals, each.day.start, each.covered_until) }
 
       empty = DayYield { day: piece.day, grams: 0, covered_until: piece.day.start }
