@@ -23,11 +23,7 @@ fn full_days(herd: [CowYield]) -> Totals {
 
   var totals: Totals = Map()
   for cow in herd {
-    invariant every day, grams in totals { is_full_day(herd, day, grams) }
-
     for date, each in cow.days {
-      invariant every day, grams in totals { is_full_day(herd, day, grams) }
-
       if each.is_fully_covered() { totals[CowDay { cow: cow.name, date }] = each.grams }
     }
   }

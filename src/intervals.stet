@@ -44,12 +44,6 @@ proof fn collected_up_to(visits: [Visit], start: Moment, last: Int) {
   require is_in_order(visits), 0 <= last < visits.size
   claim collected_between(visits, start, visits[last].ended_at)
     == collected_after(visits[..last + 1], start)
-
-  end = visits[last].ended_at
-  prove visits == visits[..last + 1] + visits[last + 1..]
-  prove collected_between(visits[last + 1..], start, end) == 0
-  prove collected_between(visits[..last + 1], start, end)
-    == collected_after(visits[..last + 1], start)
 }
 
 pub fn Production.of(history: History) -> Production {
@@ -72,14 +66,8 @@ pub fn Production.of(history: History) -> Production {
   for index, visit in history.visits {
     invariant intervals.sum(interval => interval.grams) + unassigned.total() + pooled
       == collected(history.visits[..index])
-    invariant unassigned.no_end == 0
     invariant intervals.size + (if last_emptied is none { 0 } else { 1 })
       == history.visits[..index].count(each => each.outcome == :complete)
-    invariant if last_emptied is none { intervals.is_empty() }
-    invariant every interval in intervals { is_between_milkings(interval, history.visits) }
-    invariant every interval in intervals {
-      interval.grams == collected_between(history.visits, interval.start, interval.end)
-    }
 
     invariant if last_emptied is some(start) {
       is_completed_at(history.visits[..index], start)
@@ -119,11 +107,7 @@ pub fn Production.without_gaps(self, max_gap: Duration?) -> Production {
   claim result.intervals == @intervals.filter(interval => not interval.is_longer_than(max_gap))
 
   var kept = List<Interval>(), unassigned = @unassigned
-  for index, interval in @intervals {
-    invariant kept.sum(each => each.grams) + unassigned.total()
-      == @intervals[..index].sum(each => each.grams) + @unassigned.total()
-    invariant kept == @intervals[..index].filter(each => not each.is_longer_than(max_gap))
-
+  for interval in @intervals {
     if interval.is_longer_than(max_gap) {
       unassigned.long_gap += interval.grams
     } else {

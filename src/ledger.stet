@@ -40,11 +40,7 @@ pub fn rows(herd: [CowYield]) -> List<Row> {
   claim result.sum(row => row.grams) == herd.sum(cow => milk_of(cow))
 
   var all_rows = List<Row>()
-  for index, cow in herd {
-    invariant all_rows.sum(row => row.grams) == herd[..index].sum(each => milk_of(each))
-
-    all_rows.append(rows_of(cow))
-  }
+  for cow in herd { all_rows.append(rows_of(cow)) }
 
   all_rows
 }

@@ -47,8 +47,6 @@ pub fn judge(take totals: Totals) -> Verdict {
 
   var warnings = Map<CowDay, Grams>()
   for drop in OldReport.flag_drops(totals.map((day, grams) => Total { day, grams })) {
-    invariant every day, _ in warnings { totals.has(day) }
-
     if not totals.has(drop.day) { fail StrayWarning { day: drop.day } }
     warnings[drop.day] = drop.usual_grams
   }

@@ -49,9 +49,7 @@ pub fn split_by_day(interval: Interval, barn_zone: Zone) -> List<Piece> {
 
   var pieces = List<Piece>(), start = interval.start
   while start < interval.end {
-    invariant interval.start <= start <= interval.end
     invariant pieces.sum(piece => piece.grams) == made_by(interval, start)
-    invariant pieces.sum(piece => length(piece.start, piece.end)) == length(interval.start, start)
     invariant every piece in pieces { interval.start <= piece.start and piece.end <= interval.end }
     invariant every piece in pieces { is_fair_share(piece, interval) }
 

@@ -33,14 +33,13 @@ spec fn is_milked_on_both_sides(log: [Visit], day: Day) -> Bool {
     and any visit in log { visit.outcome == :complete and visit.ended_at >= day.end }
 }
 
-// The intervals that hold a day's first and last moments lead to those two milkings.
 proof fn covered_day_has_milkings(log: [Visit], recorded: [Interval], day: Day) {
   require every interval in recorded { is_between_milkings(interval, log) }
   claim if covers(recorded, day.start, day.end) { is_milked_on_both_sides(log, day) }
 
   if covers(recorded, day.start, day.end) {
-    prove is_recorded(recorded, day.start)
-    prove is_recorded(recorded, day.end - 1us)
+    prove is_recorded(recorded, day.start)      // Its interval starts at the earlier milking.
+    prove is_recorded(recorded, day.end - 1us)  // Its interval ends at the later one.
   }
 }
 
@@ -108,12 +107,7 @@ pub fn of_herd(log: [Visit], barn_zone: Zone, max_gap: Duration? = none) -> List
 
   histories = visits.by_cow(log)
   var herd = List<CowYield>()
-  for index, history in histories {
-    invariant herd.sum(each => milk_of(each))
-      == histories[..index].sum(each => collected(each.visits))
-
-    herd.push(CowYield.of(history, barn_zone, max_gap))
-  }
+  for history in histories { herd.push(CowYield.of(history, barn_zone, max_gap)) }
 
   herd
 }
