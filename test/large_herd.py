@@ -21,10 +21,18 @@ sys.path.insert(0, str(Path(__file__).resolve().parent.parent / "barn"))
 import milk_report
 
 COWS = int(sys.argv[1]) if len(sys.argv) > 1 else 120
+SHORT_STAYS = 200  # In a whole year, nearly every cow is flagged by both sets of totals.
 ZONE = ZoneInfo("Europe/Amsterdam")
 MAX_GAP_HOURS = 72
 HOUR = 3600
 DAY = timedelta(days=1)
+KINDS = {
+    "full_day": "on fully covered days",
+    "partial_day": "on partly covered days",
+    "unassigned_no_start": "unassigned, up to a cow's first complete milking",
+    "unassigned_no_end": "unassigned, with no complete milking after it",
+    "unassigned_long_gap": "unassigned, after a gap longer than --max-gap",
+}
 
 
 def midnight(day):
@@ -35,9 +43,9 @@ def local(seconds):
     return datetime.fromtimestamp(seconds, ZONE)
 
 
-def year_of_visits(rng):
+def visits_between(first_day, last_day, rng):
     """One cow's (seconds, grams, outcome), with some sick spells, long absences and dry periods."""
-    now, end, hourly = midnight(date(2026, 1, 1)), midnight(date(2027, 1, 1)), rng.randint(800, 1800)
+    now, end, hourly = midnight(first_day), midnight(last_day + DAY), rng.randint(800, 1800)
     visits, in_udder, sick_until = [], 0, 0
     while now < end:
         longest_hours = rng.choices([13, 50, 1500], [990, 9, 1])[0]
@@ -53,22 +61,33 @@ def year_of_visits(rng):
     return visits
 
 
+def collected(visits):
+    return sum(grams for _, grams, _ in visits)
+
+
 def model(visits):
-    """Returns each day's exact grams, and the days that are fully covered."""
+    """Returns each day's exact grams, the days that are fully covered, and the remainders."""
     grams, seconds = Counter(), Counter()
     milkings = [index for index, (_, _, outcome) in enumerate(visits) if outcome == "complete"]
+    remainders = {
+        "unassigned_no_start": collected(visits[: milkings[0] + 1] if milkings else []),
+        "unassigned_no_end": collected(visits[milkings[-1] + 1 :] if milkings else visits),
+        "unassigned_long_gap": 0,
+    }
     for first, last in zip(milkings, milkings[1:]):
         start, end = visits[first][0], visits[last][0]
+        pooled = collected(visits[first + 1 : last + 1])
         if end - start > MAX_GAP_HOURS * HOUR:
+            remainders["unassigned_long_gap"] += pooled
             continue
-        pooled = sum(amount for _, amount, _ in visits[first + 1 : last + 1])
         day = local(start).date()
         while midnight(day) < end:
             overlap = min(end, midnight(day + DAY)) - max(start, midnight(day))
             grams[day] += Fraction(pooled * overlap, end - start)
             seconds[day] += overlap
             day += DAY
-    return grams, {day for day in seconds if seconds[day] == midnight(day + DAY) - midnight(day)}
+    covered = {day for day in seconds if seconds[day] == midnight(day + DAY) - midnight(day)}
+    return grams, covered, remainders
 
 
 def run(command):
@@ -77,43 +96,109 @@ def run(command):
 
 
 def check_totals(herd):
-    """Returns the program's totals for the fully covered days."""
-    rows = {cow: [] for cow in herd}
-    for row in csv.DictReader(run("totals").splitlines()):
+    """Returns the program's totals for the fully covered days, and its grams of each kind."""
+    sheet = list(csv.DictReader(run("totals").splitlines()))
+    assert sheet == sorted(sheet, key=lambda row: row["cow"])
+
+    rows, by_kind = {cow: [] for cow in herd}, Counter()
+    for row in sheet:
         rows[row["cow"]].append(row)
+        by_kind[row["kind"]] += int(row["grams"])
 
     full_days = {}
     for cow, visits in herd.items():
-        assert sum(int(row["grams"]) for row in rows[cow]) == sum(grams for _, grams, _ in visits), cow
-        exact, covered = model(visits)
+        assert sum(int(row["grams"]) for row in rows[cow]) == collected(visits), cow
+        exact, covered, remainders = model(visits)
+        undated = [(row["kind"], int(row["grams"])) for row in rows[cow] if not row["date"]]
+        assert undated == [(kind, grams) for kind, grams in remainders.items() if grams], cow
         days = [(date.fromisoformat(row["date"]), int(row["grams"]), row["kind"]) for row in rows[cow] if row["date"]]
         assert [day for day, _, _ in days] == sorted(exact), cow
         for day, grams, kind in days:
             assert abs(grams - exact[day]) < 1, (cow, day)
             assert kind == ("full_day" if day in covered else "partial_day"), (cow, day)
         full_days[cow] = {day: grams for day, grams, _ in days if day in covered}
-    return full_days
+    return full_days, by_kind
 
 
-def flagged(totals):
-    return {(drop.cow, drop.day.isoformat()) for drop in milk_report.flag_drops(totals)}
+def in_grams(amount, if_missing=""):
+    return if_missing if amount is None else f"{amount:,} g"
 
 
-def check_warnings(log, full_days):
-    old = flagged(milk_report.daily_totals((cow, ended_at, grams) for cow, ended_at, grams, _ in log))
-    new = flagged(full_days)
-    appear, vanish, stay, _cows, _milk = run("compare").split("\n\n")
-    for section, expected in [(appear, new - old), (vanish, old - new), (stay, old & new)]:
-        heading, _columns, *rows = section.splitlines()
-        assert expected and [tuple(row.split()[:2]) for row in rows] == sorted(expected), heading
+def table(rows, left_columns):
+    """Lines up the cells, with the first columns to the left and the others to the right."""
+    widths = [max(map(len, column)) for column in zip(*rows)]
+    pads = [str.ljust if index < left_columns else str.rjust for index in range(len(widths))]
+    return ["  ".join(pad(cell, width) for pad, cell, width in zip(pads, row, widths)).rstrip() for row in rows]
+
+
+class Verdict:
+    """A set of totals, and the usual yield for each (cow, day) that the old function flags in it."""
+
+    def __init__(self, totals):
+        self.totals = totals
+        self.usual = {(drop.cow, drop.day): drop.usual_grams for drop in milk_report.flag_drops(totals)}
+        self.flagged = set(self.usual)
+
+    def cells(self, cow, day, if_missing):
+        return [in_grams(self.totals[cow].get(day), if_missing), in_grams(self.usual.get((cow, day)))]
+
+
+def warning_section(change, days, old, new):
+    assert days, f"the herd should have warnings that {change}"
+    rows = [["cow", "date", "midnight", "usual", "spread", "usual"]]
+    for cow, day in sorted(days):
+        rows.append([cow, str(day), *old.cells(cow, day, "no visit"), *new.cells(cow, day, "not covered")])
+    return [f"Warnings that {change}: {len(days)}", *table(rows, left_columns=2)]
+
+
+def cow_section(old, new):
+    by_old = {cow for cow, day in old.flagged if day in new.totals[cow]}
+    by_new = {cow for cow, _ in new.flagged}
+    lists = {
+        "only by spread totals": by_new - by_old,
+        "only by midnight totals": by_old - by_new,
+        "by both": by_old & by_new,
+    }
+    assert all(lists.values()), "the herd should have a cow for each list"
+    rows = [[f"  {label}", ", ".join(sorted(cows))] for label, cows in lists.items()]
+    return ["Cows flagged on fully covered days", *table(rows, left_columns=2)]
+
+
+def milk_section(log, by_kind):
+    assert all(by_kind[kind] for kind in KINDS), "the herd should have milk of each kind"
+    rows = [["Milk collected", in_grams(sum(grams for _, _, grams, _ in log))]]
+    rows += [[f"  {label}", in_grams(by_kind[kind])] for kind, label in KINDS.items()]
+    return table(rows, left_columns=1)
+
+
+def check_report(log, full_days, by_kind):
+    """Checks every line that `compare` prints."""
+    by_date = {cow: Counter() for cow in full_days}
+    for cow, ended_at, grams, _ in log:
+        by_date[cow][ended_at.date()] += grams
+
+    old, new = Verdict(by_date), Verdict(full_days)
+    expected = [
+        warning_section("appear", new.flagged - old.flagged, old, new),
+        warning_section("vanish", old.flagged - new.flagged, old, new),
+        warning_section("stay", old.flagged & new.flagged, old, new),
+        cow_section(old, new),
+        milk_section(log, by_kind),
+    ]
+    for section, expected_lines in zip(run("compare").split("\n\n"), expected, strict=True):
+        for line, expected_line in zip(section.splitlines(), expected_lines, strict=True):
+            assert line == expected_line, (line, expected_line)
 
 
 rng = random.Random(1)
-herd = {f"cow{number}": year_of_visits(rng) for number in range(COWS)}
+herd = {f"cow{number}": visits_between(date(2026, 1, 1), date(2026, 12, 31), rng) for number in range(COWS)}
+for number in range(SHORT_STAYS):
+    arrival = date(2026, 1, 1) + rng.randrange(365) * DAY
+    herd[f"guest{number}"] = visits_between(arrival, arrival + rng.randrange(12) * DAY, rng)
 log = [(cow, local(at), grams, outcome) for cow, visits in herd.items() for at, grams, outcome in visits]
 rng.shuffle(log)
 with open("log.csv", "w") as file:
     file.write("cow,ended_at,grams,outcome\n")
     file.writelines(f"{cow},{at.isoformat()},{grams},{outcome}\n" for cow, at, grams, outcome in log)
 
-check_warnings(log, check_totals(herd))
+check_report(log, *check_totals(herd))
