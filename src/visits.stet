@@ -15,6 +15,7 @@ Visit is csv.Csv
 // One cow's visits, from the earliest to the latest.
 pub type History { pub readonly cow: Text, pub readonly visits: List<Visit> }
   claim is_in_order(@visits)
+  claim every visit in @visits { visit.cow == @cow }
 
 pub spec fn is_in_order(visits: [Visit]) -> Bool {
   every later in 0..visits.size {
@@ -23,6 +24,21 @@ pub spec fn is_in_order(visits: [Visit]) -> Bool {
 }
 
 pub spec fn collected(visits: [Visit]) -> Int { visits.sum(visit => Int(visit.grams)) }
+
+pub spec fn visits_of(log: [Visit], cow: Str) -> [Visit] { log.filter(visit => visit.cow == cow) }
+
+// Whether the same cow has another visit that ends at the same instant.
+spec fn is_repeated(visit: Visit, log: [Visit]) -> Bool {
+  log.count(each => each.cow == visit.cow and each.ended_at == visit.ended_at) > 1
+}
+
+pub spec fn has_repeat(log: [Visit]) -> Bool {
+  any visit in log { is_repeated(visit, log) }
+}
+
+proof fn repeat_is_hers(visit: Visit, log: [Visit]) {
+  claim is_repeated(visit, log) == is_repeated(visit, visits_of(log, visit.cow))
+}
 
 // A cow can't end two visits at once. It's most likely one row that was exported twice, whose milk
 // would count double.
@@ -39,6 +55,8 @@ pub fn parse(log: Str) -> List<Visit> {
 }
 
 pub fn History.of(cow: Str, take visits: List<Visit>) -> History {
+  proved require every visit in visits { visit.cow == cow }
+  claim fails == has_repeat(old visits)
   claim if succeeds {
     result.cow == cow and is_permutation(result.visits, old visits)
   }
@@ -62,14 +80,37 @@ pub fn by_cow(visits: [Visit]) -> List<History> {
     result.sum(history => collected(history.visits)) == collected(visits)
   }
 
+  // Each cow in the log has just one history, with all of her visits and no others.
+  claim if succeeds { result.all_distinct(history => history.cow) }
+  claim if succeeds {
+    every visit in visits {
+      any history in result { history.cow == visit.cow }
+    }
+  }
+
+  claim if succeeds {
+    every history in result {
+      history.visits.size > 0 and is_permutation(history.visits, visits_of(visits, history.cow))
+    }
+  }
+
+  // No log is refused here for any other reason.
+  claim fails == has_repeat(visits)
+
   groups = visits.group_by(visit => visit.cow)
   proof sum_by_groups(visits, visit => visit.cow, groups, visit => Int(visit.grams))
   var histories = List<History>()
   for index, group in groups.entry_list() {
     invariant histories.sum(history => collected(history.visits))
       == groups.entry_list()[..index].sum(entry => collected(entry.value))
+    invariant every done in groups.entry_list()[..index] { not has_repeat(done.value) }
 
     histories.push(History.of(group.key, group.value))
+  }
+
+  prove every visit in visits { not is_repeated(visit, visits) } by {
+    repeat_is_hers(visit, visits)
+    prove groups[visit.cow].has(visit) and not has_repeat(groups[visit.cow])
   }
 
   histories.sort_by(history => history.cow)
