@@ -39,11 +39,54 @@ spec fn collected_after(visits: [Visit], start: Moment) -> Int {
   visits.sum(visit => if start < visit.ended_at { Int(visit.grams) } else { 0 })
 }
 
+// The milk of her first complete milking, and of the attempts that led up to it.
+pub spec fn milk_with_no_start(visits: [Visit]) -> Int {
+  first = visits.find_where(visit => visit.outcome == :complete) else return 0
+  collected(visits[..first + 1])
+}
+
+// The milk of the attempts after her last complete milking, or of all of them if she has none.
+pub spec fn milk_with_no_end(visits: [Visit]) -> Int {
+  last = visits.find_last_where(visit => visit.outcome == :complete) else return collected(visits)
+  collected(visits[last + 1..])
+}
+
+pub spec fn are_in_order(intervals: [Interval]) -> Bool {
+  every later in 0..intervals.size {
+    every earlier in 0..later { intervals[earlier].end <= intervals[later].start }
+  }
+}
+
+pub spec fn is_recorded(intervals: [Interval], moment: Moment) -> Bool {
+  any interval in intervals { interval.start <= moment < interval.end }
+}
+
+pub spec fn is_amid_milkings(visits: [Visit], moment: Moment) -> Bool {
+  (any visit in visits { visit.outcome == :complete and visit.ended_at <= moment })
+    and any visit in visits { visit.outcome == :complete and visit.ended_at > moment }
+}
+
 // The visits that end by the time that one does are just those up to it in the list.
 proof fn collected_up_to(visits: [Visit], start: Moment, last: Int) {
   require is_in_order(visits), 0 <= last < visits.size
   claim collected_between(visits, start, visits[last].ended_at)
     == collected_after(visits[..last + 1], start)
+}
+
+// How one more visit changes the remainders.
+proof fn remainders_after(visits: [Visit], index: Int) {
+  require 0 <= index < visits.size
+
+  spec earlier = visits[..index]
+  spec pooled = milk_with_no_end(earlier) + visits[index].grams
+  spec is_complete = visits[index].outcome == :complete
+  claim milk_with_no_end(visits[..index + 1]) == if is_complete { 0 } else { pooled }
+  claim milk_with_no_start(visits[..index + 1])
+    == if is_complete and every each in earlier { each.outcome == :interrupted } {
+      pooled
+    } else {
+      milk_with_no_start(earlier)
+    }
 }
 
 pub fn Production.of(history: History) -> Production {
@@ -61,6 +104,17 @@ pub fn Production.of(history: History) -> Production {
   claim result.intervals.size
     == max(history.visits.count(visit => visit.outcome == :complete) - 1, 0)
 
+  // The intervals fill the time from her first complete milking to her last, and don't overlap.
+  claim are_in_order(result.intervals)
+  claim every moment: Moment {
+    is_recorded(result.intervals, moment) == is_amid_milkings(history.visits, moment)
+  }
+
+  // Each remainder is there for its own reason.
+  claim result.unassigned.no_start == milk_with_no_start(history.visits)
+  claim result.unassigned.no_end == milk_with_no_end(history.visits)
+  claim result.unassigned.long_gap == 0
+
   var intervals = List<Interval>(), unassigned = Unassigned {}
   var last_emptied: Moment? = none, pooled: Grams = 0
   for index, visit in history.visits {
@@ -77,6 +131,18 @@ pub fn Production.of(history: History) -> Production {
         and pooled == collected_after(history.visits[..index], start)
     }
 
+    invariant are_in_order(intervals)
+    invariant every interval in intervals { last_emptied is some(start) and interval.end <= start }
+    invariant every moment: Moment {
+      if is_amid_milkings(history.visits[..index], moment) { is_recorded(intervals, moment) }
+    }
+
+    invariant (last_emptied is none)
+      == every each in history.visits[..index] { each.outcome == :interrupted }
+    invariant unassigned.no_start == milk_with_no_start(history.visits[..index])
+    invariant pooled == milk_with_no_end(history.visits[..index])
+
+    proof remainders_after(history.visits, index)
     pooled += visit.grams
     if visit.outcome == :interrupted { continue }
 
@@ -96,7 +162,21 @@ pub fn Production.of(history: History) -> Production {
   Production { intervals, unassigned }
 }
 
+pub spec fn length(start: Moment, end: Moment) -> Int { end.micros() - start.micros() }
+
+// An interval of exactly `max_gap` is still spread.
+pub spec fn is_trusted(interval: Interval, max_gap: Duration?) -> Bool {
+  longest = max_gap else return true
+  length(interval.start, interval.end) <= longest.micros()
+}
+
+pub spec fn milk_in_gaps(intervals: [Interval], max_gap: Duration?) -> Int {
+  intervals.sum(interval => if is_trusted(interval, max_gap) { 0 } else { Int(interval.grams) })
+}
+
 pub fn Interval.is_longer_than(self, max_gap: Duration?) -> Bool {
+  claim result == not is_trusted(self, max_gap)
+
   max_gap is some(longest) and @end - @start > longest
 }
 
@@ -104,7 +184,13 @@ pub fn Interval.is_longer_than(self, max_gap: Duration?) -> Bool {
 pub fn Production.without_gaps(self, max_gap: Duration?) -> Production {
   claim result.intervals.sum(interval => interval.grams) + result.unassigned.total()
     == @intervals.sum(interval => interval.grams) + @unassigned.total()
-  claim result.intervals == @intervals.filter(interval => not interval.is_longer_than(max_gap))
+  claim result.intervals == @intervals.filter(interval => is_trusted(interval, max_gap))
+  claim if are_in_order(@intervals) { are_in_order(result.intervals) }
+
+  // The milk in a gap goes to its own remainder.
+  claim result.unassigned.long_gap == @unassigned.long_gap + milk_in_gaps(@intervals, max_gap)
+  claim result.unassigned.no_start == @unassigned.no_start
+  claim result.unassigned.no_end == @unassigned.no_end
 
   var kept = List<Interval>(), unassigned = @unassigned
   for interval in @intervals {

@@ -1,13 +1,11 @@
 // Cuts a production interval at each midnight, and shares its milk among the pieces.
 import zone { Zone }
 import ./calendar { Day }
-import ./intervals { Grams, Interval }
+import ./intervals { Grams, Interval, length }
 
 // The part of an interval that lies in one day.
 pub data Piece { day: Day, start: Moment, end: Moment, grams: Grams }
   where day.start <= start < end <= day.end
-
-spec fn length(start: Moment, end: Moment) -> Int { end.micros() - start.micros() }
 
 // Whether the piece's milk is within a gram of its exact share of the interval's.
 spec fn is_fair_share(piece: Piece, interval: Interval) -> Bool {
