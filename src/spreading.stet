@@ -1,6 +1,7 @@
 // Cuts a production interval at each midnight, and shares its milk among the pieces.
+import time
 import zone { Zone }
-import ./calendar { Day }
+import ./calendar { Day, is_barn_day, is_known_day }
 import ./intervals { Grams, Interval, length }
 
 // The part of an interval that lies in one day.
@@ -15,6 +16,28 @@ spec fn is_fair_share(piece: Piece, interval: Interval) -> Bool {
     < (piece.grams + 1) * whole
 }
 
+// How much of the interval's milk had been made by `moment`, at a steady rate and rounded down.
+spec fn running_total(interval: Interval, moment: Moment) -> Int {
+  opaque
+  if moment <= interval.start { return 0 }
+  if moment >= interval.end { return interval.grams }
+  interval.grams * length(interval.start, moment) / length(interval.start, interval.end)
+}
+
+// How much of the interval's milk was made on `day`.
+pub spec fn share_of(interval: Interval, day: Day) -> Int {
+  running_total(interval, day.end) - running_total(interval, day.start)
+}
+
+// A day's share is within a gram of its share by time, so a day that has none of the interval's
+// time gets none of its milk.
+pub proof fn shares_are_fair(interval: Interval, day: Day) {
+  spec whole = length(interval.start, interval.end)
+  spec overlap = max(length(max(interval.start, day.start), min(interval.end, day.end)), 0)
+  spec share = share_of(interval, day)
+  claim (share - 1) * whole < interval.grams * overlap < (share + 1) * whole
+}
+
 // The milk that the cow had made by `moment`, at a steady rate. A piece gets the difference between
 // two of these running totals, so rounding can't lose a gram.
 fn made_by(interval: Interval, moment: Moment) -> Grams {
@@ -22,6 +45,7 @@ fn made_by(interval: Interval, moment: Moment) -> Grams {
   spec exact = interval.grams * length(interval.start, moment)
   claim result * length(interval.start, interval.end) <= exact
   claim exact < (result + 1) * length(interval.start, interval.end)
+  claim result == running_total(interval, moment)
 
   elapsed = moment - interval.start
   whole = interval.end - interval.start
@@ -30,12 +54,17 @@ fn made_by(interval: Interval, moment: Moment) -> Grams {
 
 fn cut_piece(interval: Interval, day: Day, start: Moment) -> Piece {
   require interval.start <= start < interval.end
-  claim result.start == start and result.end <= interval.end
+  claim result.start == start and result.end == min(day.end, interval.end)
+  claim result.day == day
   claim result.grams == made_by(interval, result.end) - made_by(interval, start)
   claim is_fair_share(result, interval)
 
   end = min(day.end, interval.end)
   Piece { day, start, end, grams: made_by(interval, end) - made_by(interval, start) }
+}
+
+pub spec fn milk_dated(pieces: [Piece], date: time.Date) -> Int {
+  pieces.sum(piece => if piece.day.date == date { Int(piece.grams) } else { 0 })
 }
 
 pub fn split_by_day(interval: Interval, barn_zone: Zone) -> List<Piece> {
@@ -45,11 +74,26 @@ pub fn split_by_day(interval: Interval, barn_zone: Zone) -> List<Piece> {
   claim every piece in result { interval.start <= piece.start and piece.end <= interval.end }
   claim every piece in result { is_fair_share(piece, interval) }
 
+  // Each day gets just the milk that was made on it.
+  claim every piece in result { is_barn_day(piece.day, barn_zone) }
+  claim every day: Day {
+    if is_known_day(day, barn_zone) { milk_dated(result, day.date) == share_of(interval, day) }
+  }
+
   var pieces = List<Piece>(), start = interval.start
   while start < interval.end {
     invariant pieces.sum(piece => piece.grams) == made_by(interval, start)
     invariant every piece in pieces { interval.start <= piece.start and piece.end <= interval.end }
     invariant every piece in pieces { is_fair_share(piece, interval) }
+    invariant every piece in pieces { is_barn_day(piece.day, barn_zone) }
+    invariant interval.start <= start <= interval.end
+    invariant every day: Day {
+      if is_known_day(day, barn_zone) {
+        milk_dated(pieces, day.date)
+          == running_total(interval, min(start, day.end))
+            - running_total(interval, min(start, day.start))
+      }
+    }
 
     piece = cut_piece(interval, calendar.day_at(barn_zone, start), start)
     start = piece.end

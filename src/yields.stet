@@ -1,9 +1,12 @@
 // Adds up a cow's spread milk by day, and works out which days her intervals fully cover.
 import time
 import zone { Zone }
-import ./calendar { Day }
-import ./intervals { Grams, Interval, Production, Unassigned, is_between_milkings }
-import ./spreading { Piece }
+import ./calendar { Day, is_barn_day, is_known_day }
+import ./intervals {
+  Grams, Interval, Production, Unassigned, is_between_milkings, is_recorded, milk_in_gaps,
+  milk_with_no_end, milk_with_no_start,
+}
+import ./spreading { Piece, milk_dated, share_of }
 import ./visits { History, Visit, collected }
 
 // Intervals cover the day without a break from its start to `covered_until`.
@@ -18,8 +21,12 @@ spec fn milk_on(days: Map<time.Date, DayYield>) -> Int { days.values().sum(each 
 
 pub spec fn milk_of(cow: CowYield) -> Int { milk_on(cow.days) + cow.unassigned.total() }
 
-spec fn is_recorded(intervals: [Interval], moment: Moment) -> Bool {
-  any interval in intervals { interval.start <= moment < interval.end }
+spec fn total_for(days: Map<time.Date, DayYield>, date: time.Date) -> Int {
+  if days.get(date) is some(each) { each.grams } else { 0 }
+}
+
+spec fn made_on(intervals: [Interval], day: Day) -> Int {
+  intervals.sum(interval => share_of(interval, day))
 }
 
 spec fn covers(intervals: [Interval], start: Moment, end: Moment) -> Bool {
@@ -48,24 +55,41 @@ fn DayYield.add(edit self, piece: Piece) {
   if piece.start == @covered_until { @covered_until = piece.end }
 }
 
+// Whether each day is one of the barn's, and is filed under its own date.
+spec fn are_filed_by_date(days: Map<time.Date, DayYield>, barn_zone: Zone) -> Bool {
+  every date, each in days { each.day.date == date and is_barn_day(each.day, barn_zone) }
+}
+
 fn spread(intervals: [Interval], barn_zone: Zone) -> Map<time.Date, DayYield> {
   claim milk_on(result) == intervals.sum(interval => interval.grams)
-  claim every date, each in result { each.day.date == date }
+  claim are_filed_by_date(result, barn_zone)
   claim every _, each in result { covers(intervals, each.day.start, each.covered_until) }
+
+  // A day's total is the sum of its shares of all the intervals.
+  claim every day: Day {
+    if is_known_day(day, barn_zone) { total_for(result, day.date) == made_on(intervals, day) }
+  }
 
   var days = Map<time.Date, DayYield>()
   for index, interval in intervals {
     invariant milk_on(days) == intervals[..index].sum(each => each.grams)
-    invariant every date, each in days { each.day.date == date }
+    invariant are_filed_by_date(days, barn_zone)
     invariant every _, each in days { covers(intervals, each.day.start, each.covered_until) }
+    invariant every day: Day {
+      if is_known_day(day, barn_zone) {
+        total_for(days, day.date) == made_on(intervals[..index], day)
+      }
+    }
 
+    spec earlier = days
     pieces = spreading.split_by_day(interval, barn_zone)
     for piece_index, piece in pieces {
-      invariant milk_on(days)
-        == intervals[..index].sum(each => each.grams)
-          + pieces[..piece_index].sum(each => each.grams)
-      invariant every date, each in days { each.day.date == date }
+      invariant milk_on(days) == milk_on(earlier) + pieces[..piece_index].sum(each => each.grams)
+      invariant are_filed_by_date(days, barn_zone)
       invariant every _, each in days { covers(intervals, each.day.start, each.covered_until) }
+      invariant every date: time.Date {
+        total_for(days, date) == total_for(earlier, date) + milk_dated(pieces[..piece_index], date)
+      }
 
       empty = DayYield { day: piece.day, grams: 0, covered_until: piece.day.start }
       days.get_or_insert(piece.day.date, empty).add(piece)
@@ -76,14 +100,25 @@ fn spread(intervals: [Interval], barn_zone: Zone) -> Map<time.Date, DayYield> {
 }
 
 pub fn CowYield.of(history: History, barn_zone: Zone, max_gap: Duration? = none) -> CowYield {
+  spec whole = Production.of(history)
+  spec recorded = whole.without_gaps(max_gap).intervals
+
   // Every gram is on a day or in the remainder.
   claim milk_of(result) == collected(history.visits)
 
+  // Each day has the milk that was made on it, and each remainder the milk that has its reason.
+  claim are_filed_by_date(result.days, barn_zone)
+  claim every day: Day {
+    if is_known_day(day, barn_zone) { total_for(result.days, day.date) == made_on(recorded, day) }
+  }
+
+  claim result.unassigned.no_start == milk_with_no_start(history.visits)
+  claim result.unassigned.no_end == milk_with_no_end(history.visits)
+  claim result.unassigned.long_gap == milk_in_gaps(whole.intervals, max_gap)
+
   // Every moment of a fully covered day lies in one of her production intervals.
   claim every _, each in result.days {
-    if each.is_fully_covered() {
-      covers(Production.of(history).without_gaps(max_gap).intervals, each.day.start, each.day.end)
-    }
+    if each.is_fully_covered() { covers(recorded, each.day.start, each.day.end) }
   }
 
   // No day counts as covered while some of its milk may be missing from either end of the log.
