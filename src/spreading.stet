@@ -67,15 +67,36 @@ pub spec fn milk_dated(pieces: [Piece], date: time.Date) -> Int {
   pieces.sum(piece => if piece.day.date == date { Int(piece.grams) } else { 0 })
 }
 
+// Where the first `count` pieces leave off.
+pub spec fn end_of_first(count: Int, pieces: [Piece], interval: Interval) -> Moment {
+  if pieces.get(count - 1) is some(piece) { piece.end } else { interval.start }
+}
+
+// Whether the pieces follow one another from the interval's start, with no hole or overlap.
+spec fn are_end_to_end(pieces: [Piece], interval: Interval) -> Bool {
+  every index, piece in pieces { piece.start == end_of_first(index, pieces, interval) }
+}
+
+// Whether the piece lies in one of the barn's days, and in no other.
+pub spec fn is_in_one_day(piece: Piece, barn_zone: Zone) -> Bool {
+  is_barn_day(piece.day, barn_zone) and every other: Day {
+    if is_known_day(other, barn_zone) and other.date != piece.day.date {
+      other.end <= piece.start or piece.end <= other.start
+    }
+  }
+}
+
 pub fn split_by_day(interval: Interval, barn_zone: Zone) -> List<Piece> {
   // The pieces have all of the interval's milk and all of its time, and each has its share.
   claim result.sum(piece => piece.grams) == interval.grams
   claim result.sum(piece => length(piece.start, piece.end)) == length(interval.start, interval.end)
   claim every piece in result { interval.start <= piece.start and piece.end <= interval.end }
   claim every piece in result { is_fair_share(piece, interval) }
+  claim are_end_to_end(result, interval)
+  claim end_of_first(result.size, result, interval) == interval.end
 
   // Each day gets just the milk that was made on it.
-  claim every piece in result { is_barn_day(piece.day, barn_zone) }
+  claim every piece in result { is_in_one_day(piece, barn_zone) }
   claim every day: Day {
     if is_known_day(day, barn_zone) { milk_dated(result, day.date) == share_of(interval, day) }
   }
@@ -85,7 +106,9 @@ pub fn split_by_day(interval: Interval, barn_zone: Zone) -> List<Piece> {
     invariant pieces.sum(piece => piece.grams) == made_by(interval, start)
     invariant every piece in pieces { interval.start <= piece.start and piece.end <= interval.end }
     invariant every piece in pieces { is_fair_share(piece, interval) }
-    invariant every piece in pieces { is_barn_day(piece.day, barn_zone) }
+    invariant every piece in pieces { is_in_one_day(piece, barn_zone) }
+    invariant are_end_to_end(pieces, interval)
+    invariant end_of_first(pieces.size, pieces, interval) == start
     invariant interval.start <= start <= interval.end
     invariant every day: Day {
       if is_known_day(day, barn_zone) {

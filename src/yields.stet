@@ -3,10 +3,10 @@ import time
 import zone { Zone }
 import ./calendar { Day, is_barn_day, is_known_day }
 import ./intervals {
-  Grams, Interval, Production, Unassigned, is_between_milkings, is_recorded, milk_in_gaps,
-  milk_with_no_end, milk_with_no_start,
+  Grams, Interval, Production, Unassigned, are_in_order, is_between_milkings, is_recorded,
+  milk_in_gaps, milk_with_no_end, milk_with_no_start,
 }
-import ./spreading { Piece, milk_dated, share_of }
+import ./spreading { Piece, end_of_first, is_in_one_day, milk_dated, share_of }
 import ./visits { History, Visit, collected }
 
 // Intervals cover the day without a break from its start to `covered_until`.
@@ -15,13 +15,15 @@ pub data DayYield { day: Day, grams: Grams, covered_until: Moment }
 pub fn DayYield.is_fully_covered(self) -> Bool { @covered_until == @day.end }
 
 // The days are in order of date. One that no interval reaches isn't there.
-pub data CowYield { name: Text, days: Map<time.Date, DayYield>, unassigned: Unassigned }
+pub type Days = Map<time.Date, DayYield>
 
-spec fn milk_on(days: Map<time.Date, DayYield>) -> Int { days.values().sum(each => each.grams) }
+pub data CowYield { name: Text, days: Days, unassigned: Unassigned }
+
+spec fn milk_on(days: Days) -> Int { days.values().sum(each => each.grams) }
 
 pub spec fn milk_of(cow: CowYield) -> Int { milk_on(cow.days) + cow.unassigned.total() }
 
-spec fn total_for(days: Map<time.Date, DayYield>, date: time.Date) -> Int {
+spec fn total_for(days: Days, date: time.Date) -> Int {
   if days.get(date) is some(each) { each.grams } else { 0 }
 }
 
@@ -56,11 +58,103 @@ fn DayYield.add(edit self, piece: Piece) {
 }
 
 // Whether each day is one of the barn's, and is filed under its own date.
-spec fn are_filed_by_date(days: Map<time.Date, DayYield>, barn_zone: Zone) -> Bool {
+spec fn are_filed_by_date(days: Days, barn_zone: Zone) -> Bool {
   every date, each in days { each.day.date == date and is_barn_day(each.day, barn_zone) }
 }
 
-fn spread(intervals: [Interval], barn_zone: Zone) -> Map<time.Date, DayYield> {
+spec fn cover_of(days: Days, day: Day) -> Moment {
+  if days.get(day.date) is some(each) { each.covered_until } else { day.start }
+}
+
+// Whether what's known to be covered of `day` reaches `moment`, or the day's end if that's sooner.
+spec fn is_caught_up(days: Days, day: Day, moment: Moment) -> Bool {
+  cover_of(days, day) == max(day.start, min(moment, day.end))
+}
+
+spec fn counts_as_covered(days: Days, date: time.Date) -> Bool {
+  days.get(date) is some(each) and each.is_fully_covered()
+}
+
+// Whether all the time that's newly covered in `days` lies in the interval.
+spec fn only_gains(earlier: Days, days: Days, interval: Interval, barn_zone: Zone) -> Bool {
+  every day: Day {
+    (was, now) = (cover_of(earlier, day), cover_of(days, day))
+    if is_barn_day(day, barn_zone) and now != was { interval.start <= was and now <= interval.end }
+  }
+}
+
+// A covered day has no time before the first interval, between two of them or after the last.
+proof fn covered_day_has_no_hole(intervals: [Interval], index: Int, day: Day) {
+  require are_in_order(intervals), 0 <= index <= intervals.size
+  require covers(intervals, day.start, day.end)
+
+  spec start = if index > 0 { max(intervals[index - 1].end, day.start) } else { day.start }
+  claim day.end <= start or (index < intervals.size and intervals[index].start <= start)
+
+  if start < day.end { prove is_recorded(intervals, start) }
+}
+
+fn add_piece(edit days: Days, piece: Piece) {
+  claim milk_on(days) == milk_on(old days) + piece.grams
+  claim every date: time.Date {
+    total_for(days, date) - total_for(old days, date)
+      == if date == piece.day.date { Int(piece.grams) } else { 0 }
+  }
+
+  spec was = cover_of(old days, piece.day)
+  claim cover_of(days, piece.day) == if was == piece.start { piece.end } else { was }
+  claim every other: Day {
+    if other.date != piece.day.date { cover_of(days, other) == cover_of(old days, other) }
+  }
+
+  empty = DayYield { day: piece.day, grams: 0, covered_until: piece.day.start }
+  days.get_or_insert(piece.day.date, empty).add(piece)
+}
+
+fn add_interval(edit days: Days, interval: Interval, barn_zone: Zone) {
+  proved require are_filed_by_date(days, barn_zone)
+  claim are_filed_by_date(days, barn_zone)
+  claim milk_on(days) == milk_on(old days) + interval.grams
+  claim every day: Day {
+    if is_known_day(day, barn_zone) {
+      total_for(days, day.date) == total_for(old days, day.date) + share_of(interval, day)
+    }
+  }
+
+  // A day's cover grows by the interval's time, and by no other.
+  claim only_gains(old days, days, interval, barn_zone)
+  claim every day: Day {
+    if is_known_day(day, barn_zone) and is_caught_up(old days, day, interval.start) {
+      is_caught_up(days, day, interval.end)
+    }
+  }
+
+  pieces = spreading.split_by_day(interval, barn_zone)
+  for index, piece in pieces {
+    invariant are_filed_by_date(days, barn_zone)
+    invariant milk_on(days) == milk_on(old days) + pieces[..index].sum(each => each.grams)
+    invariant every date: time.Date {
+      total_for(days, date) == total_for(old days, date) + milk_dated(pieces[..index], date)
+    }
+
+    invariant only_gains(old days, days, interval, barn_zone)
+    invariant every day: Day {
+      if is_known_day(day, barn_zone) and is_caught_up(old days, day, interval.start) {
+        is_caught_up(days, day, end_of_first(index, pieces, interval))
+      }
+    }
+
+    prove is_in_one_day(piece, barn_zone) and piece.start == end_of_first(index, pieces, interval)
+    prove every day: Day {
+      if is_barn_day(day, barn_zone) and day.date == piece.day.date { day == piece.day }
+    }
+
+    add_piece(edit days, piece)
+  }
+}
+
+fn spread(intervals: [Interval], barn_zone: Zone) -> Days {
+  proved require are_in_order(intervals)
   claim milk_on(result) == intervals.sum(interval => interval.grams)
   claim are_filed_by_date(result, barn_zone)
   claim every _, each in result { covers(intervals, each.day.start, each.covered_until) }
@@ -70,7 +164,15 @@ fn spread(intervals: [Interval], barn_zone: Zone) -> Map<time.Date, DayYield> {
     if is_known_day(day, barn_zone) { total_for(result, day.date) == made_on(intervals, day) }
   }
 
-  var days = Map<time.Date, DayYield>()
+  claim every day: Day {
+    if is_known_day(day, barn_zone) and covers(intervals, day.start, day.end) {
+      counts_as_covered(result, day.date)
+    }
+  } by {
+    covered_day_has_no_hole(intervals, intervals.size, day)
+  }
+
+  var days: Days = Map()
   for index, interval in intervals {
     invariant milk_on(days) == intervals[..index].sum(each => each.grams)
     invariant are_filed_by_date(days, barn_zone)
@@ -81,19 +183,21 @@ fn spread(intervals: [Interval], barn_zone: Zone) -> Map<time.Date, DayYield> {
       }
     }
 
-    spec earlier = days
-    pieces = spreading.split_by_day(interval, barn_zone)
-    for piece_index, piece in pieces {
-      invariant milk_on(days) == milk_on(earlier) + pieces[..piece_index].sum(each => each.grams)
-      invariant are_filed_by_date(days, barn_zone)
-      invariant every _, each in days { covers(intervals, each.day.start, each.covered_until) }
-      invariant every date: time.Date {
-        total_for(days, date) == total_for(earlier, date) + milk_dated(pieces[..piece_index], date)
+    invariant every day: Day {
+      if is_known_day(day, barn_zone) and covers(intervals, day.start, day.end) {
+        is_caught_up(days, day, if index > 0 { intervals[index - 1].end } else { day.start })
       }
-
-      empty = DayYield { day: piece.day, grams: 0, covered_until: piece.day.start }
-      days.get_or_insert(piece.day.date, empty).add(piece)
     }
+
+    prove every day: Day {
+      if is_known_day(day, barn_zone) and covers(intervals, day.start, day.end) {
+        is_caught_up(days, day, interval.start)
+      }
+    } by {
+      covered_day_has_no_hole(intervals, index, day)
+    }
+
+    add_interval(edit days, interval, barn_zone)
   }
 
   days
@@ -119,6 +223,22 @@ pub fn CowYield.of(history: History, barn_zone: Zone, max_gap: Duration? = none)
   // Every moment of a fully covered day lies in one of her production intervals.
   claim every _, each in result.days {
     if each.is_fully_covered() { covers(recorded, each.day.start, each.day.end) }
+  }
+
+  // Every day that those intervals span does count as covered.
+  claim every day: Day {
+    if is_known_day(day, barn_zone) and covers(recorded, day.start, day.end) {
+      counts_as_covered(result.days, day.date)
+    }
+  }
+
+  // Unless gaps are limited, no pattern of visits hides a day between two complete milkings.
+  claim every day: Day {
+    if max_gap is none
+        and is_known_day(day, barn_zone)
+        and is_milked_on_both_sides(history.visits, day) {
+      counts_as_covered(result.days, day.date)
+    }
   }
 
   // No day counts as covered while some of its milk may be missing from either end of the log.
