@@ -16,10 +16,19 @@ spec fn is_full_day(herd: [CowYield], day: CowDay, grams: Int) -> Bool {
   }
 }
 
+// Whether `totals` has each of the cow's fully covered days, with its milk.
+spec fn has_full_days_of(cow: CowYield, totals: Totals) -> Bool {
+  every date, each in cow.days {
+    if each.is_fully_covered() { totals.get(CowDay { cow: cow.name, date }) == each.grams }
+  }
+}
+
 // A partial day is left out altogether. If its warning were only hidden, its low total would still
 // pull down the cow's usual yield, and could mask a real drop on the days after it.
 fn full_days(herd: [CowYield]) -> Totals {
+  proved require herd.all_distinct(cow => cow.name)
   claim every day, grams in result { is_full_day(herd, day, grams) }
+  claim every cow in herd { has_full_days_of(cow, result) }
 
   var totals: Totals = Map()
   for cow in herd {
@@ -32,6 +41,17 @@ fn full_days(herd: [CowYield]) -> Totals {
 }
 
 pub fn Comparison.of(log: [Visit], herd: [CowYield], barn_zone: Zone) -> Comparison {
+  proved require herd.all_distinct(cow => cow.name)
+
+  // The spread totals are those of every fully covered day, and of no other.
+  claim if succeeds {
+    every cow in herd { has_full_days_of(cow, result.spread.totals) }
+  }
+
+  claim if succeeds {
+    every day, grams in result.spread.totals { is_full_day(herd, day, grams) }
+  }
+
   // A day that isn't fully covered is never reported as a drop.
   claim if succeeds {
     every day, _ in result.spread.warnings { is_full_day(herd, day, result.spread.totals[day]) }

@@ -47,6 +47,8 @@ fn read_log(file: cli.FileOrDash) -> List<Visit> {
 }
 
 fn compare(log: [Visit], herd: [CowYield], barn_zone: Zone) -> Text {
+  proved require herd.all_distinct(cow => cow.name)
+
   comparison = Comparison.of(log, herd, barn_zone) catch e {
     fail Failure { exit_code: old_module_failed, message: "the old module failed: {e}" }
   }

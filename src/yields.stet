@@ -7,7 +7,7 @@ import ./intervals {
   milk_in_gaps, milk_with_no_end, milk_with_no_start,
 }
 import ./spreading { Piece, end_of_first, is_in_one_day, milk_dated, share_of }
-import ./visits { History, Visit, collected }
+import ./visits { History, Visit, collected, has_repeat, visits_of }
 
 // Intervals cover the day without a break from its start to `covered_until`.
 pub data DayYield { day: Day, grams: Grams, covered_until: Moment }
@@ -208,7 +208,7 @@ pub fn CowYield.of(history: History, barn_zone: Zone, max_gap: Duration? = none)
   spec recorded = whole.without_gaps(max_gap).intervals
 
   // Every gram is on a day or in the remainder.
-  claim milk_of(result) == collected(history.visits)
+  claim result.name == history.cow and milk_of(result) == collected(history.visits)
 
   // Each day has the milk that was made on it, and each remainder the milk that has its reason.
   claim are_filed_by_date(result.days, barn_zone)
@@ -259,6 +259,21 @@ pub fn CowYield.of(history: History, barn_zone: Zone, max_gap: Duration? = none)
 
 pub fn of_herd(log: [Visit], barn_zone: Zone, max_gap: Duration? = none) -> List<CowYield> {
   claim if succeeds { result.sum(each => milk_of(each)) == collected(log) }
+  claim fails == has_repeat(log)
+
+  // Each cow is there once, with the yield of her own history.
+  claim if succeeds { result.all_distinct(cow => cow.name) }
+  claim if succeeds { result.size == visits.by_cow(log).size }
+  claim if succeeds {
+    every index, history in visits.by_cow(log) {
+      identical(result[index], CowYield.of(history, barn_zone, max_gap))
+    }
+  }
+
+  // No cow is given another's milk.
+  claim if succeeds {
+    every cow in result { milk_of(cow) == collected(visits_of(log, cow.name)) }
+  }
 
   histories = visits.by_cow(log)
   var herd = List<CowYield>()
