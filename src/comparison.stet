@@ -57,6 +57,21 @@ pub fn Comparison.of(log: [Visit], herd: [CowYield], barn_zone: Zone) -> Compari
     every day, _ in result.spread.warnings { is_full_day(herd, day, result.spread.totals[day]) }
   }
 
+  // The same old function judges both sets, and the midnight set is the old module's own.
+  claim if succeeds {
+    any old_report.judge(_) returned verdict { identical(verdict, result.midnight) }
+  }
+
+  claim if succeeds {
+    any old_report.judge(_) returned verdict { identical(verdict, result.spread) }
+  }
+
+  claim if succeeds {
+    any old_report.midnight_totals(given, in_zone) returned totals {
+      given == log and identical(in_zone, barn_zone) and identical(totals, result.midnight.totals)
+    }
+  }
+
   Comparison {
     midnight: old_report.judge(old_report.midnight_totals(log, barn_zone)),
     spread: old_report.judge(full_days(herd)),

@@ -33,6 +33,13 @@ StrayWarning is Shown {
   }
 }
 
+// A report has room for one usual yield for each day, so one of the two would be lost.
+pub data RepeatedWarning { day: CowDay }
+
+RepeatedWarning is Shown {
+  fn text(self) -> Text { "it flagged cow {@day.cow} twice on {@day.date}" }
+}
+
 pub fn midnight_totals(log: [Visit], barn_zone: Zone) -> Totals {
   old_visits = log.map(visit => {
     local = barn_zone.to_local(visit.ended_at)
@@ -42,14 +49,52 @@ pub fn midnight_totals(log: [Visit], barn_zone: Zone) -> Totals {
   Map.of(OldReport.daily_totals(old_visits), total => (total.day, total.grams))
 }
 
-pub fn judge(take totals: Totals) -> Verdict {
-  claim if succeeds { identical(result.totals, old totals) }
+// Whether `listed` has each of the totals once, and nothing else.
+spec fn lists_totals(listed: [Total], totals: Totals) -> Bool {
+  listed.size == totals.size
+    and (every total in listed { totals.get(total.day) == total.grams })
+    and every day, _ in totals {
+      any total in listed { total.day == day }
+    }
+}
+
+// Whether `warnings` has each of the drops with its usual yield, and nothing else.
+spec fn keeps_drops(warnings: Map<CowDay, Grams>, drops: [Drop]) -> Bool {
+  (every drop in drops { warnings.get(drop.day) == drop.usual_grams })
+    and every day, _ in warnings {
+      any drop in drops { drop.day == day }
+    }
+}
+
+fn warnings_of(drops: [Drop], totals: Totals) -> Map<CowDay, Grams> {
+  claim if succeeds { keeps_drops(result, drops) }
+  claim succeeds
+    == (drops.all_distinct(drop => drop.day) and drops.all(drop => totals.has(drop.day)))
 
   var warnings = Map<CowDay, Grams>()
-  for drop in OldReport.flag_drops(totals.map((day, grams) => Total { day, grams })) {
+  for index, drop in drops {
+    invariant keeps_drops(warnings, drops[..index])
+    invariant drops[..index].all_distinct(each => each.day)
+
     if not totals.has(drop.day) { fail StrayWarning { day: drop.day } }
+    if warnings.has(drop.day) { fail RepeatedWarning { day: drop.day } }
     warnings[drop.day] = drop.usual_grams
   }
 
+  warnings
+}
+
+pub fn judge(take totals: Totals) -> Verdict {
+  claim if succeeds { identical(result.totals, old totals) }
+
+  // The old function is asked once, about all of the totals, and its whole answer is kept.
+  claim OldReport.flag_drops.calls.size <= 1
+  claim before OldReport.flag_drops(listed) { lists_totals(listed, old totals) }
+  claim if succeeds {
+    any OldReport.flag_drops(_) returned drops { keeps_drops(result.warnings, drops) }
+  }
+
+  drops = OldReport.flag_drops(totals.map((day, grams) => Total { day, grams }))
+  warnings = warnings_of(drops, totals)
   Verdict { totals, warnings }
 }

@@ -19,3 +19,11 @@ test "a warning about a day that wasn't given is refused" {
   OldReport.flag_drops.answer_next([Drop { day: bella_on(2), usual_grams: 100 }])
   expect judge(Map.of_pairs([(bella_on(1), 90)])) fails StrayWarning { day: bella_on(2) }
 }
+
+test "a second warning about a day is refused, and doesn't replace the first" {
+  OldReport.flag_drops.answer_next([
+    Drop { day: bella_on(1), usual_grams: 200 },
+    Drop { day: bella_on(1), usual_grams: 300 },
+  ])
+  expect judge(Map.of_pairs([(bella_on(1), 90)])) fails RepeatedWarning { day: bella_on(1) }
+}
