@@ -1,6 +1,7 @@
 // These tests run the real main on a simulated machine.
 import glue
 import server/scenarios { CommandResult, run_command, start_command }
+import ./examples { complete }
 import ./old_report { OldReport }
 
 const header = "cow,ended_at,grams,outcome\n"
@@ -98,6 +99,15 @@ test "a failure in Python is reported, and isn't taken for a healthy herd" {
   expect compare([], [], Zone.new_utc()) fails Failure {
     exit_code: 4,
     message: "the old module failed: broken",
+  }
+}
+
+test "midnight totals that lose a cow's milk are reported" {
+  OldReport.daily_totals.answer_next([])
+  log = [complete(5, 900)]
+  expect compare(log, yields.of_herd(log, Zone.new_utc()), Zone.new_utc()) fails Failure {
+    exit_code: 4,
+    message: "the old module failed: its totals for cow Bella don't add up to the milk collected",
   }
 }
 

@@ -3,7 +3,7 @@ import glue
 import time
 import zone { Zone }
 import ./intervals { Grams }
-import ./visits { Visit }
+import ./visits { Visit, collected, visits_of }
 
 // A visit as the old module knows it: by the barn's clock, and with no outcome.
 pub data OldVisit { cow: Text, date: time.Date, time: time.TimeOfDay, grams: u32 }
@@ -40,13 +40,66 @@ RepeatedWarning is Shown {
   fn text(self) -> Text { "it flagged cow {@day.cow} twice on {@day.date}" }
 }
 
+pub data WrongTotals { cow: Text }
+
+WrongTotals is Shown {
+  fn text(self) -> Text {
+    "its totals for cow {@cow} don't add up to the milk collected"
+  }
+}
+
+spec fn totaled_for(entries: [MapEntry<CowDay, Grams>], cow: Str) -> Int {
+  entries.sum(entry => if entry.key.cow == cow { Int(entry.value) } else { 0 })
+}
+
+// Whether each cow's totals add up to the milk collected from her.
+pub spec fn adds_up(totals: Totals, log: [Visit]) -> Bool {
+  every cow: Text {
+    totaled_for(totals.entry_list(), cow) == collected(visits_of(log, cow))
+  }
+}
+
+fn check_adds_up(totals: Totals, log: [Visit]) {
+  claim succeeds == adds_up(totals, log)
+
+  // Python may answer with any amounts, and their sum needn't fit in an Int.
+  var missing = Map<Text, i128>()
+  for index, visit in log {
+    invariant every cow: Text {
+      (missing.get(cow) else 0) == collected(visits_of(log[..index], cow))
+    }
+
+    missing.get_or_insert(visit.cow, 0) += visit.grams
+  }
+
+  spec var done = 0
+  for day, grams in totals {
+    invariant done + _rest.size() == totals.size
+    invariant every cow: Text {
+      (missing.get(cow) else 0)
+        == collected(visits_of(log, cow)) - totaled_for(totals.entry_list()[..done], cow)
+    }
+
+    missing.get_or_insert(day.cow, 0) -= grams
+    spec done += 1
+  }
+
+  for cow, grams in missing {
+    if grams != 0 { fail WrongTotals { cow } }
+  }
+}
+
 pub fn midnight_totals(log: [Visit], barn_zone: Zone) -> Totals {
+  claim if succeeds { adds_up(result, log) }
+
   old_visits = log.map(visit => {
     local = barn_zone.to_local(visit.ended_at)
     OldVisit { cow: visit.cow, date: local.date, time: local.time, grams: visit.grams }
   })
 
-  Map.of(OldReport.daily_totals(old_visits), total => (total.day, total.grams))
+  totals = Map.of(OldReport.daily_totals(old_visits), total => (total.day, total.grams))
+  check_adds_up(totals, log)
+  totals
 }
 
 // Whether `listed` has each of the totals once, and nothing else.

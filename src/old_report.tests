@@ -9,6 +9,57 @@ test "the old totals count every visit whole, on its date in the barn" {
     == Map.of_pairs([(bella_on(1), 950), (bella_on(2), 700)])
 }
 
+// Has Python answer with these totals for a log in which Bella gave 1,600 g and Clover 500 g.
+fn totals_answered(answer: [(Text, time.Day, Grams)]) -> Totals {
+  OldReport.daily_totals.answer_next(answer.map(((cow, day, grams)) => Total {
+    day: CowDay { cow, date: january(day) },
+    grams,
+  }))
+
+  log = [complete(5, 900), complete(30, 700), Visit { ..complete(6, 500), cow: "Clover" }]
+  midnight_totals(log, Zone.new_utc())
+}
+
+test "midnight totals that lose or invent milk are refused" {
+  grams = each(0, 699, 701, Int.max_value())
+  expect totals_answered([
+    ("Bella", 1, 900),
+    ("Bella", 2, grams),
+    ("Clover", 1, 500),
+  ]) fails WrongTotals { cow: "Bella" }
+}
+
+test "midnight totals have to add up for each cow, and not just for the herd" {
+  expect totals_answered([("Bella", 1, 500), ("Clover", 1, 1600)]) fails WrongTotals {
+    cow: "Bella",
+  }
+
+  expect totals_answered([("Bella", 1, 1600)]) fails WrongTotals { cow: "Clover" }
+  expect totals_answered([
+    ("Bella", 1, 1600),
+    ("Clover", 1, 500),
+    ("Daisy", 1, 1),
+  ]) fails WrongTotals { cow: "Daisy" }
+}
+
+test "milk isn't lost to two midnight totals for one day" {
+  expect totals_answered([
+    ("Bella", 1, 900),
+    ("Bella", 1, 700),
+    ("Clover", 1, 500),
+  ]) fails WrongTotals { cow: "Bella" }
+}
+
+test "midnight totals that only add up if they overflow are refused" {
+  most = Int.max_value()
+  expect totals_answered([
+    ("Bella", 1, most),
+    ("Bella", 2, most),
+    ("Bella", 3, 1602),
+    ("Clover", 1, 500),
+  ]) fails WrongTotals { cow: "Bella" }
+}
+
 test "a drop comes back with the cow's usual yield" {
   totals: Totals =
     Map.of_pairs([(bella_on(1), 90), (bella_on(2), 100), (bella_on(3), 110), (bella_on(4), 79)])
