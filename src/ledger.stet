@@ -16,12 +16,37 @@ pub table Kind        | description: Str {
 pub data Row { cow: Text, date: time.Date?, grams: Grams, kind: Kind }
 Row is csv.Csv
 
+// Whether the row gives one of the cow's days or remainders, with the right date, milk and kind.
+spec fn is_row_of(row: Row, cow: CowYield) -> Bool {
+  if row.cow != cow.name { return false }
+  match row.kind {
+    :full_day => is_day(row, cow, is_covered: true)
+    :partial_day => is_day(row, cow, is_covered: false)
+    :unassigned_no_start => is_remainder(row, cow.unassigned.no_start)
+    :unassigned_no_end => is_remainder(row, cow.unassigned.no_end)
+    :unassigned_long_gap => is_remainder(row, cow.unassigned.long_gap)
+  }
+}
+
+spec fn is_day(row: Row, cow: CowYield, is_covered: Bool) -> Bool {
+  row.date is some(date)
+    and cow.days.get(date) is some(each)
+    and row.grams == each.grams
+    and each.is_fully_covered() == is_covered
+}
+
+spec fn is_remainder(row: Row, grams: Int) -> Bool {
+  row.date is none and row.grams == grams and grams > 0
+}
+
 fn rows_of(cow: CowYield) -> List<Row> {
   claim result.sum(row => row.grams) == milk_of(cow)
+  claim every row: Row { result.has(row) == is_row_of(row, cow) }
+  claim result.all_distinct(row => row)
 
-  var cow_rows = cow.days.values().map(each => Row {
+  var cow_rows = cow.days.map((date, each) => Row {
     cow: cow.name,
-    date: each.day.date,
+    date,
     grams: each.grams,
     kind: if each.is_fully_covered() { :full_day } else { :partial_day },
   })
@@ -38,6 +63,13 @@ fn add_remainder(edit cow_rows: List<Row>, cow: Str, grams: Grams, kind: Kind) {
 
 pub fn rows(herd: [CowYield]) -> List<Row> {
   claim result.sum(row => row.grams) == herd.sum(cow => milk_of(cow))
+
+  // Each day and each remainder that isn't empty has one row, and there are no others.
+  claim every row: Row {
+    result.has(row) == any cow in herd { is_row_of(row, cow) }
+  }
+
+  claim if herd.all_distinct(cow => cow.name) { result.all_distinct(row => row) }
 
   var all_rows = List<Row>()
   for cow in herd { all_rows.append(rows_of(cow)) }
