@@ -1,4 +1,4 @@
-import ./examples { complete, interrupted, january }
+import ./examples { complete, interrupted, january, moment, zone_named }
 import ./old_report { Drop, OldReport, StrayWarning }
 
 // Bella makes 1,000 g an hour, and is milked at 6, 14 and 22 o'clock on 1 to 5 January. Hour 120 is
@@ -62,4 +62,66 @@ test "Python can't report a partial day as a drop" {
   OldReport.flag_drops.answer_next([])
   OldReport.flag_drops.answer_next([Drop { day: last_day, usual_grams: 24000 }])
   expect compare_after_steady_start([]) fails StrayWarning { day: last_day }
+}
+
+type MinutesLater = Int where 1 <= it <= 1800
+data Step { minutes_later: MinutesLater, is_complete: Bool }
+
+// Each of these is a few days before something odd happens to the zone's clocks.
+const odd_weeks: List<(Text, Text)> = [
+  ("Europe/Amsterdam", "2026-03-24T12:00:00Z"),  // a 23-hour day
+  ("Europe/Amsterdam", "2026-10-20T12:00:00Z"),  // a 25-hour day
+  ("America/Havana", "2026-03-03T12:00:00Z"),    // a midnight that's skipped
+  ("America/St_Johns", "2006-10-24T12:00:00Z"),  // an hour that's repeated across midnight
+  ("Pacific/Apia", "2011-12-25T12:00:00Z"),      // a date that's skipped
+]
+
+// She makes 20 g a minute, and an interrupted attempt gets a third of what she holds.
+fn steady_cow(start: Moment, steps: [Step]) -> List<Visit> {
+  var log = List<Visit>(), now = start, held = 0
+  for step in steps {
+    now += 1m * step.minutes_later
+    held += 20 * step.minutes_later
+    visit = if step.is_complete { complete(0, u32(held)) } else { interrupted(0, u32(held / 3)) }
+    held -= visit.grams
+    log.push(Visit { ..visit, ended_at: now })
+  }
+
+  log
+}
+
+test "a steady cow is never flagged, however she visits" (steps: List<Step>, limit: MinutesLater?) {
+  // Four regular days give her a usual yield, and two more take the log past the odd day.
+  regular = Step { minutes_later: 480, is_complete: true }
+  all_steps = List.filled(12, regular) + steps + List.filled(6, regular)
+  for (name, start) in odd_weeks {
+    barn_zone = zone_named(name)
+    log = steady_cow(moment(start), all_steps)
+    herd = yields.of_herd(log, barn_zone, limit.map(minutes => 8h + 1m * minutes))
+    spread = Comparison.of(log, herd, barn_zone).spread
+    expect spread.totals.size >= 3 and spread.warnings.is_empty()
+
+    for day, grams in spread.totals {
+      next = day.date.plus_days(1) else panic("the log is short")
+      expect grams == 20 * ((barn_zone.start_of_day(next) - barn_zone.start_of_day(day.date)) / 1m)
+    }
+  }
+}
+
+type HoursLater = Int where 1 <= it <= 16
+type Rhythm = List<HoursLater> where it.size > 0
+
+// She makes 1,000 g an hour, but only half of that on 7 January, from hour 144 to hour 168.
+fn made_by_sick_cow(hours: Int) -> Int { 1000 * hours - 500 * (hours.clamp(144, 168) - 144) }
+
+test "a day of half her yield is flagged, if she's milked every 16 hours or less" (rhythm: Rhythm) {
+  var log = List<Visit>(), now = 0
+  while now < 168 {
+    next = now + rhythm[log.size % rhythm.size]
+    log.push(complete(next, u32(made_by_sick_cow(next) - made_by_sick_cow(now))))
+    now = next
+  }
+
+  spread = Comparison.of(log, yields.of_herd(log, Zone.new_utc()), Zone.new_utc()).spread
+  expect in_january(spread.warnings.keys()) == [7]
 }
