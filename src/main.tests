@@ -94,6 +94,29 @@ test "the first and last times that are allowed work in the furthest zones" with
   })
 }
 
+test "the last days, which the proofs leave out, get their own milk" with scenarios {
+  log = """
+    cow,ended_at,grams,outcome
+    Bella,9998-12-30T20:00:00+14:00,9000,complete
+    Bella,9998-12-31T12:00:00+14:00,16000,complete
+    Bella,9999-01-01T03:00:00+14:00,15000,complete
+    """
+
+  expected = """
+    cow,date,grams,kind
+    Bella,9998-12-30,4000,partial_day
+    Bella,9998-12-31,24000,full_day
+    Bella,9999-01-01,3000,partial_day
+    Bella,,9000,unassigned_no_start
+
+    """
+
+  with_tool(() => {
+    expect run_command("totals - --zone Etc/GMT-14", input: log)
+      == CommandResult { stdout: expected }
+  })
+}
+
 test "a failure in Python is reported, and isn't taken for a healthy herd" {
   OldReport.flag_drops.answer_next(glue.LibraryError { message: "broken" })
   expect compare([], [], Zone.new_utc()) fails Failure {

@@ -30,6 +30,11 @@ END
 expect_exit 0 "$PROGRAM" totals log.csv --zone UTC
 expect_text out Bella,2027-01-01,6000,partial_day
 
+if [ -w /dev/full ]; then
+  expect_exit 3 sh -c '"$PROGRAM" totals log.csv --zone UTC > /dev/full'
+  expect_text err 'the output is incomplete'
+fi
+
 expect_exit 2 "$PROGRAM" totals missing --zone UTC
 expect_text err 'no such file or folder'
 
