@@ -2,6 +2,7 @@
 import time
 import zone { Zone }
 
+// No visit comes near the year 0, about whose midnights the zone library promises nothing.
 pub data Day { date: time.Date, start: Moment, end: Moment } where start < end and date.year > 0
 
 // Whether `day` runs from the start of its date to the start of the next.
@@ -14,11 +15,6 @@ pub spec fn is_barn_day(day: Day, barn_zone: Zone) -> Bool {
 // days not overlapping stop at 30 December 9998.
 pub spec fn is_known_day(day: Day, barn_zone: Zone) -> Bool {
   is_barn_day(day, barn_zone) and day.date.plus_days(1) is some(next) and next.year < 9999
-}
-
-proof fn days_are_in_order(earlier: Day, later: Day, barn_zone: Zone) {
-  require is_barn_day(earlier, barn_zone), is_known_day(later, barn_zone), earlier.date < later.date
-  claim earlier.end <= later.start
 }
 
 // Returns the day that `moment` falls in. Each day ends just where the next one starts.
@@ -45,14 +41,7 @@ pub fn day_at(barn_zone: Zone, moment: Moment) -> Day {
     next = date.plus_days(1) else panic("no visit is that close to the year 10000")
     end = barn_zone.start_of_day(next)
     if moment < end {
-      day = Day { date, start: barn_zone.start_of_day(date), end }
-      prove every other: Day {
-        if is_known_day(other, barn_zone) and date < other.date { end <= other.start }
-      } by {
-        days_are_in_order(day, other, barn_zone)
-      }
-
-      return day
+      return Day { date, start: barn_zone.start_of_day(date), end }
     }
 
     date = next

@@ -73,22 +73,6 @@ proof fn collected_up_to(visits: [Visit], start: Moment, last: Int) {
     == collected_after(visits[..last + 1], start)
 }
 
-// How one more visit changes the remainders.
-proof fn remainders_after(visits: [Visit], index: Int) {
-  require 0 <= index < visits.size
-
-  spec earlier = visits[..index]
-  spec pooled = milk_with_no_end(earlier) + visits[index].grams
-  spec is_complete = visits[index].outcome == :complete
-  claim milk_with_no_end(visits[..index + 1]) == if is_complete { 0 } else { pooled }
-  claim milk_with_no_start(visits[..index + 1])
-    == if is_complete and every each in earlier { each.outcome == :interrupted } {
-      pooled
-    } else {
-      milk_with_no_start(earlier)
-    }
-}
-
 pub fn Production.of(history: History) -> Production {
   // No milk is lost or counted twice.
   claim result.intervals.sum(interval => interval.grams) + result.unassigned.total()
@@ -142,7 +126,6 @@ pub fn Production.of(history: History) -> Production {
     invariant unassigned.no_start == milk_with_no_start(history.visits[..index])
     invariant pooled == milk_with_no_end(history.visits[..index])
 
-    proof remainders_after(history.visits, index)
     pooled += visit.grams
     if visit.outcome == :interrupted { continue }
 

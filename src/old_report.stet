@@ -53,7 +53,7 @@ spec fn totaled_for(entries: [MapEntry<CowDay, Grams>], cow: Str) -> Int {
 }
 
 // Whether each cow's totals add up to the milk collected from her.
-pub spec fn adds_up(totals: Totals, log: [Visit]) -> Bool {
+spec fn adds_up(totals: Totals, log: [Visit]) -> Bool {
   every cow: Text {
     totaled_for(totals.entry_list(), cow) == collected(visits_of(log, cow))
   }
@@ -127,7 +127,6 @@ fn warnings_of(drops: [Drop], totals: Totals) -> Map<CowDay, Grams> {
   var warnings = Map<CowDay, Grams>()
   for index, drop in drops {
     invariant keeps_drops(warnings, drops[..index])
-    invariant drops[..index].all_distinct(each => each.day)
 
     if not totals.has(drop.day) { fail StrayWarning { day: drop.day } }
     if warnings.has(drop.day) { fail RepeatedWarning { day: drop.day } }

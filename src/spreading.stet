@@ -106,10 +106,7 @@ pub fn split_by_day(interval: Interval, barn_zone: Zone) -> List<Piece> {
     invariant pieces.sum(piece => piece.grams) == made_by(interval, start)
     invariant every piece in pieces { interval.start <= piece.start and piece.end <= interval.end }
     invariant every piece in pieces { is_fair_share(piece, interval) }
-    invariant every piece in pieces { is_in_one_day(piece, barn_zone) }
-    invariant are_end_to_end(pieces, interval)
     invariant end_of_first(pieces.size, pieces, interval) == start
-    invariant interval.start <= start <= interval.end
     invariant every day: Day {
       if is_known_day(day, barn_zone) {
         milk_dated(pieces, day.date)

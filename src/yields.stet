@@ -91,6 +91,7 @@ proof fn covered_day_has_no_hole(intervals: [Interval], index: Int, day: Day) {
   spec start = if index > 0 { max(intervals[index - 1].end, day.start) } else { day.start }
   claim day.end <= start or (index < intervals.size and intervals[index].start <= start)
 
+  // Some interval holds this moment, and all of those before `index` have ended by then.
   if start < day.end { prove is_recorded(intervals, start) }
 }
 
