@@ -12,10 +12,12 @@
 1. Every gram collected belongs to exactly one day or to a reported unassigned remainder.
 2. An interrupted milking never starts a new production interval. Its milk counts with the cow's
    next complete milking.
-3. A day that isn't fully covered by recorded intervals is never reported as a drop.
+3. A day that isn't fully covered by recorded intervals is never reported as a drop. Every day that
+   is fully covered is given to the old function.
 4. A milking's milk goes to the days that produced it, in proportion to their share of its hours.
 5. Both sets of totals are judged by the same old function, and every warning that it gives for one
    set and not for the other is listed.
+6. A cow's totals come from her own visits, all of them. That goes for the midnight totals too.
 
 ## Other rules
 - A day is fully covered if intervals span it from midnight to midnight. It may be 23 or 25 hours

@@ -55,29 +55,53 @@ beside each total that was flagged.
   aren't covered. **Use it if the log spans a dry period or an outage,** which otherwise looks like a
   drop.
 - The exit code is 0 with or without warnings, 1 for a bad log, 2 for a wrong command line or a file
-  that can't be read, 3 if output was lost, and 4 if the old module failed.
+  that can't be read, 3 if output was lost, and 4 if the old module failed or its answer was refused.
 
 ## How sure it is
 **Proved**
+- Each cow in the log has one history, with all of her visits and no others. Once its rows are read,
+  a log is only refused as bad if a cow has two visits that end at once.
 - The grams on days and in remainders add up to exactly the grams collected, for each cow and for
-  the herd.
+  the herd. Each remainder has just the milk that its reason describes.
 - An interval runs from one complete milking to the very next, never from an interrupted one, and
-  holds exactly the milk collected after its start and up to its end.
-- Each piece that an interval is cut into gets its share of the milk by time, to within a gram.
-- Every moment of a day that counts as fully covered lies in a recorded interval, and the cow has a
-  complete milking on each side of that day.
+  holds exactly the milk collected after its start and up to its end. None is left out, unless it's
+  longer than `--max-gap`.
+- A day's total is the sum of its shares of the cow's intervals. Each share goes by how much of the
+  interval lies between that day's two midnights, to within a gram.
+- A day counts as fully covered if, and only if, every moment of it lies in a recorded interval.
+  Without `--max-gap`, those are just the days with a complete milking on each side.
+- The spread totals that are judged are those of every fully covered day, and of no other.
+- Both sets of totals go whole to the same Python function. Every warning that it answers with is
+  kept, with its usual yield, and none is added.
 - A warning is sorted into appear, vanish or stay by just which sets of totals gave it.
+- `totals` has one row for each day and for each remainder that isn't empty, with the right cow,
+  date, grams and kind, and no other rows.
+
+**Where the proofs stop**
+- They start at the visits that were read, and end at the rows and warnings, before those become
+  text. They don't rule out a panic, or a run that never ends.
+- They take Stet's zone library's word for when a date starts. It promises nothing in the year 9999,
+  so from 31 December 9998 on, a day's total and that no covered day is missed are only tested.
+- They don't see into Python, or into the glue in src/old_report.py.
 
 **Checked on every run**
-- Spread totals give no drop for a day that isn't fully covered. Python is only given fully covered
-  days, and the run fails if it flags any other.
+- Spread totals give no drop for a day that isn't fully covered. `compare` fails if Python flags a
+  day that it wasn't given, or flags one day twice.
+- The old module's midnight totals add up to the milk collected from each cow, or `compare` fails.
 - Each piece of an interval lies within one day.
 
+The checks on Python's answers are proved to refuse just what's described here.
+
 **Only tested**
-- Reading the log, which logs are refused, and filing each visit under its own cow.
-- Finding midnights, including when the clocks change.
-- Adding each piece to the right day, and that no fully covered day is missed. Both are compared with
-  plain models, on generated visits and on a year of a 120-cow herd.
-- The Python module and its glue, the labels and text of both outputs, and the report's summaries.
+- Reading the log and the command line, which rows are refused, that each command gets the log, zone
+  and `--max-gap` that were given, and the exit codes.
+- That the zones' data gives the right midnights, including when the clocks change.
+- The Python module and its glue: which date a visit's milk goes to, which days are flagged, and the
+  usual yields.
+- On generated visits, that spread totals never flag a steady cow, and do flag a day of half her
+  yield if she's milked every 16 hours or less.
+- That `totals` has no row for a day that no interval reaches.
+- The order, labels and text of both outputs, the lists of flagged cows and the account of the milk.
+  Every line of both is compared with a plain model, on a year of 120 cows and 200 short stays.
 
 Once, by hand, 2.8 million visits took 3 s for `totals`, and 48 s and about 1 GB for `compare`.
