@@ -143,6 +143,16 @@ test "a spreadsheet can't run a cow's name" with scenarios {
   })
 }
 
+test "a cow's name can't clear the screen" with scenarios {
+  log = header + "Bella\u{1b}[2J,2027-01-01T00:00:00Z,5,complete"
+  with_tool(() => {
+    for command in ["totals", "compare"] {
+      expect run_command("{command} - --zone UTC", input: log)
+        == refusal(1, "cow: can't contain a control character or a direction mark, on line 2")
+    }
+  })
+}
+
 test "a log that can't be trusted is refused, and nothing is printed" with scenarios {
   row = "Bella,2027-01-01T00:00:00Z,5,complete\n"
   with_tool(() => {

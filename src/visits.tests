@@ -40,6 +40,17 @@ test "a bad row is refused, with its line and column" {
   }
 }
 
+test "two stray quotes can't turn a visit into part of a name" {
+  log = """
+    cow,ended_at,grams,outcome
+    "Bella,2027-01-01T05:00:00Z,9000,complete
+    Bella",2027-01-01T13:00:00Z,8000,complete
+    """
+
+  expect problem_with(log)
+    == "cow: can't contain a control character or a direction mark, on line 2"
+}
+
 test "an empty file isn't taken for a log with no visits" {
   expect problem_with("") == "cow: there's no column with this name, on line 1"
   expect by_cow(parse(header)).is_empty()
