@@ -12,6 +12,8 @@ pub type VisitTime = Moment where 1 < time.date(it).year < 9999, "must be in the
 pub data Visit { cow: CowName, ended_at: VisitTime, grams: u32, outcome: Outcome }
 Visit is csv.Csv
 
+fn is_printable(name: Str) -> Bool { not name.chars.any(char => char.is_unsafe_to_print()) }
+
 // One cow's visits, from the earliest to the latest.
 pub type History { pub readonly cow: Text, pub readonly visits: List<Visit> }
   claim is_in_order(@visits)
@@ -51,6 +53,10 @@ RepeatedVisit is Shown {
 }
 
 pub fn parse(log: Str) -> List<Visit> {
+  claim if succeeds {
+    every visit in result { is_printable(visit.cow) }
+  }
+
   csv.decode<Visit>(log, ',', csv.RecordOptions { trim_cells: true })
 }
 
