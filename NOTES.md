@@ -35,4 +35,6 @@
 - Grams are whole numbers from 0 to 4,294,967,295, and times are in the years 2 to 9998.
 - Other columns are ignored, and spaces around a cell are dropped. Cows' names are otherwise compared
   exactly, and sorted as text.
+- A row is bad if the cow's name has a control character, a line break or a mark that sets the
+  direction of text.
 - In `totals`, a name that a spreadsheet would run as a formula gets a `'` before it.

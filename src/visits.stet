@@ -2,7 +2,13 @@
 import csv
 import time
 
-pub type CowName = Text where not it.is_empty(), "can't be blank"
+// Names are printed as they are. Replacing what's unsafe in them could give two cows one name.
+pub type CowName = Text
+  where not it.is_empty(), "can't be blank",
+    is_printable(it), "can't contain a control character or a direction mark"
+
+fn is_printable(name: Str) -> Bool { not name.chars.any(char => char.is_unsafe_to_print()) }
+
 pub type Outcome = complete | interrupted
 
 // Python's dates run from year 1 to year 9999. This leaves room for any time zone, and for the
@@ -11,8 +17,6 @@ pub type VisitTime = Moment where 1 < time.date(it).year < 9999, "must be in the
 
 pub data Visit { cow: CowName, ended_at: VisitTime, grams: u32, outcome: Outcome }
 Visit is csv.Csv
-
-fn is_printable(name: Str) -> Bool { not name.chars.any(char => char.is_unsafe_to_print()) }
 
 // One cow's visits, from the earliest to the latest.
 pub type History { pub readonly cow: Text, pub readonly visits: List<Visit> }
@@ -53,10 +57,6 @@ RepeatedVisit is Shown {
 }
 
 pub fn parse(log: Str) -> List<Visit> {
-  claim if succeeds {
-    every visit in result { is_printable(visit.cow) }
-  }
-
   csv.decode<Visit>(log, ',', csv.RecordOptions { trim_cells: true })
 }
 

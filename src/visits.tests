@@ -40,6 +40,11 @@ test "a bad row is refused, with its line and column" {
   }
 }
 
+test "a name in any script is kept as it's written" {
+  name = each("Zoë 12", "007", "花子", "פרה", "گل\u{200c}نار", "Rosie ❤️")
+  expect parse(header + "{name},2027-01-01T05:00:00Z,4,complete")[0].cow == name
+}
+
 test "two stray quotes can't turn a visit into part of a name" {
   log = """
     cow,ended_at,grams,outcome
