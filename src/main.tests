@@ -54,6 +54,15 @@ test "compare reports on the sample herd" with scenarios {
   })
 }
 
+test "a no-break space after a name doesn't hide the cow's drop" with scenarios {
+  log = sample_log.replace("Clover,2027-01-04T05", "Clover\u{a0},2027-01-04T05")
+  expect log.size > sample_log.size
+  with_tool(() => {
+    expect run_command("compare - --zone Europe/Amsterdam", input: log)
+      == CommandResult { stdout: sample_report.utf8_lossy() }
+  })
+}
+
 test "with --max-gap, a dry period is no drop" with scenarios {
   var log: Text = header
   for day in 1..=5 { log.add("Bella,2027-01-0{day}T00:00:00Z,20000,complete\n") }
