@@ -40,9 +40,25 @@ test "a bad row is refused, with its line and column" {
   }
 }
 
+fn log_naming(cow: Str) -> Text { header + "{cow},2027-01-01T05:00:00Z,4,complete" }
+
 test "a name in any script is kept as it's written" {
-  name = each("Zoë 12", "007", "花子", "פרה", "گل\u{200c}نار", "Rosie ❤️")
-  expect parse(header + "{name},2027-01-01T05:00:00Z,4,complete")[0].cow == name
+  name = each("Zoë 12", "007", "花子", "פרה", "گل\u{200c}نار", "മലര്\u{200d}", "Rosie ❤️")
+  expect parse(log_naming(name))[0].cow == name
+}
+
+test "every kind of space is dropped around a name, kept inside one, and no name by itself" {
+  spaces = List
+    .filled_by(0x10000, code => Char.of(u32(code)))
+    .filter_map(char => char)
+    .filter(char => "{char}".is_blank() and not char.is_unsafe_to_print())
+    .filter(char => char is not '\u{200c}' | '\u{200d}')  // Some scripts spell with these joiners.
+  expect spaces.has('\u{a0}')
+
+  for space in spaces {
+    expect parse(log_naming("{space} Old{space}Bess {space}"))[0].cow == "Old{space}Bess"
+    expect problem_with(log_naming("{space} {space}")) == "cow: can't be blank, on line 2"
+  }
 }
 
 test "two stray quotes can't turn a visit into part of a name" {
