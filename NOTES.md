@@ -33,8 +33,9 @@
 - `totals` has no row for an empty remainder, or for a day that no interval reaches.
 - One bad row refuses the whole log, and so do two visits by one cow that end at the same instant.
 - Grams are whole numbers from 0 to 4,294,967,295, and times are in the years 2 to 9998.
-- Other columns are ignored, and spaces around a cell are dropped. Cows' names are otherwise compared
-  exactly, and sorted as text.
+- Other columns are ignored, and plain spaces and tabs around a cell are dropped.
+- Around a cow's name, no-break, zero-width and other spaces are dropped too. Names are otherwise
+  compared exactly, and sorted as text.
 - A row is bad if the cow's name has a control character, a line break or a mark that sets the
   direction of text.
 - In `totals`, a name that a spreadsheet would run as a formula gets a `'` before it.

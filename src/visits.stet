@@ -1,10 +1,11 @@
 // Reads the robot's log, and sorts its visits into a history for each cow.
 import csv
 import time
+import unicode
 
 // Names are printed as they are. Replacing what's unsafe in them could give two cows one name.
 pub type CowName = Text
-  where not it.is_empty(), "can't be blank",
+  where not it.is_blank(), "can't be blank",
     is_printable(it), "can't contain a control character or a direction mark"
 
 fn is_printable(name: Str) -> Bool { not name.chars.any(char => char.is_unsafe_to_print()) }
@@ -56,8 +57,18 @@ RepeatedVisit is Shown {
   }
 }
 
+// Char.is_space leaves out the spaces that have no width.
+fn is_any_space(char: Char) -> Bool {
+  char.is_space() or char is '\u{200b}' | '\u{2060}' | '\u{feff}'
+}
+
 pub fn parse(log: Str) -> List<Visit> {
-  csv.decode<Visit>(log, ',', csv.RecordOptions { trim_cells: true })
+  var visits = csv.decode<Visit>(log, ',', csv.RecordOptions { trim_cells: true })
+
+  // trim_cells only knows ASCII, and any other space that's left on a name would make a second cow.
+  for edit visit in visits { visit.cow = unicode.trim_where(visit.cow, is_any_space) }
+
+  visits
 }
 
 pub fn History.of(cow: Str, take visits: List<Visit>) -> History {
