@@ -1,8 +1,9 @@
 // These tests run the real main on a simulated machine.
 import glue
+import sim
 import server/scenarios { CommandResult, run_command, start_command }
 import ./examples { complete }
-import ./old_report { OldReport }
+import ./old_report { Drop, OldReport, OldVisit, Total }
 
 const header = "cow,ended_at,grams,outcome\n"
 
@@ -131,6 +132,22 @@ test "a failure in Python is reported, and isn't taken for a healthy herd" {
   expect compare([], [], Zone.new_utc()) fails Failure {
     exit_code: 4,
     message: "the old module failed: broken",
+  }
+}
+
+// A call into Python panics like this if Python's process ends.
+type CrashingReport {}
+
+CrashingReport is OldReport {
+  fn daily_totals(self, _log: [OldVisit]) -> List<Total> { [] }
+  fn flag_drops(self, _totals: [Total]) -> List<Drop> { panic("Python's process ended") }
+}
+
+test "a crash in Python is the old module's failure" with OldReport = CrashingReport {} {
+  sim.allow_panics(1)
+  expect compare([], [], Zone.new_utc()) fails Failure {
+    exit_code: 4,
+    message: "the old module failed: it crashed, or gave an answer that can't be read",
   }
 }
 
