@@ -1,0 +1,32 @@
+#!/bin/sh
+# Breaks each of the old module's functions in each way, in a copy of the built program.
+set -eu
+
+cp "$PROGRAM" main
+cp -RL "$PROGRAM.foreign" main.foreign
+chmod -R u+w main.foreign
+shipped=$(echo main.foreign/src.old_report.*/project)
+rm -rf "$shipped/__pycache__"
+project=$(dirname "$0")/..
+
+# Adds a line to the module, and checks that compare blames the module and prints no report.
+expect_failure() {
+  { cat "$project/barn/milk_report.py"; echo "import os, sys"; echo "$1"; } > "$shipped/milk_report.py"
+  code=0
+  ./main compare "$project/sample/visits.csv" --zone Europe/Amsterdam > out 2> err || code=$?
+  if [ "$code" != 4 ] || [ -s out ] || ! grep -q '^daily-milk: the old module failed: ' err; then
+    echo "$1: expected exit code 4 and no report, but got $code: $(cat out err)"
+    exit 1
+  fi
+}
+
+for function in daily_totals flag_drops; do
+  for ending in '1 / 0' 'None' 'sys.exit(0)' 'os._exit(0)'; do
+    expect_failure "$function = lambda _: $ending"
+  done
+done
+
+for grams in -1 0.5 '2**63' None; do
+  expect_failure "daily_totals = lambda visits: {cow: {at.date(): $grams} for cow, at, _ in visits}"
+  expect_failure "flag_drops = lambda totals: [Drop('Bella', min(totals['Bella']), 0, $grams)]"
+done
