@@ -1,5 +1,6 @@
 // Calls the barn's older module, barn/milk_report.py. old_report.py answers the port.
 import glue
+import tasks
 import time
 import zone { Zone }
 import ./intervals { Grams }
@@ -46,6 +47,14 @@ WrongTotals is Shown {
   fn text(self) -> Text {
     "its totals for cow {@cow} don't add up to the milk collected"
   }
+}
+
+// A call into Python panics if its process ends, or if its answer doesn't fit the port's types. So
+// each call is isolated, and fails with this instead. The runtime has already printed the details.
+pub data NoAnswer {}
+
+NoAnswer is Shown {
+  fn text(self) -> Text { "it crashed, or gave an answer that can't be read" }
 }
 
 spec fn totaled_for(entries: [MapEntry<CowDay, Grams>], cow: Str) -> Int {
@@ -97,7 +106,11 @@ pub fn midnight_totals(log: [Visit], barn_zone: Zone) -> Totals {
     OldVisit { cow: visit.cow, date: local.date, time: local.time, grams: visit.grams }
   })
 
-  totals = Map.of(OldReport.daily_totals(old_visits), total => (total.day, total.grams))
+  answer = tasks.isolated(() => OldReport.daily_totals(old_visits)) catch tasks.StopReport(_) {
+    fail NoAnswer {}
+  }
+
+  totals = Map.of(answer, total => (total.day, total.grams))
   check_adds_up(totals, log)
   totals
 }
@@ -146,7 +159,11 @@ pub fn judge(take totals: Totals) -> Verdict {
     any OldReport.flag_drops(_) returned drops { keeps_drops(result.warnings, drops) }
   }
 
-  drops = OldReport.flag_drops(totals.map((day, grams) => Total { day, grams }))
+  given = totals.map((day, grams) => Total { day, grams })
+  drops = tasks.isolated(() => OldReport.flag_drops(given)) catch tasks.StopReport(_) {
+    fail NoAnswer {}
+  }
+
   warnings = warnings_of(drops, totals)
   Verdict { totals, warnings }
 }
