@@ -98,8 +98,32 @@ fn check_adds_up(totals: Totals, log: [Visit]) {
   }
 }
 
+// Whether `listed` has each visit of the log, at its time by the barn's clock, and nothing else.
+spec fn lists_visits(listed: [OldVisit], log: [Visit], barn_zone: Zone) -> Bool {
+  listed.size == log.size and every index, visit in log {
+    (each, local) = (listed[index], barn_zone.to_local(visit.ended_at))
+    each.cow == visit.cow
+      and each.grams == visit.grams
+      and each.date == local.date
+      and each.time == local.time
+  }
+}
+
+// Whether each of the totals is one that Python answered with.
+spec fn come_from(totals: Totals, answer: [Total]) -> Bool {
+  every day, grams in totals {
+    any total in answer { total.day == day and total.grams == grams }
+  }
+}
+
 pub fn midnight_totals(log: [Visit], barn_zone: Zone) -> Totals {
   claim if succeeds { adds_up(result, log) }
+
+  // The totals are the old function's own, for the whole log.
+  claim before OldReport.daily_totals(listed) { lists_visits(listed, log, barn_zone) }
+  claim if succeeds {
+    any OldReport.daily_totals(_) returned answered { come_from(result, answered) }
+  }
 
   old_visits = log.map(visit => {
     local = barn_zone.to_local(visit.ended_at)
