@@ -57,6 +57,29 @@ fn compare(log: [Visit], herd: [CowYield], barn_zone: Zone) -> Text {
 }
 
 fn run(options: Options) {
+  // The herd's yields come from the log that was read, with the zone and the limit that were given.
+  claim before yields.of_herd(given, in_zone, max_gap) {
+    max_gap == options.max_gap
+      and (any read_log(_) returned whole_log { given == whole_log })
+      and any tzdata.load(name) returned loaded {
+        name == options.zone and loaded is some(named) and identical(in_zone, named)
+      }
+  }
+
+  // Both sides of a comparison are of that log, in that zone.
+  claim before Comparison.of(compared, compared_herd, compared_zone) {
+    any yields.of_herd(given, in_zone, _) returned whole_herd {
+      compared == given
+        and identical(compared_zone, in_zone)
+        and identical(compared_herd, whole_herd)
+    }
+  }
+
+  // The account of the milk is for all of that herd.
+  claim before ledger.rows(listed) {
+    any yields.of_herd(_, _, _) returned whole_herd { identical(listed, whole_herd) }
+  }
+
   barn_zone = tzdata.load(options.zone) else fail Failure {
     exit_code: cannot_start,
     message: "there's no time zone named {options.zone}",
