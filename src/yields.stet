@@ -37,6 +37,17 @@ spec fn covers(intervals: [Interval], start: Moment, end: Moment) -> Bool {
   }
 }
 
+// Whether each of the days has some of an interval's time.
+spec fn are_reached(days: Days, intervals: [Interval]) -> Bool {
+  every _, each in days {
+    any interval in intervals { overlaps(interval, each.day) }
+  }
+}
+
+spec fn overlaps(interval: Interval, day: Day) -> Bool {
+  interval.start < day.end and day.start < interval.end
+}
+
 spec fn is_milked_on_both_sides(log: [Visit], day: Day) -> Bool {
   (any visit in log { visit.outcome == :complete and visit.ended_at <= day.start })
     and any visit in log { visit.outcome == :complete and visit.ended_at >= day.end }
@@ -122,6 +133,10 @@ fn add_interval(edit days: Days, interval: Interval, barn_zone: Zone) {
     }
   }
 
+  claim every date, each in days {
+    overlaps(interval, each.day) or ((old days).get(date) is some(was) and was.day == each.day)
+  }
+
   // A day's cover grows by the interval's time, and by no other.
   claim only_gains(old days, days, interval, barn_zone)
   claim every day: Day {
@@ -158,6 +173,7 @@ fn spread(intervals: [Interval], barn_zone: Zone) -> Days {
   proved require are_in_order(intervals)
   claim milk_on(result) == intervals.sum(interval => interval.grams)
   claim are_filed_by_date(result, barn_zone)
+  claim are_reached(result, intervals)
   claim every _, each in result { covers(intervals, each.day.start, each.covered_until) }
 
   // A day's total is the sum of its shares of all the intervals.
@@ -220,6 +236,9 @@ pub fn CowYield.of(history: History, barn_zone: Zone, max_gap: Duration? = none)
   claim result.unassigned.no_start == milk_with_no_start(history.visits)
   claim result.unassigned.no_end == milk_with_no_end(history.visits)
   claim result.unassigned.long_gap == milk_in_gaps(whole.intervals, max_gap)
+
+  // No day is listed unless one of her intervals reaches it.
+  claim are_reached(result.days, recorded)
 
   // Every moment of a fully covered day lies in one of her production intervals.
   claim every _, each in result.days {
