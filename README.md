@@ -43,6 +43,10 @@ Bella's evening milking only slipped past midnight. Clover really did drop, but 
 before hid it. The log ends partway through 8 January, so that day can't be judged. `usual` is shown
 beside each total that was flagged.
 
+**A warning that vanishes isn't always a false alarm.** The spread totals only judge a day if three
+of the seven before it are fully covered, so start the log at least eight days before the days that
+you care about.
+
 `totals` prints the spread totals as CSV, with a row for each cow's days and unassigned remainders:
 
     tmp/main totals sample/visits.csv --zone Europe/Amsterdam --max-gap 72h
@@ -56,9 +60,12 @@ beside each total that was flagged.
   drop.
 - The exit code is 0 with or without warnings, 1 for a bad log, 2 for a wrong command line or a file
   that can't be read, 3 if output was lost, and 4 if the old module failed or its answer was refused.
+  A closed pipe, as with `| head`, gives 141.
 
 ## How sure it is
 **Proved**
+- Both commands work from the whole log that was read, with the `--zone` and `--max-gap` that were
+  given.
 - Each cow in the log has one history, with all of her visits and no others. Once its rows are read,
   a log is only refused as bad if a cow has two visits that end at once.
 - The grams on days and in remainders add up to exactly the grams collected, for each cow and for
@@ -71,17 +78,20 @@ beside each total that was flagged.
 - A day counts as fully covered if, and only if, every moment of it lies in a recorded interval.
   Without `--max-gap`, those are just the days with a complete milking on each side.
 - The spread totals that are judged are those of every fully covered day, and of no other.
+- Python is given every visit, at its time by the barn's clock, and each midnight total is one that
+  it answered with.
 - Both sets of totals go whole to the same Python function. Every warning that it answers with is
   kept, with its usual yield, and none is added.
 - A warning is sorted into appear, vanish or stay by just which sets of totals gave it.
 - `totals` has one row for each day and for each remainder that isn't empty, with the right cow,
-  date, grams and kind, and no other rows.
+  date, grams and kind, and no other rows. No day is listed unless an interval reaches it.
 
 **Where the proofs stop**
 - They start at the visits that were read, and end at the rows and warnings, before those become
   text. They don't rule out a panic, or a run that never ends.
-- They take Stet's zone library's word for when a date starts. It promises nothing in the year 9999,
-  so from 31 December 9998 on, a day's total and that no covered day is missed are only tested.
+- They take Stet's zone library's word for the barn's clock, and for when a date starts. It promises
+  nothing in the year 9999, so from 31 December 9998 on, a day's total and that no covered day is
+  missed are only tested.
 - They don't see into Python, or into the glue in src/old_report.py.
 
 **Checked on every run**
@@ -89,18 +99,18 @@ beside each total that was flagged.
   day that it wasn't given, or flags one day twice.
 - The old module's midnight totals add up to the milk collected from each cow, or `compare` fails.
 - Each piece of an interval lies within one day.
+- No cow's name has a control character, so none reaches the output.
 
 The checks on Python's answers are proved to refuse just what's described here.
 
 **Only tested**
-- Reading the log and the command line, which rows are refused, that each command gets the log, zone
-  and `--max-gap` that were given, and the exit codes.
+- Reading the log and the command line, which rows are refused, which spaces are dropped from a
+  name, and the exit codes.
 - That the zones' data gives the right midnights, including when the clocks change.
 - The Python module and its glue: which date a visit's milk goes to, which days are flagged, and the
   usual yields.
 - On generated visits, that spread totals never flag a steady cow, and do flag a day of half her
   yield if she's milked every 16 hours or less.
-- That `totals` has no row for a day that no interval reaches.
 - The order, labels and text of both outputs, the lists of flagged cows and the account of the milk.
   Every line of both is compared with a plain model, on a year of 120 cows and 200 short stays.
 
