@@ -15,7 +15,7 @@
 - **Should a 23-hour day be scaled to 24 hours before it's judged?** It isn't, so a cow who is only
   17% down is flagged on the day that the clocks go forward.
 - **Can a cell in the robot's log span lines?** CSV allows it, so an ignored column may. But then a
-  stray `"` in that column on two rows joins them, and the visits after the first are silently lost.
+  stray `"` in that column on two rows makes one cell of the visits between them, whose milk is lost.
   If the robot never writes such a cell, it should be refused.
 - **Are `Bella` and `bella` one cow?** They're two here, and so are the two ways to encode `Zoë`. Each
   then lacks the other's milk. Merging them would be wrong if case tells two tags apart.

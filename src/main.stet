@@ -60,7 +60,7 @@ fn run(options: Options) {
   // The herd's yields come from the log that was read, with the zone and the limit that were given.
   claim before yields.of_herd(given, in_zone, max_gap) {
     max_gap == options.max_gap
-      and (any read_log(_) returned whole_log { given == whole_log })
+      and (any visits.parse(_) returned whole_log { given == whole_log })
       and any tzdata.load(name) returned loaded {
         name == options.zone and loaded is some(named) and identical(in_zone, named)
       }
