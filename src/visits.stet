@@ -122,6 +122,13 @@ pub fn by_cow(visits: [Visit]) -> List<History> {
       == groups.entry_list()[..index].sum(entry => collected(entry.value))
     invariant every done in groups.entry_list()[..index] { not has_repeat(done.value) }
 
+    // If her history is refused, the repeat is in the whole log too.
+    prove every visit in group.value {
+      is_repeated(visit, group.value) == is_repeated(visit, visits)
+    } by {
+      repeat_is_hers(visit, visits)
+    }
+
     histories.push(History.of(group.key, group.value))
   }
 
@@ -130,6 +137,8 @@ pub fn by_cow(visits: [Visit]) -> List<History> {
     prove groups[visit.cow].has(visit) and not has_repeat(groups[visit.cow])
   }
 
+  // The groups' names are distinct, and sorting keeps them so. Saying it saves a long search.
+  prove histories.all_distinct(history => history.cow)
   histories.sort_by(history => history.cow)
   histories
 }
