@@ -193,6 +193,67 @@ test "a log that can't be trusted is refused, and nothing is printed" with scena
   })
 }
 
+const stray_quote = "a cell contains a line break, which may come from a stray quote"
+
+test "two stray quotes in remarks can't swallow the visits between them" with scenarios {
+  log = """
+    cow,ended_at,grams,outcome,remark
+    Bella,2027-01-01T00:00:00Z,1000,complete,
+    Bella,2027-01-01T08:00:00Z,9000,complete,"kicked
+    Bella,2027-01-01T16:00:00Z,9000,complete,
+    Bella,2027-01-02T00:00:00Z,9000,complete,liner 2"
+    Bella,2027-01-02T08:00:00Z,9000,complete,
+
+    """
+
+  with_tool(() => {
+    for command in ["totals", "compare"] {
+      expect run_command("{command} - --zone UTC", input: log)
+        == refusal(1, "{stray_quote}, on line 3")
+    }
+  })
+}
+
+test "a stray quote in the header can't swallow the first visit" with scenarios {
+  log = """
+    cow,ended_at,grams,outcome,"remark
+    Bella,2027-01-01T00:00:00Z,1000,complete,"
+    Bella,2027-01-01T08:00:00Z,9000,complete,
+
+    """
+
+  with_tool(() => {
+    for command in ["totals", "compare"] {
+      expect run_command("{command} - --zone UTC", input: log.replace("\n", "\r\n"))
+        == refusal(1, "{stray_quote}, on line 1")
+    }
+  })
+}
+
+test "a quoted cell within one line may have commas and doubled quotes" with scenarios {
+  log = [
+    `cow,ended_at,grams,outcome,remark`,
+    `"Bella",2027-01-01T00:00:00Z,1000,complete,""`,
+    `Bella,2027-01-01T08:00:00Z,9000,complete,"kicked, twice"`,
+    "",
+    `Bella,2027-01-01T16:00:00Z,9000,complete,`,
+    `Bella,2027-01-02T00:00:00Z,9000,complete,"liner 2"""`,
+    `Bella,2027-01-02T08:00:00Z,9000,complete,"ok"`,
+  ].join("\r\n")
+
+  expected = """
+    cow,date,grams,kind
+    Bella,2027-01-01,27000,full_day
+    Bella,2027-01-02,9000,partial_day
+    Bella,,1000,unassigned_no_start
+
+    """
+
+  with_tool(() => {
+    expect run_command("totals - --zone UTC", input: log) == CommandResult { stdout: expected }
+  })
+}
+
 test "a wrong command line is refused" with scenarios {
   with_tool(() => {
     expect run_command("totals x --zone UTC") == refusal(2, `"x": no such file or folder`)
