@@ -83,3 +83,59 @@ test "two cows can end their visits at once, but one cow can't" {
   expect problem_with(log + "Bella,2027-01-01T06:00:00+01:00,4,complete")
     == "cow Bella has two visits that end at 2027-01-01T05:00:00Z"
 }
+
+type Piece = word | quote | comma | lf | cr | visit
+
+fn Piece.written(self) -> Str {
+  match self {
+    :word => "kicked"
+    :quote => "\""
+    :comma => ","
+    :lf => "\n"
+    :cr => "\r"
+    :visit => "\nBella,2027-01-01T05:00:00Z,4,complete,"
+  }
+}
+
+test "each line of an accepted log is a visit, unless it's empty" (pieces: List<Piece>) {
+  // The pieces go in the header's last cell or in a visit's, with or without quotes around them.
+  start = "cow,ended_at,grams,outcome," + each("", "remark" + Piece.visit.written())
+  quote = each("", "\"")
+  log = start + quote + pieces.map(piece => piece.written()).join("") + quote
+  visits = parse(log) catch _ { return }
+
+  lines = log.replace("\r", "\n").lines()[1..].count(line => line.trim_chars(no_content) != "")
+  expect visits.size == lines and visits.sum(visit => Int(visit.grams)) == 4 * lines
+}
+
+const no_content = ascii_set(",\"")
+
+type Index = Int where 0 <= it <= 4
+
+fn quoted(cell: Str) -> Text { "\"" + cell.replace("\"", "\"\"") + "\"" }
+
+test "a quoted cell is refused just if it holds a line break" (
+  row: Index,
+  column: Index,
+  pieces: List<Piece>,
+) {
+  var rows: List<List<Text>> = [["cow", "ended_at", "grams", "outcome"]]
+  for grams in 1..=4 {
+    rows.push(["Bella", "2027-01-01T05:00:00Z", "{grams}", "complete"])
+  }
+
+  remark = "note " + pieces.map(piece => piece.written()).join("")
+  for index, edit cells in rows {
+    cells.insert(column, if index == row { quoted(remark) } else { "" })
+  }
+
+  // An empty line follows each row, and counts toward the line's number.
+  ending = each("\n", "\r\n")
+  log = rows.map(cells => cells.join(",")).join(ending + ending)
+  if remark.has('\n') or remark.has('\r') {
+    expect problem_with(log)
+      == "a cell contains a line break, which may come from a stray quote, on line {2 * row + 1}"
+  } else {
+    expect parse(log).map(visit => visit.grams) == [1, 2, 3, 4]
+  }
+}
