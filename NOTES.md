@@ -1,9 +1,7 @@
 # Notes
 
 ## Open questions
-- **Can a cell in the robot's log span lines?** CSV allows it, so an ignored column may. But then a
-  stray `"` in that column on two rows makes one cell of the visits between them, whose milk is lost.
-  If the robot never writes such a cell, it should be refused.
+None.
 
 ## Rules that always hold
 1. Every gram collected belongs to exactly one day or to a reported unassigned remainder.
@@ -18,6 +16,8 @@
 7. A vanished warning is marked "not covered" or "not judged" if, and only if, the spread totals
    didn't judge its day.
 8. A note never adds, removes or moves a warning, or changes a total.
+9. In a log that's accepted, every line after the header that isn't empty, or only empty cells, is
+   one visit whose milk is accounted for.
 
 ## Other rules
 - A day is fully covered if intervals span it from midnight to midnight. It may be 23 or 25 hours
@@ -45,6 +45,8 @@
 - `totals` has no row for an empty remainder, or for a day that no interval reaches.
 - One bad row refuses the whole log, and so do two visits by one cow that end at the same instant, and
   two columns with one name, even if they'd be ignored. A row of empty cells is skipped.
+- A log is refused if any cell holds an LF or a CR, even in the header or an ignored column. The
+  message gives the line on which the first such cell begins. It comes before any about a bad value.
 - Grams are whole numbers from 0 to 4,294,967,295, and times are in the years 2 to 9998.
 - Other columns are ignored, and plain spaces and tabs around a cell are dropped.
 - Around a cow's name, no-break, zero-width and other spaces are dropped too. Names are otherwise

@@ -54,6 +54,8 @@ you care about.
 - The log is CSV, in any order, and `-` reads it from standard input. Its columns are `cow`,
   `ended_at` (with an offset, as in `2027-01-01T06:12:00+01:00`), `grams`, and `outcome` (`complete`
   or `interrupted`).
+- Each visit is on one line. A log is refused if any cell has a line break, since a stray `"` would
+  otherwise swallow the visits up to the next one.
 - `--zone` says where the barn's midnight is.
 - `--max-gap` treats a longer interval as a hole in the records. Its milk is unassigned, and its days
   aren't covered. **Use it if the log spans a dry period or an outage,** which otherwise looks like a
@@ -106,6 +108,8 @@ The checks on Python's answers are proved to refuse just what's described here.
 **Only tested**
 - Reading the log and the command line, which rows are refused, which spaces are dropped from a
   name, and the exit codes.
+- On generated logs, that each line of an accepted log is one visit, unless it's empty or has only
+  empty cells.
 - That the zones' data gives the right midnights, including when the clocks change.
 - The Python module and its glue: which date a visit's milk goes to, which days are flagged, and the
   usual yields.

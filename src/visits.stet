@@ -62,7 +62,36 @@ fn is_any_space(char: Char) -> Bool {
   char.is_space() or char is '\u{200b}' | '\u{2060}' | '\u{feff}'
 }
 
+// The robot writes one visit on each line. CSV lets a quoted cell span lines, but then two stray
+// quotes would make one cell of the visits between them.
+pub data LineBreakInCell { line: Int }
+
+LineBreakInCell is Shown {
+  fn text(self) -> Text {
+    "a cell contains a line break, which may come from a stray quote, on line {@line}"
+  }
+}
+
+// Reads each line by itself. In the whole log, a stray quote pairs up with the next one, and a
+// mistake may only show on that later line.
+fn check_line_breaks(log: Str) {
+  lines = log.lines()
+  for index, line in lines {
+    // It takes an odd number of quotes to leave one open.
+    if line.count("\"") % 2 == 0 and not line.has('\r') { continue }
+
+    is_ended = index + 1 < lines.size or log.ends_with("\n")
+    _ = csv.rows(line, ',') catch e {
+      if e.kind is :unclosed_quote and is_ended { fail LineBreakInCell { line: index + 1 } }
+      return  // The log isn't CSV, and decoding it will say why.
+    }
+
+    if line.has('\r') { fail LineBreakInCell { line: index + 1 } }
+  }
+}
+
 pub fn parse(log: Str) -> List<Visit> {
+  check_line_breaks(log)
   var visits = csv.decode<Visit>(log, ',', csv.RecordOptions { trim_cells: true })
 
   // trim_cells only knows ASCII, and any other space that's left on a name would make a second cow.

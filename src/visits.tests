@@ -1,4 +1,5 @@
 const header = "cow,ended_at,grams,outcome\n"
+const stray_quote = "a cell contains a line break, which may come from a stray quote"
 
 fn problem_with(log: Str) -> Text {
   _ = by_cow(parse(log)) catch e { return "{e}" }
@@ -68,8 +69,21 @@ test "two stray quotes can't turn a visit into part of a name" {
     Bella",2027-01-01T13:00:00Z,8000,complete
     """
 
-  expect problem_with(log)
-    == "cow: can't contain a control character or a direction mark, on line 2"
+  expect problem_with(log) == "{stray_quote}, on line 2"
+}
+
+test "a stray quote is blamed on its own line, whatever the next quote looks like" {
+  later = each("", "Bella,", `Bella,"ok"`, `Bella,""`, `Bella,"kicked`)
+  expect problem_with("cow,remark\nBella,\"kicked\n" + later) == "{stray_quote}, on line 2"
+}
+
+test "a mistake that puts no line break in a quoted cell has its own message" {
+  row = "Bella,2027-01-01T05:00:00Z,4,"
+  expect problem_with(header + row + "\"complete") == "a quote isn't closed, on line 2"
+  expect problem_with(header + row + "complete\"\n" + row + "\"complete\n")
+    .starts_with("an unquoted cell contains a quote, on line 2")
+  expect problem_with(header + row + "complete\r" + row + "complete\n" + row + "\"complete\n")
+    .starts_with("a CR isn't followed by an LF, on line 2")
 }
 
 test "an empty file isn't taken for a log with no visits" {
@@ -133,8 +147,7 @@ test "a quoted cell is refused just if it holds a line break" (
   ending = each("\n", "\r\n")
   log = rows.map(cells => cells.join(",")).join(ending + ending)
   if remark.has('\n') or remark.has('\r') {
-    expect problem_with(log)
-      == "a cell contains a line break, which may come from a stray quote, on line {2 * row + 1}"
+    expect problem_with(log) == "{stray_quote}, on line {2 * row + 1}"
   } else {
     expect parse(log).map(visit => visit.grams) == [1, 2, 3, 4]
   }
