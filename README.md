@@ -44,8 +44,11 @@ before hid it. The log ends partway through 8 January, so that day can't be judg
 beside each total that was flagged.
 
 **A warning that vanishes isn't always a false alarm.** The spread totals only judge a day if three
-of the seven before it are fully covered, so start the log at least eight days before the days that
-you care about.
+of the seven before it are fully covered. If they skipped a covered day, its warning has the note
+`not judged`, and the summary lists the cow under `not judged by spread totals`. Look at her
+yourself. To avoid these, start the log at least eight days before the days that you care about.
+The three and the seven are read from the old module's `MIN_BASELINE_DAYS` and `BASELINE_DAYS`, so
+build again if you change them.
 
 `totals` prints the spread totals as CSV, with a row for each cow's days and unassigned remainders:
 

@@ -1,10 +1,13 @@
 // Has the old function judge both sets of totals, and sorts its warnings by which set gave them.
 import zone { Zone }
-import ./old_report { CowDay, Totals, Verdict }
+import ./old_report { CowDay, Totals, Verdict, earlier_totals }
 import ./visits { Visit }
 import ./yields { CowYield }
 
 pub data Comparison { midnight: Verdict, spread: Verdict }
+
+// Why a warning may not mean what it seems to.
+pub type Note = not_judged
 
 // Whether `day` is a fully covered one, on which the cow made `grams`.
 spec fn is_full_day(herd: [CowYield], day: CowDay, grams: Int) -> Bool {
@@ -103,4 +106,15 @@ pub fn Comparison.stayed(self) -> List<CowDay> {
   }
 
   @spread.warnings.keys().filter(day => @midnight.warnings.has(day))
+}
+
+pub fn Comparison.note_for(self, day: CowDay) -> Note? {
+  // A warning is marked if it vanished from a covered day that the old function skipped.
+  claim (result is some(:not_judged))
+    == (@vanished().has(day)
+      and @spread.totals.has(day)
+      and earlier_totals(@spread.totals, day, @spread.baseline.days) < @spread.baseline.min_totals)
+
+  if @spread.warnings.has(day) or not @midnight.warnings.has(day) { return none }
+  if @spread.totals.has(day) and not @spread.has_baseline_for(day) { :not_judged } else { none }
 }

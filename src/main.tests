@@ -2,8 +2,8 @@
 import glue
 import sim
 import server/scenarios { CommandResult, run_command, start_command }
-import ./examples { complete }
-import ./old_report { Drop, OldReport, OldVisit, Total }
+import ./examples { complete, moment }
+import ./old_report { Baseline, Drop, OldReport, OldVisit, Total }
 
 const header = "cow,ended_at,grams,outcome\n"
 
@@ -79,6 +79,139 @@ test "with --max-gap, a dry period is no drop" with scenarios {
   })
 }
 
+// The log's rows for complete milkings that are 12 hours apart.
+fn twice_daily(cow: Str, first: Str, grams: [Int]) -> Text {
+  var rows = ""
+  for index, each in grams {
+    rows.add("{cow},{moment(first) + 12h * index},{each},complete\n")
+  }
+
+  rows
+}
+
+fn usual(milkings: Size) -> List<Int> { List.filled(milkings, 12000) }
+
+test "a real drop on a cow's fourth day isn't taken for a false alarm" with scenarios {
+  log = header
+    + twice_daily("Bella", "2027-01-01T06:00:00+01:00", usual(6) + [6000, 6000] + usual(4))
+    + twice_daily("Clover", "2027-01-01T11:00:00+01:00", usual(9))
+    + twice_daily("Clover", "2027-01-06T01:00:00+01:00", [14000])
+    + twice_daily("Clover", "2027-01-06T11:00:00+01:00", [10000, 12000])
+
+  expected = """
+    Warnings that appear: 0
+
+    Warnings that vanish: 2
+    cow     date        midnight     usual    spread  usual  note
+    Bella   2027-01-04  12,000 g  24,000 g  15,000 g         not judged
+    Clover  2027-01-05  12,000 g  24,000 g  24,000 g
+
+    Warnings that stay: 0
+
+    Cows flagged on fully covered days
+      only by spread totals        none
+      only by midnight totals      Clover
+      by both                      none
+      not judged by spread totals  Bella
+
+    Milk collected                                      276,000 g
+      on fully covered days                             180,000 g
+      on partly covered days                             72,000 g
+      unassigned, up to a cow's first complete milking   24,000 g
+      unassigned, with no complete milking after it           0 g
+      unassigned, after a gap longer than --max-gap           0 g
+
+    """
+
+  with_tool(() => {
+    expect run_command("compare - --zone Europe/Amsterdam", input: log)
+      == CommandResult { stdout: expected }
+  })
+}
+
+test "a cow can be both flagged and not judged, and an uncovered day has no note" with scenarios {
+  log = header
+    + twice_daily("Daisy", "2027-01-01T00:00:00+01:00", usual(7) + [6000, 6000])
+    + twice_daily(
+      "Fern",
+      "2027-01-01T06:00:00+01:00",
+      usual(6) + [8000, 8000, 4000, 4000] + usual(2),
+    )
+
+  expected = """
+    Warnings that appear: 0
+
+    Warnings that vanish: 2
+    cow    date        midnight     usual       spread  usual  note
+    Daisy  2027-01-05   6,000 g  22,500 g  not covered
+    Fern   2027-01-04  16,000 g  24,000 g     14,000 g         not judged
+
+    Warnings that stay: 2
+    cow    date        midnight     usual    spread     usual
+    Daisy  2027-01-04  18,000 g  24,000 g  12,000 g  24,000 g
+    Fern   2027-01-05   8,000 g  22,000 g  12,000 g  20,000 g
+
+    Cows flagged on fully covered days
+      only by spread totals        none
+      only by midnight totals      none
+      by both                      Daisy, Fern
+      not judged by spread totals  Fern
+
+    Milk collected                                      216,000 g
+      on fully covered days                             156,000 g
+      on partly covered days                             36,000 g
+      unassigned, up to a cow's first complete milking   24,000 g
+      unassigned, with no complete milking after it           0 g
+      unassigned, after a gap longer than --max-gap           0 g
+
+    """
+
+  with_tool(() => {
+    expect run_command("compare - --zone Europe/Amsterdam", input: log)
+      == CommandResult { stdout: expected }
+  })
+}
+
+// Four days of records are missing, and she really drops on 12 January.
+fn log_with_hole() -> Text {
+  header
+    + twice_daily("Bella", "2027-01-01T06:00:00+01:00", usual(10))
+    + twice_daily("Bella", "2027-01-09T18:00:00+01:00", usual(5) + [6000, 6000] + usual(6))
+}
+
+test "a drop soon after a gap that isn't spread is not judged" with scenarios {
+  log = log_with_hole()
+  expected = """
+    Warnings that appear: 0
+
+    Warnings that vanish: 2
+    cow    date        midnight     usual       spread  usual  note
+    Bella  2027-01-09  12,000 g  24,000 g  not covered
+    Bella  2027-01-12  12,000 g  21,000 g     15,000 g         not judged
+
+    Warnings that stay: 0
+
+    Cows flagged on fully covered days
+      only by spread totals        none
+      only by midnight totals      none
+      by both                      none
+      not judged by spread totals  Bella
+
+    Milk collected                                      264,000 g
+      on fully covered days                             180,000 g
+      on partly covered days                             60,000 g
+      unassigned, up to a cow's first complete milking   12,000 g
+      unassigned, with no complete milking after it           0 g
+      unassigned, after a gap longer than --max-gap      12,000 g
+
+    """
+
+  with_tool(() => {
+    expect run_command("compare - --zone Europe/Amsterdam --max-gap 72h", input: log)
+      == CommandResult { stdout: expected }
+  })
+}
+
 test "a log with no visits has no warnings" with scenarios {
   with_tool(() => {
     outcome = run_command("compare - --zone UTC", input: header)
@@ -141,6 +274,7 @@ type CrashingReport {}
 CrashingReport is OldReport {
   fn daily_totals(self, _log: [OldVisit]) -> List<Total> { [] }
   fn flag_drops(self, _totals: [Total]) -> List<Drop> { panic("Python's process ended") }
+  fn baseline(self) -> Baseline { Baseline { days: 7, min_totals: 3 } }
 }
 
 test "a crash in Python is the old module's failure" with OldReport = CrashingReport {} {

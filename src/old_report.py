@@ -3,7 +3,7 @@
 from datetime import datetime, time
 
 import milk_report
-from stet import CowDay, Drop, Total
+from stet import Baseline, CowDay, Drop, Total
 
 
 def wall_clock(visit):
@@ -14,6 +14,10 @@ def wall_clock(visit):
 def daily_totals(log):
     totals = milk_report.daily_totals((visit.cow, wall_clock(visit), visit.grams) for visit in log)
     return [Total(CowDay(cow, day), grams) for cow, days in totals.items() for day, grams in days.items()]
+
+
+def baseline():
+    return Baseline(milk_report.BASELINE_DAYS, milk_report.MIN_BASELINE_DAYS)
 
 
 def flag_drops(totals):

@@ -13,18 +13,49 @@ pub data CowDay { cow: Text, date: time.Date }
 pub data Total { day: CowDay, grams: Grams }
 pub data Drop { day: CowDay, usual_grams: Grams }
 
+// The old function skips a day unless `min_totals` of the `days` dates before it have a total.
+pub data Baseline { days: Int, min_totals: Int }
+
 pub port OldReport {
   daily_totals(log: [OldVisit]) readonly -> List<Total> fails glue.LibraryError
   flag_drops(totals: [Total]) readonly -> List<Drop> fails glue.LibraryError
+  baseline() readonly -> Baseline fails glue.LibraryError
 }
 
 pub type Totals = Map<CowDay, Grams>
 
 // A set of totals, and the warnings that the old function gave for it. Each warning has the cow's
 // usual yield.
-pub type Verdict { pub readonly totals: Totals, pub readonly warnings: Map<CowDay, Grams> }
+pub type Verdict {
+  pub readonly totals: Totals,
+  pub readonly warnings: Map<CowDay, Grams>,
+  pub readonly baseline: Baseline,
+}
   // Whatever Python answers, there's no warning about a day that it wasn't asked to judge.
   claim every day, _ in @warnings { @totals.has(day) }
+
+// How many totals the same cow has on the `days` dates before `day`.
+pub spec fn earlier_totals(totals: Totals, day: CowDay, days: Int) -> Int {
+  totals.keys().count(each => {
+    each.cow == day.cow and 1 <= day.date.day_number() - each.date.day_number() <= days
+  })
+}
+
+// Whether the old function had enough earlier totals to judge the day.
+pub fn Verdict.has_baseline_for(self, day: CowDay) -> Bool {
+  claim result == (earlier_totals(@totals, day, @baseline.days) >= @baseline.min_totals)
+
+  var found = 0
+  for back in 0..@baseline.days {
+    invariant found == earlier_totals(@totals, day, back)
+
+    if day.date.plus_days(-1 - back) is some(date) and @totals.has(CowDay { ..day, date }) {
+      found += 1
+    }
+  }
+
+  found >= @baseline.min_totals
+}
 
 pub data StrayWarning { day: CowDay }
 
@@ -183,11 +214,20 @@ pub fn judge(take totals: Totals) -> Verdict {
     any OldReport.flag_drops(_) returned drops { keeps_drops(result.warnings, drops) }
   }
 
+  // The numbers that say which days it skipped are the old module's own.
+  claim if succeeds {
+    any OldReport.baseline() returned answered { result.baseline == answered }
+  }
+
   given = totals.map((day, grams) => Total { day, grams })
   drops = tasks.isolated(() => OldReport.flag_drops(given)) catch tasks.StopReport(_) {
     fail NoAnswer {}
   }
 
+  baseline = tasks.isolated(() => OldReport.baseline()) catch tasks.StopReport(_) {
+    fail NoAnswer {}
+  }
+
   warnings = warnings_of(drops, totals)
-  Verdict { totals, warnings }
+  Verdict { totals, warnings, baseline }
 }

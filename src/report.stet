@@ -1,6 +1,6 @@
 // Writes a comparison out for the herd's manager.
 import unicode
-import ./comparison { Comparison }
+import ./comparison { Comparison, Note }
 import ./ledger { Kind, Row }
 import ./old_report { CowDay, Verdict }
 import ./visits { Visit }
@@ -13,19 +13,24 @@ fn verdict_cells(verdict: Verdict, day: CowDay, if_missing: Str) -> List<Text> {
   [grams(total), verdict.warnings.get(day).map(usual => grams(usual)) else ""]
 }
 
+table note_text(note: Note) -> Text { :not_judged => "not judged" }
+
 fn warning_section(title: Str, days: [CowDay], comparison: Comparison) -> Text {
   heading = "{title}: {days.size}\n"
   if days.is_empty() { return heading }
 
   var rows: List<List<Text>> = [["cow", "date", "midnight", "usual", "spread", "usual"]]
+  if days.any(day => comparison.note_for(day) is not none) { rows[0].push("note") }
+
   for day in days.sorted_by(each => (each.cow[..], each.date)) {
     var row: List<Text> = [day.cow, "{day.date}"]
     row += verdict_cells(comparison.midnight, day, if_missing: "no visit")
     row += verdict_cells(comparison.spread, day, if_missing: "not covered")
+    if comparison.note_for(day) is some(note) { row.push(note_text(note)) }
     rows.push(row)
   }
 
-  heading + unicode.format_table(rows, [:left, :left, :right, :right, :right, :right])
+  heading + unicode.format_table(rows, [:left, :left, :right, :right, :right, :right, :left])
 }
 
 fn cows_of(days: [CowDay]) -> Set<Text> { Set.of(days.map(day => day.cow)) }
@@ -37,17 +42,21 @@ fn names(cows: Set<Text>) -> Text {
 // Most logs end partway through a day, on which the midnight totals flag nearly every cow. Counting
 // that day would hide the cows that only the spread totals catch.
 fn cow_section(comparison: Comparison) -> Text {
-  covered = comparison.spread.totals
-  by_midnight = cows_of(comparison.midnight.warnings.keys().filter(day => covered.has(day)))
+  covered = comparison.midnight.warnings.keys().filter(day => comparison.spread.totals.has(day))
+  unjudged = cows_of(covered.filter(day => comparison.note_for(day) is some(:not_judged)))
+  by_midnight = cows_of(covered.filter(day => comparison.note_for(day) is not some(:not_judged)))
   by_spread = cows_of(comparison.spread.warnings.keys())
-  "Cows flagged on fully covered days\n" + unicode.format_table(
-    [
-      ["  only by spread totals", names(by_spread.difference(by_midnight))],
-      ["  only by midnight totals", names(by_midnight.difference(by_spread))],
-      ["  by both", names(by_spread.intersection(by_midnight))],
-    ],
-    [],
-  )
+  var rows: List<List<Text>> = [
+    ["  only by spread totals", names(by_spread.difference(by_midnight))],
+    ["  only by midnight totals", names(by_midnight.difference(by_spread))],
+    ["  by both", names(by_spread.intersection(by_midnight))],
+  ]
+
+  if not unjudged.is_empty() {
+    rows.push(["  not judged by spread totals", names(unjudged)])
+  }
+
+  "Cows flagged on fully covered days\n" + unicode.format_table(rows, [])
 }
 
 fn milk_section(log: [Visit], ledger_rows: [Row]) -> Text {

@@ -30,3 +30,8 @@ for grams in -1 0.5 '2**63' None; do
   expect_failure "daily_totals = lambda visits: {cow: {at.date(): $grams} for cow, at, _ in visits}"
   expect_failure "flag_drops = lambda totals: [Drop('Bella', min(totals['Bella']), 0, $grams)]"
 done
+
+# Without the module's numbers, there's no telling which days it judged.
+for change in 'del BASELINE_DAYS' 'MIN_BASELINE_DAYS = None'; do
+  expect_failure "flag_drops = lambda _: []; $change"
+done

@@ -124,10 +124,10 @@ def in_grams(amount, if_missing=""):
     return if_missing if amount is None else f"{amount:,} g"
 
 
-def table(rows, left_columns):
-    """Lines up the cells, with the first columns to the left and the others to the right."""
+def table(rows, right_columns=()):
+    """Lines up the cells, with those columns to the right and the others to the left."""
     widths = [max(map(len, column)) for column in zip(*rows)]
-    pads = [str.ljust if index < left_columns else str.rjust for index in range(len(widths))]
+    pads = [str.rjust if index in right_columns else str.ljust for index in range(len(widths))]
     return ["  ".join(pad(cell, width) for pad, cell, width in zip(pads, row, widths)).rstrip() for row in rows]
 
 
@@ -139,36 +139,44 @@ class Verdict:
         self.usual = {(drop.cow, drop.day): drop.usual_grams for drop in milk_report.flag_drops(totals)}
         self.flagged = set(self.usual)
 
+    def judges(self, cow, day):
+        """Whether the old function would flag the day if its total were low enough."""
+        nearby = {each: grams for each, grams in self.totals[cow].items() if day - 30 * DAY < each < day}
+        drops = milk_report.flag_drops({cow: {**nearby, day: -1}})
+        return day in self.totals[cow] and any(drop.day == day for drop in drops)
+
     def cells(self, cow, day, if_missing):
         return [in_grams(self.totals[cow].get(day), if_missing), in_grams(self.usual.get((cow, day)))]
 
 
-def warning_section(change, days, old, new):
+def warning_section(change, days, old, new, notes):
     assert days, f"the herd should have warnings that {change}"
-    rows = [["cow", "date", "midnight", "usual", "spread", "usual"]]
+    rows = [["cow", "date", "midnight", "usual", "spread", "usual", "note" if days & notes.keys() else ""]]
     for cow, day in sorted(days):
-        rows.append([cow, str(day), *old.cells(cow, day, "no visit"), *new.cells(cow, day, "not covered")])
-    return [f"Warnings that {change}: {len(days)}", *table(rows, left_columns=2)]
+        cells = [*old.cells(cow, day, "no visit"), *new.cells(cow, day, "not covered")]
+        rows.append([cow, str(day), *cells, notes.get((cow, day), "")])
+    return [f"Warnings that {change}: {len(days)}", *table(rows, right_columns=range(2, 6))]
 
 
-def cow_section(old, new):
-    by_old = {cow for cow, day in old.flagged if day in new.totals[cow]}
+def cow_section(old, new, unjudged):
+    by_old = {cow for cow, day in old.flagged - unjudged if day in new.totals[cow]}
     by_new = {cow for cow, _ in new.flagged}
     lists = {
         "only by spread totals": by_new - by_old,
         "only by midnight totals": by_old - by_new,
         "by both": by_old & by_new,
+        "not judged by spread totals": {cow for cow, _ in unjudged},
     }
     assert all(lists.values()), "the herd should have a cow for each list"
     rows = [[f"  {label}", ", ".join(sorted(cows))] for label, cows in lists.items()]
-    return ["Cows flagged on fully covered days", *table(rows, left_columns=2)]
+    return ["Cows flagged on fully covered days", *table(rows)]
 
 
 def milk_section(log, by_kind):
     assert all(by_kind[kind] for kind in KINDS), "the herd should have milk of each kind"
     rows = [["Milk collected", in_grams(sum(grams for _, _, grams, _ in log))]]
     rows += [[f"  {label}", in_grams(by_kind[kind])] for kind, label in KINDS.items()]
-    return table(rows, left_columns=1)
+    return table(rows, right_columns=[1])
 
 
 def check_report(log, full_days, by_kind):
@@ -178,11 +186,14 @@ def check_report(log, full_days, by_kind):
         by_date[cow][ended_at.date()] += grams
 
     old, new = Verdict(by_date), Verdict(full_days)
+    vanished = old.flagged - new.flagged
+    unjudged = {(cow, day) for cow, day in vanished if day in full_days[cow] and not new.judges(cow, day)}
+    notes = dict.fromkeys(unjudged, "not judged")
     expected = [
-        warning_section("appear", new.flagged - old.flagged, old, new),
-        warning_section("vanish", old.flagged - new.flagged, old, new),
-        warning_section("stay", old.flagged & new.flagged, old, new),
-        cow_section(old, new),
+        warning_section("appear", new.flagged - old.flagged, old, new, notes),
+        warning_section("vanish", vanished, old, new, notes),
+        warning_section("stay", old.flagged & new.flagged, old, new, notes),
+        cow_section(old, new, unjudged),
         milk_section(log, by_kind),
     ]
     for section, expected_lines in zip(run("compare").split("\n\n"), expected, strict=True):
