@@ -10,7 +10,8 @@ import ./spreading { Piece, end_of_first, is_in_one_day, milk_dated, share_of }
 import ./visits { History, Visit, collected, has_repeat, visits_of }
 
 // Intervals cover the day without a break from its start to `covered_until`.
-pub data DayYield { day: Day, grams: Grams, covered_until: Moment }
+// `longest_interval` is the whole length of the longest one that overlaps the day.
+pub data DayYield { day: Day, grams: Grams, covered_until: Moment, longest_interval: Duration }
 
 pub fn DayYield.is_fully_covered(self) -> Bool { @covered_until == @day.end }
 
@@ -63,8 +64,9 @@ proof fn covered_day_has_milkings(log: [Visit], recorded: [Interval], day: Day) 
   }
 }
 
-fn DayYield.add(edit self, piece: Piece) {
+fn DayYield.add(edit self, piece: Piece, interval_length: Duration) {
   @grams += piece.grams
+  @longest_interval = max(@longest_interval, interval_length)
   if piece.start == @covered_until { @covered_until = piece.end }
 }
 
@@ -106,7 +108,7 @@ proof fn covered_day_has_no_hole(intervals: [Interval], index: Int, day: Day) {
   if start < day.end { prove is_recorded(intervals, start) }
 }
 
-fn add_piece(edit days: Days, piece: Piece) {
+fn add_piece(edit days: Days, piece: Piece, interval_length: Duration) {
   claim milk_on(days) == milk_on(old days) + piece.grams
   claim every date: time.Date {
     total_for(days, date) - total_for(old days, date)
@@ -119,8 +121,14 @@ fn add_piece(edit days: Days, piece: Piece) {
     if other.date != piece.day.date { cover_of(days, other) == cover_of(old days, other) }
   }
 
-  empty = DayYield { day: piece.day, grams: 0, covered_until: piece.day.start }
-  days.get_or_insert(piece.day.date, empty).add(piece)
+  empty = DayYield {
+    day: piece.day,
+    grams: 0,
+    covered_until: piece.day.start,
+    longest_interval: 0s,
+  }
+
+  days.get_or_insert(piece.day.date, empty).add(piece, interval_length)
 }
 
 fn add_interval(edit days: Days, interval: Interval, barn_zone: Zone) {
@@ -165,7 +173,7 @@ fn add_interval(edit days: Days, interval: Interval, barn_zone: Zone) {
       if is_barn_day(day, barn_zone) and day.date == piece.day.date { day == piece.day }
     }
 
-    add_piece(edit days, piece)
+    add_piece(edit days, piece, interval.end - interval.start)
   }
 }
 

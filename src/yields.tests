@@ -38,19 +38,38 @@ test "a gap in the middle of a day leaves it partly covered" {
   expect days[january(2)].grams == 600 and not days[january(2)].is_fully_covered()
 }
 
+test "a day knows the longest interval that overlaps it, and not one that only touches it" {
+  log = [
+    complete(0, 1),
+    complete(48, 1),
+    complete(58, 1),
+    complete(72, 1),
+    complete(102, 1),
+    complete(150, 1),
+  ]
+  days = CowYield.of(bella(log), Zone.new_utc(), max_gap: 48h).days
+  expect days.values().map(each => each.longest_interval) == [48h, 48h, 14h, 30h, 48h, 48h, 48h]
+
+  // An interval that isn't spread doesn't count.
+  spread_days = CowYield.of(bella(log), Zone.new_utc(), max_gap: 47h).days
+  expect spread_days.values().map(each => each.longest_interval) == [14h, 30h, 30h]
+}
+
 type HoursLater = Int where 1 <= it <= 40
 data Step { hours_later: HoursLater, grams: u16, is_complete: Bool }
+
+data ModelHour { grams: F64, interval_length: Duration }
 
 // The model gives each hour a share of the first complete milking after it, and of the attempts
 // that led up to that one. It returns none for an hour that isn't between
 // two complete milkings, or is in a gap.
-fn made_in_hour(log: [Visit], hours: Int, max_gap: Duration?) -> F64? {
+fn made_in_hour(log: [Visit], hours: Int, max_gap: Duration?) -> ModelHour? {
   milkings = log.filter(visit => visit.outcome == :complete).map(visit => visit.ended_at)
   start = try milkings.filter(at => at <= hour(hours)).max()
   end = try milkings.filter(at => at > hour(hours)).min()
   if max_gap is some(longest) and end - start > longest { return none }
   pooled = log.filter(visit => start < visit.ended_at <= end).sum(visit => Int(visit.grams))
-  F64(pooled) / F64((end - start) / 1h)
+  ModelHour { grams: F64(pooled) / F64((end - start) / 1h), interval_length: end - start }
 }
 
 test "days agree with a model that goes hour by hour" (steps: List<Step>, max_hours: HoursLater?) {
@@ -74,9 +93,10 @@ test "days agree with a model that goes hour by hour" (steps: List<Step>, max_ho
     date = january(1).plus_days(index) else panic("the log is short")
     dates.push(date)
     expect days[date].is_fully_covered() == (hourly.size == 24)
+    expect days[date].longest_interval == hourly.map(each => each.interval_length).max()
 
     // The running total is rounded down at both midnights, so a day is off by less than a gram.
-    expect (F64(days[date].grams) - hourly.sum()).abs() < 1.000001
+    expect (F64(days[date].grams) - hourly.sum(each => each.grams)).abs() < 1.000001
   }
 
   expect days.keys() == dates
