@@ -50,6 +50,12 @@ yourself. To avoid these, start the log at least eight days before the days that
 The three and the seven are read from the old module's `MIN_BASELINE_DAYS` and `BASELINE_DAYS`, so
 build again if you change them.
 
+**A warning that appears or stays isn't always a sick cow.** If an interval longer than 24 hours
+overlaps its day, it has a note such as `96h interval`. That may be a dry period or a hole in the
+log. A long interval also lowers the next week's usual yield, which can hide a real drop, and that
+day gets no note. For example, with no records from 5 to 9 January, the warning for a cow whose
+milkings halve on the 12th vanishes like a false alarm. With `--max-gap 72h`, it's `not judged`.
+
 `totals` prints the spread totals as CSV, with a row for each cow's days and unassigned remainders:
 
     tmp/main totals sample/visits.csv --zone Europe/Amsterdam --max-gap 72h
@@ -59,10 +65,12 @@ build again if you change them.
   or `interrupted`).
 - Each visit is on one line. A log is refused if any cell has a line break, since a stray `"` would
   otherwise swallow the visits up to the next one.
+- `Bella` and `bella` are two cows, as are two encodings of one name, such as `Zoë` with a separate
+  accent. Each then lacks the other's milk, so write a cow's name the same way on every line.
 - `--zone` says where the barn's midnight is.
 - `--max-gap` treats a longer interval as a hole in the records. Its milk is unassigned, and its days
-  aren't covered. **Use it if the log spans a dry period or an outage,** which otherwise looks like a
-  drop.
+  aren't covered. It has no default, and without it any interval is spread. **Use it if the log spans
+  a dry period or an outage,** which otherwise looks like a drop.
 - The exit code is 0 with or without warnings, 1 for a bad log, 2 for a wrong command line or a file
   that can't be read, 3 if output was lost, and 4 if the old module failed or its answer was refused.
   A closed pipe, as with `| head`, gives 141.

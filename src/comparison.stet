@@ -4,10 +4,14 @@ import ./old_report { CowDay, Totals, Verdict, earlier_totals }
 import ./visits { Visit }
 import ./yields { CowYield }
 
-pub data Comparison { midnight: Verdict, spread: Verdict }
+pub data Comparison {
+  midnight: Verdict,
+  spread: Verdict,
+  longest_intervals: Map<CowDay, Duration>,  // for each day that the spread totals flag
+}
 
 // Why a warning may not mean what it seems to.
-pub type Note = not_judged
+pub type Note = not_judged | long_interval(hours: Int)
 
 // Whether `day` is a fully covered one, on which the cow made `grams`.
 spec fn is_full_day(herd: [CowYield], day: CowDay, grams: Int) -> Bool {
@@ -43,6 +47,18 @@ fn full_days(herd: [CowYield]) -> Totals {
   totals
 }
 
+fn longest_intervals(herd: [CowYield], verdict: Verdict) -> Map<CowDay, Duration> {
+  var longest = Map<CowDay, Duration>()
+  for cow in herd {
+    for date, each in cow.days {
+      day = CowDay { cow: cow.name, date }
+      if verdict.warnings.has(day) { longest[day] = each.longest_interval }
+    }
+  }
+
+  longest
+}
+
 pub fn Comparison.of(log: [Visit], herd: [CowYield], barn_zone: Zone) -> Comparison {
   proved require herd.all_distinct(cow => cow.name)
 
@@ -75,10 +91,9 @@ pub fn Comparison.of(log: [Visit], herd: [CowYield], barn_zone: Zone) -> Compari
     }
   }
 
-  Comparison {
-    midnight: old_report.judge(old_report.midnight_totals(log, barn_zone)),
-    spread: old_report.judge(full_days(herd)),
-  }
+  midnight = old_report.judge(old_report.midnight_totals(log, barn_zone))
+  spread = old_report.judge(full_days(herd))
+  Comparison { longest_intervals: longest_intervals(herd, spread), midnight, spread }
 }
 
 // The warnings that only the spread totals give.
@@ -115,6 +130,11 @@ pub fn Comparison.note_for(self, day: CowDay) -> Note? {
       and @spread.totals.has(day)
       and earlier_totals(@spread.totals, day, @spread.baseline.days) < @spread.baseline.min_totals)
 
-  if @spread.warnings.has(day) or not @midnight.warnings.has(day) { return none }
+  if @spread.warnings.has(day) {
+    longest = @longest_intervals[day]
+    return if longest > 24h { :long_interval(longest / 1h) } else { none }
+  }
+
+  if not @midnight.warnings.has(day) { return none }
   if @spread.totals.has(day) and not @spread.has_baseline_for(day) { :not_judged } else { none }
 }

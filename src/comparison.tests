@@ -64,6 +64,25 @@ test "Python can't report a partial day as a drop" {
   expect compare_after_steady_start([]) fails StrayWarning { day: last_day }
 }
 
+// The note on the day when Bella's next milking has no milk, after four regular days up to `start`.
+fn note_after(start: Str, end: Str) -> Note? {
+  barn_zone = zone_named("Europe/Amsterdam")
+  var log =
+    List.filled_by(13, index => Visit { ..complete(0, 8000), ended_at: moment(start) - 8h * index })
+  log.push(Visit { ..complete(0, 0), ended_at: moment(end) })
+  comparison = Comparison.of(log, yields.of_herd(log, barn_zone), barn_zone)
+  [day] = comparison.spread.warnings.keys() else panic("just one day is flagged")
+  comparison.note_for(day)
+}
+
+test "a long interval is measured in hours that really passed" {
+  expect note_after("2026-10-25T00:00:00+02:00", "2026-10-26T00:00:00+01:00")
+    is some(:long_interval(25))
+  expect note_after("2026-03-29T00:00:00+01:00", "2026-03-30T01:00:00+02:00") is none
+  expect note_after("2026-03-29T00:00:00+01:00", "2026-03-30T02:59:59+02:00")
+    is some(:long_interval(25))
+}
+
 type MinutesLater = Int where 1 <= it <= 1800
 data Step { minutes_later: MinutesLater, is_complete: Bool }
 

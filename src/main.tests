@@ -212,6 +212,99 @@ test "a drop soon after a gap that isn't spread is not judged" with scenarios {
   })
 }
 
+test "the warnings that come from a hole in the log name its interval" with scenarios {
+  log = log_with_hole()
+  expected = """
+    Warnings that appear: 4
+    cow    date        midnight  usual    spread     usual  note
+    Bella  2027-01-05  24,000 g         18,750 g  24,000 g  96h interval
+    Bella  2027-01-06  no visit          3,000 g  22,687 g  96h interval
+    Bella  2027-01-07  no visit          3,000 g  18,750 g  96h interval
+    Bella  2027-01-08  no visit          3,000 g  16,125 g  96h interval
+
+    Warnings that vanish: 1
+    cow    date        midnight     usual    spread  usual
+    Bella  2027-01-12  12,000 g  21,000 g  15,000 g
+
+    Warnings that stay: 1
+    cow    date        midnight     usual   spread     usual  note
+    Bella  2027-01-09  12,000 g  24,000 g  8,250 g  14,250 g  96h interval
+
+    A long interval may be a dry period or a hole in the log. See --max-gap.
+
+    Cows flagged on fully covered days
+      only by spread totals    none
+      only by midnight totals  none
+      by both                  Bella
+
+    Milk collected                                      264,000 g
+      on fully covered days                             216,000 g
+      on partly covered days                             36,000 g
+      unassigned, up to a cow's first complete milking   12,000 g
+      unassigned, with no complete milking after it           0 g
+      unassigned, after a gap longer than --max-gap           0 g
+
+    """
+
+  with_tool(() => {
+    expect run_command("compare - --zone Europe/Amsterdam", input: log)
+      == CommandResult { stdout: expected }
+  })
+}
+
+test "an interval gets no note at just 24 hours, or if it only touches the day" with scenarios {
+  log = header
+    + twice_daily("Exact", "2027-01-01T00:00:00Z", usual(7))
+    + twice_daily("Over", "2027-01-01T00:00:00Z", usual(7))
+    + """
+      Exact,2027-01-05T00:00:00Z,12000,complete
+      Over,2027-01-04T12:00:00Z,2000,interrupted
+      Over,2027-01-05T00:00:01Z,10000,complete
+      Prior,2027-01-01T00:00:00Z,12000,complete
+      Prior,2027-01-02T00:00:00Z,24000,complete
+      Prior,2027-01-04T00:00:00Z,48000,complete
+      Prior,2027-01-04T12:00:00Z,6000,complete
+      Prior,2027-01-05T00:00:00Z,6000,complete
+      Prior,2027-01-07T00:00:00Z,48000,complete
+      """
+
+  expected = """
+    Warnings that appear: 1
+    cow    date        midnight  usual    spread     usual
+    Prior  2027-01-04  54,000 g         12,000 g  24,000 g
+
+    Warnings that vanish: 3
+    cow    date        midnight     usual       spread  usual
+    Exact  2027-01-05  12,000 g  21,000 g  not covered
+    Over   2027-01-05  10,000 g  21,500 g  not covered
+    Prior  2027-01-05   6,000 g  30,000 g     24,000 g
+
+    Warnings that stay: 2
+    cow    date        midnight     usual    spread     usual  note
+    Exact  2027-01-04  12,000 g  24,000 g  12,000 g  24,000 g
+    Over   2027-01-04  14,000 g  24,000 g  11,999 g  24,000 g  24h interval
+
+    A long interval may be a dry period or a hole in the log. See --max-gap.
+
+    Cows flagged on fully covered days
+      only by spread totals    none
+      only by midnight totals  none
+      by both                  Exact, Over, Prior
+
+    Milk collected                                      336,000 g
+      on fully covered days                             299,999 g
+      on partly covered days                                  1 g
+      unassigned, up to a cow's first complete milking   36,000 g
+      unassigned, with no complete milking after it           0 g
+      unassigned, after a gap longer than --max-gap           0 g
+
+    """
+
+  with_tool(() => {
+    expect run_command("compare - --zone UTC", input: log) == CommandResult { stdout: expected }
+  })
+}
+
 test "a log with no visits has no warnings" with scenarios {
   with_tool(() => {
     outcome = run_command("compare - --zone UTC", input: header)

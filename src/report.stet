@@ -13,7 +13,12 @@ fn verdict_cells(verdict: Verdict, day: CowDay, if_missing: Str) -> List<Text> {
   [grams(total), verdict.warnings.get(day).map(usual => grams(usual)) else ""]
 }
 
-table note_text(note: Note) -> Text { :not_judged => "not judged" }
+fn note_text(note: Note) -> Text {
+  match note {
+    :not_judged => "not judged"
+    :long_interval(hours) => "{hours}h interval"
+  }
+}
 
 fn warning_section(title: Str, days: [CowDay], comparison: Comparison) -> Text {
   heading = "{title}: {days.size}\n"
@@ -70,11 +75,19 @@ fn milk_section(log: [Visit], ledger_rows: [Row]) -> Text {
 }
 
 pub fn text(comparison: Comparison, log: [Visit], ledger_rows: [Row]) -> Text {
-  [
+  var sections: List<Text> = [
     warning_section("Warnings that appear", comparison.appeared(), comparison),
     warning_section("Warnings that vanish", comparison.vanished(), comparison),
     warning_section("Warnings that stay", comparison.stayed(), comparison),
-    cow_section(comparison),
-    milk_section(log, ledger_rows),
-  ].join("\n")
+  ]
+
+  if comparison.spread.warnings.any(
+    (day, _) => comparison.note_for(day) is some(:long_interval(_))
+  ) {
+    sections.push("A long interval may be a dry period or a hole in the log. See --max-gap.\n")
+  }
+
+  sections.push(cow_section(comparison))
+  sections.push(milk_section(log, ledger_rows))
+  sections.join("\n")
 }

@@ -90,6 +90,14 @@ def model(visits):
     return grams, covered, remainders
 
 
+def long_interval_note(visits, day):
+    milkings = [at for at, _, outcome in visits if outcome == "complete"]
+    day_start, day_end = midnight(day), midnight(day + DAY)
+    lengths = [end - start for start, end in zip(milkings, milkings[1:]) if start < day_end and day_start < end]
+    long_ones = [length for length in lengths if 24 * HOUR < length <= MAX_GAP_HOURS * HOUR]
+    return f"{max(long_ones) // HOUR}h interval" if long_ones else ""
+
+
 def run(command):
     arguments = [command, "log.csv", "--zone", ZONE.key, "--max-gap", f"{MAX_GAP_HOURS}h"]
     return subprocess.check_output([os.environ["PROGRAM"], *arguments], text=True)
@@ -179,7 +187,7 @@ def milk_section(log, by_kind):
     return table(rows, right_columns=[1])
 
 
-def check_report(log, full_days, by_kind):
+def check_report(herd, log, full_days, by_kind):
     """Checks every line that `compare` prints."""
     by_date = {cow: Counter() for cow in full_days}
     for cow, ended_at, grams, _ in log:
@@ -189,10 +197,12 @@ def check_report(log, full_days, by_kind):
     vanished = old.flagged - new.flagged
     unjudged = {(cow, day) for cow, day in vanished if day in full_days[cow] and not new.judges(cow, day)}
     notes = dict.fromkeys(unjudged, "not judged")
+    notes |= {(cow, day): note for cow, day in new.flagged if (note := long_interval_note(herd[cow], day))}
     expected = [
         warning_section("appear", new.flagged - old.flagged, old, new, notes),
         warning_section("vanish", vanished, old, new, notes),
         warning_section("stay", old.flagged & new.flagged, old, new, notes),
+        ["A long interval may be a dry period or a hole in the log. See --max-gap."],
         cow_section(old, new, unjudged),
         milk_section(log, by_kind),
     ]
@@ -212,4 +222,4 @@ with open("log.csv", "w") as file:
     file.write("cow,ended_at,grams,outcome\n")
     file.writelines(f"{cow},{at.isoformat()},{grams},{outcome}\n" for cow, at, grams, outcome in log)
 
-check_report(log, *check_totals(herd))
+check_report(herd, log, *check_totals(herd))
