@@ -96,15 +96,19 @@ milkings halve on the 12th vanishes like a false alarm. With `--max-gap 72h`, it
 - Both sets of totals go whole to the same Python function. Every warning that it answers with is
   kept, with its usual yield, and none is added.
 - A warning is sorted into appear, vanish or stay by just which sets of totals gave it.
+- A warning is `not judged` if, and only if, it vanished from a fully covered day, and the cow has too
+  few spread totals on the dates before it, by the two numbers that Python answered with.
+- A warning that appears or stays has an interval's note if, and only if, a spread interval of more
+  than 24 hours overlaps its day. The note has the longest one's whole hours. No other warning has it.
 - `totals` has one row for each day and for each remainder that isn't empty, with the right cow,
   date, grams and kind, and no other rows. No day is listed unless an interval reaches it.
 
 **Where the proofs stop**
-- They start at the visits that were read, and end at the rows and warnings, before those become
-  text. They don't rule out a panic, or a run that never ends.
+- They start at the visits that were read, and end at the rows, warnings and notes, before those
+  become text. They don't rule out a panic, or a run that never ends.
 - They take Stet's zone library's word for the barn's clock, and for when a date starts. It promises
-  nothing in the year 9999, so from 31 December 9998 on, a day's total and that no covered day is
-  missed are only tested.
+  nothing in the year 9999, so from 31 December 9998 on, a day's total, its longest interval and
+  that no covered day is missed are only tested.
 - They don't see into Python, or into the glue in src/old_report.py.
 
 **Checked on every run**
@@ -124,9 +128,13 @@ The checks on Python's answers are proved to refuse just what's described here.
 - That the zones' data gives the right midnights, including when the clocks change.
 - The Python module and its glue: which date a visit's milk goes to, which days are flagged, and the
   usual yields.
+- That the days which are `not judged` are those that the old function really skips, with its own
+  numbers and with six other pairs. If the way that it counts earlier totals is ever changed,
+  `Verdict.has_baseline_for` in src/old_report.stet has to change too.
 - On generated visits, that spread totals never flag a steady cow, and do flag a day of half her
   yield if she's milked every 16 hours or less.
-- The order, labels and text of both outputs, the lists of flagged cows and the account of the milk.
-  Every line of both is compared with a plain model, on a year of 120 cows and 200 short stays.
+- The order, labels and text of both outputs, the lists of flagged cows and the account of the milk,
+  and that printing a note changes no warning or total. Every line of both is compared with a plain
+  model, on a year of 120 cows and 200 short stays.
 
 Once, by hand, 2.8 million visits took 3 s for `totals`, and 48 s and about 1 GB for `compare`.

@@ -47,10 +47,31 @@ fn full_days(herd: [CowYield]) -> Totals {
   totals
 }
 
+// Whether `longest` has the longest interval of each of the cow's days that's flagged.
+spec fn has_longest_of(cow: CowYield, verdict: Verdict, longest: Map<CowDay, Duration>) -> Bool {
+  every date, each in cow.days {
+    day = CowDay { cow: cow.name, date }
+    if verdict.warnings.has(day) { longest.get(day) == each.longest_interval }
+  }
+}
+
 fn longest_intervals(herd: [CowYield], verdict: Verdict) -> Map<CowDay, Duration> {
+  proved require herd.all_distinct(cow => cow.name)
+  claim every cow in herd { has_longest_of(cow, verdict, result) }
+
   var longest = Map<CowDay, Duration>()
-  for cow in herd {
+  for index, cow in herd {
+    invariant every done in herd[..index] { has_longest_of(done, verdict, longest) }
+
     for date, each in cow.days {
+      invariant every done in herd[..index] { has_longest_of(done, verdict, longest) }
+      invariant every other, its in cow.days {
+        flagged = CowDay { cow: cow.name, date: other }
+        if not _rest.has(other) and verdict.warnings.has(flagged) {
+          longest.get(flagged) == its.longest_interval
+        }
+      }
+
       day = CowDay { cow: cow.name, date }
       if verdict.warnings.has(day) { longest[day] = each.longest_interval }
     }
@@ -74,6 +95,11 @@ pub fn Comparison.of(log: [Visit], herd: [CowYield], barn_zone: Zone) -> Compari
   // A day that isn't fully covered is never reported as a drop.
   claim if succeeds {
     every day, _ in result.spread.warnings { is_full_day(herd, day, result.spread.totals[day]) }
+  }
+
+  // Each spread warning has the longest interval of its own cow and day.
+  claim if succeeds {
+    every cow in herd { has_longest_of(cow, result.spread, result.longest_intervals) }
   }
 
   // The same old function judges both sets, and the midnight set is the old module's own.
@@ -129,6 +155,13 @@ pub fn Comparison.note_for(self, day: CowDay) -> Note? {
     == (@vanished().has(day)
       and @spread.totals.has(day)
       and earlier_totals(@spread.totals, day, @spread.baseline.days) < @spread.baseline.min_totals)
+
+  // A warning that appears or stays names its longest interval, if that's over 24 hours.
+  claim (result is some(:long_interval(_)))
+    == ((@appeared().has(day) or @stayed().has(day)) and @longest_intervals[day] > 24h)
+  claim if result is some(:long_interval(hours)) {
+    hours * 3600 <= @longest_intervals[day].seconds() < (hours + 1) * 3600
+  }
 
   if @spread.warnings.has(day) {
     longest = @longest_intervals[day]

@@ -353,6 +353,17 @@ test "the last days, which the proofs leave out, get their own milk" with scenar
   })
 }
 
+test "the last days, which the proofs leave out, get their own notes" with scenarios {
+  log = header
+    + twice_daily("Bella", "9998-12-28T00:00:00+14:00", usual(7))
+    + "Bella,9999-01-01T06:00:00+14:00,15000,complete"
+
+  with_tool(() => {
+    expect run_command("compare - --zone Etc/GMT-14", input: log).stdout
+      .contains("Bella  9998-12-31  12,000 g  24,000 g  12,000 g  24,000 g  30h interval\n")
+  })
+}
+
 test "a failure in Python is reported, and isn't taken for a healthy herd" {
   OldReport.flag_drops.answer_next(glue.LibraryError { message: "broken" })
   expect compare([], [], Zone.new_utc()) fails Failure {

@@ -49,6 +49,20 @@ spec fn overlaps(interval: Interval, day: Day) -> Bool {
   interval.start < day.end and day.start < interval.end
 }
 
+spec fn longest_for(days: Days, date: time.Date) -> Duration {
+  if days.get(date) is some(each) { each.longest_interval } else { 0s }
+}
+
+// Whether `longest` is the length of the longest interval that overlaps the day, or 0 if none does.
+spec fn is_longest_on(day: Day, longest: Duration, intervals: [Interval]) -> Bool {
+  (every interval in intervals {
+    if overlaps(interval, day) { interval.end - interval.start <= longest }
+  })
+    and (longest == 0s or any interval in intervals {
+      overlaps(interval, day) and interval.end - interval.start == longest
+    })
+}
+
 spec fn is_milked_on_both_sides(log: [Visit], day: Day) -> Bool {
   (any visit in log { visit.outcome == :complete and visit.ended_at <= day.start })
     and any visit in log { visit.outcome == :complete and visit.ended_at >= day.end }
@@ -115,6 +129,12 @@ fn add_piece(edit days: Days, piece: Piece, interval_length: Duration) {
       == if date == piece.day.date { Int(piece.grams) } else { 0 }
   }
 
+  claim every date: time.Date {
+    before = longest_for(old days, date)
+    longest_for(days, date)
+      == if date == piece.day.date { max(before, interval_length) } else { before }
+  }
+
   spec was = cover_of(old days, piece.day)
   claim cover_of(days, piece.day) == if was == piece.start { piece.end } else { was }
   claim every other: Day {
@@ -145,6 +165,14 @@ fn add_interval(edit days: Days, interval: Interval, barn_zone: Zone) {
     overlaps(interval, each.day) or ((old days).get(date) is some(was) and was.day == each.day)
   }
 
+  claim every day: Day {
+    if is_known_day(day, barn_zone) {
+      was = longest_for(old days, day.date)
+      longest_for(days, day.date)
+        == if overlaps(interval, day) { max(was, interval.end - interval.start) } else { was }
+    }
+  }
+
   // A day's cover grows by the interval's time, and by no other.
   claim only_gains(old days, days, interval, barn_zone)
   claim every day: Day {
@@ -159,6 +187,21 @@ fn add_interval(edit days: Days, interval: Interval, barn_zone: Zone) {
     invariant milk_on(days) == milk_on(old days) + pieces[..index].sum(each => each.grams)
     invariant every date: time.Date {
       total_for(days, date) == total_for(old days, date) + milk_dated(pieces[..index], date)
+    }
+
+    invariant every day: Day {
+      if is_known_day(day, barn_zone) {
+        was = longest_for(old days, day.date)
+        is_reached = index > 0
+          and overlaps(interval, day)
+          and day.start < end_of_first(index, pieces, interval)
+        longest_for(days, day.date)
+          == if is_reached { max(was, interval.end - interval.start) } else { was }
+      }
+    }
+
+    invariant every date, each in days {
+      overlaps(interval, each.day) or ((old days).get(date) is some(was) and was.day == each.day)
     }
 
     invariant only_gains(old days, days, interval, barn_zone)
@@ -190,6 +233,10 @@ fn spread(intervals: [Interval], barn_zone: Zone) -> Days {
   }
 
   claim every day: Day {
+    if is_known_day(day, barn_zone) { is_longest_on(day, longest_for(result, day.date), intervals) }
+  }
+
+  claim every day: Day {
     if is_known_day(day, barn_zone) and covers(intervals, day.start, day.end) {
       counts_as_covered(result, day.date)
     }
@@ -205,6 +252,12 @@ fn spread(intervals: [Interval], barn_zone: Zone) -> Days {
     invariant every day: Day {
       if is_known_day(day, barn_zone) {
         total_for(days, day.date) == made_on(intervals[..index], day)
+      }
+    }
+
+    invariant every day: Day {
+      if is_known_day(day, barn_zone) {
+        is_longest_on(day, longest_for(days, day.date), intervals[..index])
       }
     }
 
@@ -247,6 +300,13 @@ pub fn CowYield.of(history: History, barn_zone: Zone, max_gap: Duration? = none)
 
   // No day is listed unless one of her intervals reaches it.
   claim are_reached(result.days, recorded)
+
+  // Each day knows the longest of the spread intervals that overlap it.
+  claim every day: Day {
+    if is_known_day(day, barn_zone) {
+      is_longest_on(day, longest_for(result.days, day.date), recorded)
+    }
+  }
 
   // Every moment of a fully covered day lies in one of her production intervals.
   claim every _, each in result.days {
