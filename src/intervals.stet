@@ -123,6 +123,8 @@ pub fn Production.of(history: History) -> Production {
 
     invariant (last_emptied is none)
       == every each in history.visits[..index] { each.outcome == :interrupted }
+
+    // Both remainders are what they would be if the log ended here.
     invariant unassigned.no_start == milk_with_no_start(history.visits[..index])
     invariant pooled == milk_with_no_end(history.visits[..index])
 

@@ -104,7 +104,11 @@ pub fn split_by_day(interval: Interval, barn_zone: Zone) -> List<Piece> {
   var pieces = List<Piece>(), start = interval.start
   while start < interval.end {
     invariant pieces.sum(piece => piece.grams) == made_by(interval, start)
+
+    // No piece so far reaches outside the interval.
     invariant every piece in pieces { interval.start <= piece.start and piece.end <= interval.end }
+
+    // Rounding errors don't build up from one piece to the next.
     invariant every piece in pieces { is_fair_share(piece, interval) }
     invariant end_of_first(pieces.size, pieces, interval) == start
     invariant every day: Day {
