@@ -12,12 +12,17 @@ None.
 4. A milking's milk goes to the days that produced it, in proportion to their share of its hours.
 5. Both sets of totals are judged by the same old function, and every warning that it gives for one
    set and not for the other is listed.
-6. A cow's totals come from her own visits, all of them. That goes for the midnight totals too.
+6. A cow's totals come from her own visits, all of them (in `morning`, all that end by its time).
+   That goes for the midnight totals too.
 7. A vanished warning is marked "not covered" or "not judged" if, and only if, the spread totals
    didn't judge its day.
 8. A note never adds, removes or moves a warning, or changes a total.
 9. In a log that's accepted, every line after the header that isn't empty, or only empty cells, is
    one visit whose milk is accounted for.
+10. No milk is spread across a cow's time away.
+11. Each cow with a visit by the morning list's time is in exactly one of its groups. She's never
+    Fine unless the old function judged one of her recent days.
+12. With `--at`, valid visits after that time never change the list.
 
 ## Other rules
 - A day is fully covered if intervals span it from midnight to midnight. It may be 23 or 25 hours
@@ -55,3 +60,27 @@ None.
 - A row is bad if the cow's name has a control character, a line break or a mark that sets the
   direction of text.
 - In `totals`, a name that a spreadsheet would run as a formula gets a `'` before it.
+
+### Time away
+- An interval that starts on or before one of the cow's `left_on` dates, and ends on a later date,
+  isn't spread. That includes one that ends just at midnight. Its milk, with any pooled attempts, is
+  `unassigned_away`, her last row in `totals`, even if it's also longer than `--max-gap`.
+- With `--away`, the account in `compare` ends with `unassigned, after time away`, even if that's 0 g.
+- The file is read by the log's rules, and `-` reads it from standard input. It exits with 2 if both
+  are `-`. Repeats, and cows that aren't in the log, are ignored, but their rows have to be valid.
+  A message about the file begins with its name.
+- For time away and the morning list, a time's date is the one that the barn's clock shows, even in
+  an hour that's repeated across midnight.
+
+### The morning list
+- `--at` takes just the times that `ended_at` does. A visit that ends at that very time counts.
+  Without `--at`, a log with no visits exits with 2.
+- The whole log has to be valid, even after `--at`.
+- A cow is only Away from the date after her `left_on`. Any visit on a later date brings her back,
+  even an interrupted one.
+- A wait of exactly `--overdue` isn't overdue.
+- Dropping shows her latest flagged recent day, and is sorted by `down` as shown, greatest first.
+  Overdue has `never` first, and then the longest exact wait. Ties, and the other lists, go by name.
+- Dropping only has the column `note` if one of its rows has a note, and no line explains it.
+- `morning` doesn't ask the old module for midnight totals. It exits with 4 if a drop that it would
+  show has no percentage, as with a usual yield of 0 g, which today's module never flags.
