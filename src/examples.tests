@@ -2,6 +2,7 @@
 import time
 import tzdata
 import zone { Zone }
+import ./away { Departure, TimeAway }
 import ./visits { History, Visit }
 
 pub fn zone_named(name: Str) -> Zone { tzdata.load(name) else panic("a test names a real zone") }
@@ -23,3 +24,7 @@ pub fn interrupted(hours: Int, grams: u32) -> Visit {
 }
 
 pub fn bella(visits: [Visit]) -> History { History.of("Bella", visits) }
+
+pub fn bella_left_on(days: [time.Day]) -> TimeAway {
+  TimeAway.of(days.map(day => Departure { cow: "Bella", left_on: january(day) }))
+}

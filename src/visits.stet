@@ -90,12 +90,18 @@ fn check_line_breaks(log: Str) {
   }
 }
 
-pub fn parse(log: Str) -> List<Visit> {
-  check_line_breaks(log)
-  var visits = csv.decode<Visit>(log, ',', csv.RecordOptions { trim_cells: true })
+// Reads the log, or another file that goes by its rules.
+pub fn read_rows<T: csv.Csv + Owned>(text: Str) -> List<T> {
+  check_line_breaks(text)
+  csv.decode<T>(text, ',', csv.RecordOptions { trim_cells: true })
+}
 
-  // trim_cells only knows ASCII, and any other space that's left on a name would make a second cow.
-  for edit visit in visits { visit.cow = unicode.trim_where(visit.cow, is_any_space) }
+// trim_cells only knows ASCII, and any other space that's left on a name would make a second cow.
+pub fn trim_name(name: Str) -> Str { unicode.trim_where(name, is_any_space) }
+
+pub fn parse(log: Str) -> List<Visit> {
+  var visits = read_rows<Visit>(log)
+  for edit visit in visits { visit.cow = trim_name(visit.cow) }
 
   visits
 }
