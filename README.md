@@ -71,9 +71,13 @@ milkings halve on the 12th vanishes like a false alarm. With `--max-gap 72h`, it
 - `--max-gap` treats a longer interval as a hole in the records. Its milk is unassigned, and its days
   aren't covered. It has no default, and without it any interval is spread. **Use it if the log spans
   a dry period or an outage,** which otherwise looks like a drop.
-- The exit code is 0 with or without warnings, 1 for a bad log, 2 for a wrong command line or a file
-  that can't be read, 3 if output was lost, and 4 if the old module failed or its answer was refused.
-  A closed pipe, as with `| head`, gives 141.
+- `--away FILE` says when cows were dried off or sold. It's CSV, read by the log's rules, with the
+  columns `cow` and `left_on`, her last day in milk, as in `2027-01-05`. She's back with any visit on
+  a later date, and may have several rows. An interval across her time away isn't spread, and its milk
+  is `unassigned_away`. A name that isn't in the log is ignored, so spell it as the log does.
+- The exit code is 0 with or without warnings, 1 for a bad log or `--away` file, 2 for a wrong command
+  line or a file that can't be read, 3 if output was lost, and 4 if the old module failed or its
+  answer was refused. A closed pipe, as with `| head`, gives 141.
 
 ## How sure it is
 **Proved**

@@ -1,6 +1,8 @@
 // Turns a cow's visits into production intervals, each of which runs from one complete milking to
 // the next. An interrupted attempt leaves milk in the udder, so it tells us nothing about when its
 // milk was made, and is pooled with the milking that finishes the job.
+import zone { Zone }
+import ./away { TimeAway }
 import ./visits { History, Visit, collected, is_in_order }
 
 pub type Grams = Int where it >= 0
@@ -12,9 +14,10 @@ pub data Unassigned {
   no_start: Grams = 0,  // collected up to and including her first complete milking
   no_end: Grams = 0,    // from interrupted attempts that no complete milking has followed
   long_gap: Grams = 0,  // from intervals that were too long to trust
+  away: Grams = 0,      // from intervals that span her time away
 }
 
-pub spec fn Unassigned.total(self) -> Int { @no_start + @no_end + @long_gap }
+pub spec fn Unassigned.total(self) -> Int { @no_start + @no_end + @long_gap + @away }
 
 pub data Production { intervals: List<Interval>, unassigned: Unassigned }
 
@@ -97,7 +100,7 @@ pub fn Production.of(history: History) -> Production {
   // Each remainder is there for its own reason.
   claim result.unassigned.no_start == milk_with_no_start(history.visits)
   claim result.unassigned.no_end == milk_with_no_end(history.visits)
-  claim result.unassigned.long_gap == 0
+  claim result.unassigned.long_gap == 0 and result.unassigned.away == 0
 
   var intervals = List<Interval>(), unassigned = Unassigned {}
   var last_emptied: Moment? = none, pooled: Grams = 0
@@ -147,6 +150,61 @@ pub fn Production.of(history: History) -> Production {
   Production { intervals, unassigned }
 }
 
+// Whether the interval starts on or before a date on which the cow left, and ends on a later one.
+pub spec fn spans_time_away(
+  interval: Interval,
+  cow: Str,
+  time_away: TimeAway,
+  barn_zone: Zone,
+) -> Bool {
+  (first, last) = (barn_zone.to_local(interval.start).date, barn_zone.to_local(interval.end).date)
+  any each in time_away.departures { each.cow == cow and first <= each.left_on < last }
+}
+
+pub spec fn milk_after_time_away(
+  intervals: [Interval],
+  cow: Str,
+  time_away: TimeAway,
+  barn_zone: Zone,
+) -> Int {
+  intervals.sum(interval => {
+    if spans_time_away(interval, cow, time_away, barn_zone) { Int(interval.grams) } else { 0 }
+  })
+}
+
+// Leaves out each interval that spans the cow's time away, since she made no milk for some of it.
+pub fn Production.without_time_away(
+  self,
+  cow: Str,
+  time_away: TimeAway,
+  barn_zone: Zone,
+) -> Production {
+  claim result.intervals.sum(interval => interval.grams) + result.unassigned.total()
+    == @intervals.sum(interval => interval.grams) + @unassigned.total()
+  claim result.intervals
+    == @intervals.filter(interval => not spans_time_away(interval, cow, time_away, barn_zone))
+  claim if are_in_order(@intervals) { are_in_order(result.intervals) }
+
+  // Their milk goes to its own remainder.
+  claim result.unassigned.away
+    == @unassigned.away + milk_after_time_away(@intervals, cow, time_away, barn_zone)
+  claim result.unassigned == Unassigned { ..@unassigned, away: result.unassigned.away }
+
+  if time_away.departures.is_empty() { return self }  // This saves looking up the dates.
+
+  var kept = List<Interval>(), unassigned = @unassigned
+  for interval in @intervals {
+    (start, end) = (barn_zone.to_local(interval.start), barn_zone.to_local(interval.end))
+    if time_away.has_left(cow, start.date, end.date) {
+      unassigned.away += interval.grams
+    } else {
+      kept.push(interval)
+    }
+  }
+
+  Production { intervals: kept, unassigned }
+}
+
 pub spec fn length(start: Moment, end: Moment) -> Int { end.micros() - start.micros() }
 
 // An interval of exactly `max_gap` is still spread.
@@ -176,6 +234,7 @@ pub fn Production.without_gaps(self, max_gap: Duration?) -> Production {
   claim result.unassigned.long_gap == @unassigned.long_gap + milk_in_gaps(@intervals, max_gap)
   claim result.unassigned.no_start == @unassigned.no_start
   claim result.unassigned.no_end == @unassigned.no_end
+  claim result.unassigned.away == @unassigned.away
 
   var kept = List<Interval>(), unassigned = @unassigned
   for interval in @intervals {

@@ -10,6 +10,7 @@ pub table Kind        | description: Str {
   unassigned_no_start | "unassigned, up to a cow's first complete milking"
   unassigned_no_end   | "unassigned, with no complete milking after it"
   unassigned_long_gap | "unassigned, after a gap longer than --max-gap"
+  unassigned_away     | "unassigned, after time away"
 }
 
 // A remainder has no date.
@@ -25,6 +26,7 @@ spec fn is_row_of(row: Row, cow: CowYield) -> Bool {
     :unassigned_no_start => is_remainder(row, cow.unassigned.no_start)
     :unassigned_no_end => is_remainder(row, cow.unassigned.no_end)
     :unassigned_long_gap => is_remainder(row, cow.unassigned.long_gap)
+    :unassigned_away => is_remainder(row, cow.unassigned.away)
   }
 }
 
@@ -54,6 +56,7 @@ fn rows_of(cow: CowYield) -> List<Row> {
   add_remainder(edit cow_rows, cow.name, cow.unassigned.no_start, :unassigned_no_start)
   add_remainder(edit cow_rows, cow.name, cow.unassigned.no_end, :unassigned_no_end)
   add_remainder(edit cow_rows, cow.name, cow.unassigned.long_gap, :unassigned_long_gap)
+  add_remainder(edit cow_rows, cow.name, cow.unassigned.away, :unassigned_away)
   cow_rows
 }
 

@@ -1,10 +1,11 @@
-// daily-milk compare LOG --zone NAME [--max-gap DURATION]
-// daily-milk totals LOG --zone NAME [--max-gap DURATION]
+// daily-milk compare LOG --zone NAME [--max-gap DURATION] [--away FILE]
+// daily-milk totals LOG --zone NAME [--max-gap DURATION] [--away FILE]
 import cli
 import io
 import system
 import tzdata
 import zone { Zone }
+import ./away { Departure, TimeAway }
 import ./comparison { Comparison }
 import ./ledger
 import ./report
@@ -14,8 +15,9 @@ import ./yields { CowYield }
 // Spreads each milking over the hours that produced it.
 data Options {
   command: Command,
-  zone: Text,     // the barn's time zone, such as Europe/Amsterdam
-  max_gap: Gap?,  // don't spread milk over a longer interval than this, such as 72h
+  zone: Text,             // the barn's time zone, such as Europe/Amsterdam
+  max_gap: Gap?,          // don't spread milk over a longer interval than this, such as 72h
+  away: cli.FileOrDash?,  // a CSV of dry and sold cows, with the columns cow and left_on
 }
 
 type Gap = Duration where it > 0s, "must be longer than 0s"
@@ -24,8 +26,17 @@ type Command =
   | compare(log: cli.FileOrDash)  // list the warnings that appear or vanish with spread totals
   | totals(log: cli.FileOrDash)   // print each cow's spread totals and unassigned milk as CSV
 
+fn Command.log(self) -> read cli.FileOrDash {
+  match self {
+    :compare(file) | :totals(file) => file
+  }
+}
+
 Options is cli.Cli {
-  command as "COMMAND", zone as "--zone NAME", max_gap as "--max-gap DURATION"
+  command as "COMMAND",
+  zone as "--zone NAME",
+  max_gap as "--max-gap DURATION",
+  away as "--away FILE"
 }
 
 type Failure { exit_code: u8, message: Text }
@@ -37,28 +48,35 @@ const old_module_failed: u8 = 4
 
 fn invalid_log(problem: Str) -> Failure { Failure { exit_code: bad_log, message: problem } }
 
-fn read_log(file: cli.FileOrDash) -> List<Visit> {
-  bytes = io.reader_or_stdin(file.path()).read_all() catch e {
+fn read_file(file: cli.FileOrDash) -> List<u8> {
+  io.reader_or_stdin(file.path()).read_all() catch e {
     fail Failure { exit_code: cannot_start, message: "{e}" }
   }
+}
 
-  text = bytes.into_text() else fail invalid_log("the log isn't UTF-8 text")
+fn read_log(file: cli.FileOrDash) -> List<Visit> {
+  text = read_file(file).into_text() else fail invalid_log("the log isn't UTF-8 text")
   visits.parse(text) catch e { fail invalid_log("{e}") }
 }
 
-fn compare(log: [Visit], herd: [CowYield], barn_zone: Zone) -> Text {
+fn read_departures(file: cli.FileOrDash) -> List<Departure> {
+  text = read_file(file).into_text() else fail invalid_log("{file.text()}: it isn't UTF-8 text")
+  away.parse(text) catch e { fail invalid_log("{file.text()}: {e}") }
+}
+
+fn compare(log: [Visit], herd: [CowYield], barn_zone: Zone, has_away_file: Bool = false) -> Text {
   proved require herd.all_distinct(cow => cow.name)
 
   comparison = Comparison.of(log, herd, barn_zone) catch e {
     fail Failure { exit_code: old_module_failed, message: "the old module failed: {e}" }
   }
 
-  report.text(comparison, log, ledger.rows(herd))
+  report.text(comparison, log, ledger.rows(herd), has_away_file)
 }
 
 fn run(options: Options) {
   // The herd's yields come from the log that was read, with the zone and the limit that were given.
-  claim before yields.of_herd(given, in_zone, max_gap) {
+  claim before yields.of_herd(given, in_zone, max_gap, _) {
     max_gap == options.max_gap
       and (any visits.parse(_) returned whole_log { given == whole_log })
       and any tzdata.load(name) returned loaded {
@@ -66,9 +84,18 @@ fn run(options: Options) {
       }
   }
 
+  // They go by all of the departures that were read, or by none if there's no such file.
+  claim before yields.of_herd(_, _, _, given) {
+    if options.away is none {
+      given.departures.is_empty()
+    } else {
+      any away.parse(_) returned listed { is_permutation(given.departures, listed) }
+    }
+  }
+
   // Both sides of a comparison are of that log, in that zone.
   claim before Comparison.of(compared, compared_herd, compared_zone) {
-    any yields.of_herd(given, in_zone, _) returned whole_herd {
+    any yields.of_herd(given, in_zone, _, _) returned whole_herd {
       compared == given
         and identical(compared_zone, in_zone)
         and identical(compared_herd, whole_herd)
@@ -77,7 +104,7 @@ fn run(options: Options) {
 
   // The account of the milk is for all of that herd.
   claim before ledger.rows(listed) {
-    any yields.of_herd(_, _, _) returned whole_herd { identical(listed, whole_herd) }
+    any yields.of_herd(_, _, _, _) returned whole_herd { identical(listed, whole_herd) }
   }
 
   barn_zone = tzdata.load(options.zone) else fail Failure {
@@ -85,13 +112,21 @@ fn run(options: Options) {
     message: "there's no time zone named {options.zone}",
   }
 
-  log = read_log(match options.command {
-    :compare(file) | :totals(file) => file
-  })
+  if options.command.log().file() is none and options.away is some(file) and file.file() is none {
+    fail Failure {
+      exit_code: cannot_start,
+      message: "the log and --away can't both be standard input",
+    }
+  }
 
-  herd = yields.of_herd(log, barn_zone, options.max_gap) catch e { fail invalid_log("{e}") }
+  log = read_log(options.command.log())
+  time_away = TimeAway.of(if options.away is some(file) { read_departures(file) } else { [] })
+  herd = yields.of_herd(log, barn_zone, options.max_gap, time_away) catch e {
+    fail invalid_log("{e}")
+  }
+
   output = match options.command {
-    :compare(_) => compare(log, herd, barn_zone)
+    :compare(_) => compare(log, herd, barn_zone, has_away_file: options.away is not none)
     :totals(_) => ledger.to_csv(herd)
   }
 

@@ -1,7 +1,7 @@
 // These tests run the real main on a simulated machine.
 import glue
 import sim
-import server/scenarios { CommandResult, run_command, start_command }
+import server/scenarios { CommandResult, run_command, start_command, write_file }
 import ./examples { complete, moment }
 import ./old_report { Baseline, Drop, OldReport, OldVisit, Total }
 
@@ -302,6 +302,124 @@ test "an interval gets no note at just 24 hours, or if it only touches the day" 
 
   with_tool(() => {
     expect run_command("compare - --zone UTC", input: log) == CommandResult { stdout: expected }
+  })
+}
+
+test "milk after time away is her last remainder, even if the gap is too long" with scenarios {
+  log = """
+    cow,ended_at,grams,outcome
+    Bella,2027-01-01T00:00:00+00:00,10000,complete
+    Clover,2027-01-01T00:00:00+00:00,9000,complete
+    Clover,2027-01-01T12:00:00+00:00,12000,complete
+    Clover,2027-01-02T00:00:00+00:00,11000,complete
+    Bella,2027-01-02T06:00:00+00:00,30000,complete
+    Bella,2027-01-02T18:00:00+00:00,500,interrupted
+    Clover,2027-01-03T00:00:00+00:00,24000,complete
+    Bella,2027-01-20T04:00:00+00:00,1000,interrupted
+    Bella,2027-01-20T12:00:00+00:00,8000,complete
+    Bella,2027-01-21T00:00:00+00:00,12000,complete
+    Bella,2027-01-25T00:00:00+00:00,11000,complete
+    Bella,2027-01-25T03:00:00+00:00,200,interrupted
+    """
+
+  departures = """
+    cow,left_on
+    Bella,2027-01-25
+    Clover,2027-01-01
+    Bella,2027-01-02
+    Zara,2027-01-02
+    Bella,2027-01-02
+    """
+
+  expected = """
+    cow,date,grams,kind
+    Bella,2027-01-01,24000,full_day
+    Bella,2027-01-02,6000,partial_day
+    Bella,2027-01-20,12000,partial_day
+    Bella,,10000,unassigned_no_start
+    Bella,,200,unassigned_no_end
+    Bella,,11000,unassigned_long_gap
+    Bella,,9500,unassigned_away
+    Clover,2027-01-01,12000,partial_day
+    Clover,2027-01-02,24000,full_day
+    Clover,,9000,unassigned_no_start
+    Clover,,11000,unassigned_away
+
+    """
+
+  with_tool(() => {
+    write_file("visits.csv", log)
+    write_file("away.csv", departures)
+    for file in ["away.csv", "-"] {
+      expect run_command(
+        "totals visits.csv --zone UTC --max-gap 72h --away {file}",
+        input: departures,
+      ) == CommandResult { stdout: expected }
+    }
+  })
+}
+
+test "with --away, a dry period is no drop, and a real drop after it appears" with scenarios {
+  log = header
+    + twice_daily("Bella", "2027-01-01T00:00:00+01:00", usual(12))
+    + twice_daily("Bella", "2027-01-12T12:00:00+01:00", usual(10) + [6000, 6000])
+
+  expected = """
+    Warnings that appear: 1
+    cow    date        midnight  usual    spread     usual
+    Bella  2027-01-17  18,000 g         12,000 g  24,000 g
+
+    Warnings that vanish: 1
+    cow    date        midnight     usual       spread  usual
+    Bella  2027-01-18   6,000 g  21,000 g  not covered
+
+    Warnings that stay: 0
+
+    Cows flagged on fully covered days
+      only by spread totals    Bella
+      only by midnight totals  none
+      by both                  none
+
+    Milk collected                                      276,000 g
+      on fully covered days                             228,000 g
+      on partly covered days                             24,000 g
+      unassigned, up to a cow's first complete milking   12,000 g
+      unassigned, with no complete milking after it           0 g
+      unassigned, after a gap longer than --max-gap           0 g
+      unassigned, after time away                        12,000 g
+
+    """
+
+  with_tool(() => {
+    write_file("away.csv", "cow,left_on\nBella,2027-01-06\n")
+    expect run_command("compare - --zone Europe/Amsterdam --away away.csv", input: log)
+      == CommandResult { stdout: expected }
+  })
+}
+
+test "with --away, the account has its line even if no cow left" with scenarios {
+  last_line = "  unassigned, after time away                             0 g\n"
+  with_tool(() => {
+    write_file("away.csv", "cow,left_on\n")
+    expect run_command("compare - --zone Europe/Amsterdam --away away.csv", input: sample_log)
+      == CommandResult { stdout: sample_report.utf8_lossy() + last_line }
+  })
+}
+
+test "a file of departures is refused as a log is, with its name" with scenarios {
+  with_tool(() => {
+    write_file("away.csv", "cow,left_on\nBella,2027-01-04\nZara,2027-02-30\n")
+    write_file("binary.csv", [0xff])
+    for command in ["totals", "compare"] {
+      expect run_command("{command} short.csv --zone UTC --away away.csv")
+        == refusal(1, "away.csv: left_on: must be a date, such as 2026-01-02, on line 3")
+      expect run_command("{command} short.csv --zone UTC --away binary.csv")
+        == refusal(1, "binary.csv: it isn't UTF-8 text")
+      expect run_command("{command} short.csv --zone UTC --away x")
+        == refusal(2, `"x": no such file or folder`)
+      expect run_command("{command} - --zone UTC --away -", input: short_log)
+        == refusal(2, "the log and --away can't both be standard input")
+    }
   })
 }
 

@@ -64,9 +64,11 @@ fn cow_section(comparison: Comparison) -> Text {
   "Cows flagged on fully covered days\n" + unicode.format_table(rows, [])
 }
 
-fn milk_section(log: [Visit], ledger_rows: [Row]) -> Text {
+fn milk_section(log: [Visit], ledger_rows: [Row], has_away_file: Bool) -> Text {
   var rows: List<List<Text>> = [["Milk collected", grams(log.sum(visit => Int(visit.grams)))]]
   for kind in Kind.all {
+    if kind == :unassigned_away and not has_away_file { continue }
+
     amount = ledger_rows.sum(row => if row.kind == kind { Int(row.grams) } else { 0 })
     rows.push(["  {kind.description}", grams(amount)])
   }
@@ -74,7 +76,7 @@ fn milk_section(log: [Visit], ledger_rows: [Row]) -> Text {
   unicode.format_table(rows, [:left, :right])
 }
 
-pub fn text(comparison: Comparison, log: [Visit], ledger_rows: [Row]) -> Text {
+pub fn text(comparison: Comparison, log: [Visit], ledger_rows: [Row], has_away_file: Bool) -> Text {
   var sections: List<Text> = [
     warning_section("Warnings that appear", comparison.appeared(), comparison),
     warning_section("Warnings that vanish", comparison.vanished(), comparison),
@@ -88,6 +90,6 @@ pub fn text(comparison: Comparison, log: [Visit], ledger_rows: [Row]) -> Text {
   }
 
   sections.push(cow_section(comparison))
-  sections.push(milk_section(log, ledger_rows))
+  sections.push(milk_section(log, ledger_rows, has_away_file))
   sections.join("\n")
 }

@@ -1,10 +1,11 @@
 // Adds up a cow's spread milk by day, and works out which days her intervals fully cover.
 import time
 import zone { Zone }
+import ./away { TimeAway }
 import ./calendar { Day, is_barn_day, is_known_day }
 import ./intervals {
   Grams, Interval, Production, Unassigned, are_in_order, is_between_milkings, is_recorded,
-  milk_in_gaps, milk_with_no_end, milk_with_no_start,
+  milk_after_time_away, milk_in_gaps, milk_with_no_end, milk_with_no_start,
 }
 import ./spreading { Piece, end_of_first, is_in_one_day, milk_dated, share_of }
 import ./visits { History, Visit, collected, has_repeat, visits_of }
@@ -281,9 +282,15 @@ fn spread(intervals: [Interval], barn_zone: Zone) -> Days {
   days
 }
 
-pub fn CowYield.of(history: History, barn_zone: Zone, max_gap: Duration? = none) -> CowYield {
+pub fn CowYield.of(
+  history: History,
+  barn_zone: Zone,
+  max_gap: Duration? = none,
+  time_away: TimeAway = TimeAway.of([]),
+) -> CowYield {
   spec whole = Production.of(history)
-  spec recorded = whole.without_gaps(max_gap).intervals
+  spec in_milk = whole.without_time_away(history.cow, time_away, barn_zone)
+  spec recorded = in_milk.without_gaps(max_gap).intervals
 
   // Every gram is on a day or in the remainder.
   claim result.name == history.cow and milk_of(result) == collected(history.visits)
@@ -296,7 +303,9 @@ pub fn CowYield.of(history: History, barn_zone: Zone, max_gap: Duration? = none)
 
   claim result.unassigned.no_start == milk_with_no_start(history.visits)
   claim result.unassigned.no_end == milk_with_no_end(history.visits)
-  claim result.unassigned.long_gap == milk_in_gaps(whole.intervals, max_gap)
+  claim result.unassigned.long_gap == milk_in_gaps(in_milk.intervals, max_gap)
+  claim result.unassigned.away
+    == milk_after_time_away(whole.intervals, history.cow, time_away, barn_zone)
 
   // No day is listed unless one of her intervals reaches it.
   claim are_reached(result.days, recorded)
@@ -320,9 +329,11 @@ pub fn CowYield.of(history: History, barn_zone: Zone, max_gap: Duration? = none)
     }
   }
 
-  // Unless gaps are limited, no pattern of visits hides a day between two complete milkings.
+  // Unless gaps are limited or she has been away, no pattern of visits hides a day between two
+  // complete milkings.
   claim every day: Day {
     if max_gap is none
+        and time_away.departures.all(each => each.cow != history.cow)
         and is_known_day(day, barn_zone)
         and is_milked_on_both_sides(history.visits, day) {
       counts_as_covered(result.days, day.date)
@@ -334,7 +345,10 @@ pub fn CowYield.of(history: History, barn_zone: Zone, max_gap: Duration? = none)
     if each.is_fully_covered() { is_milked_on_both_sides(history.visits, each.day) }
   }
 
-  production = Production.of(history).without_gaps(max_gap)
+  // Time away comes first, since it gets the milk of an interval that's also too long.
+  production = Production.of(history)
+    .without_time_away(history.cow, time_away, barn_zone)
+    .without_gaps(max_gap)
   days = spread(production.intervals, barn_zone)
   prove every _, each in days {
     if each.is_fully_covered() { is_milked_on_both_sides(history.visits, each.day) }
@@ -345,7 +359,12 @@ pub fn CowYield.of(history: History, barn_zone: Zone, max_gap: Duration? = none)
   CowYield { name: history.cow, days, unassigned: production.unassigned }
 }
 
-pub fn of_herd(log: [Visit], barn_zone: Zone, max_gap: Duration? = none) -> List<CowYield> {
+pub fn of_herd(
+  log: [Visit],
+  barn_zone: Zone,
+  max_gap: Duration? = none,
+  time_away: TimeAway = TimeAway.of([]),
+) -> List<CowYield> {
   claim if succeeds { result.sum(each => milk_of(each)) == collected(log) }
   claim fails == has_repeat(log)
 
@@ -354,7 +373,7 @@ pub fn of_herd(log: [Visit], barn_zone: Zone, max_gap: Duration? = none) -> List
   claim if succeeds { result.size == visits.by_cow(log).size }
   claim if succeeds {
     every index, history in visits.by_cow(log) {
-      identical(result[index], CowYield.of(history, barn_zone, max_gap))
+      identical(result[index], CowYield.of(history, barn_zone, max_gap, time_away))
     }
   }
 
@@ -365,7 +384,9 @@ pub fn of_herd(log: [Visit], barn_zone: Zone, max_gap: Duration? = none) -> List
 
   histories = visits.by_cow(log)
   var herd = List<CowYield>()
-  for history in histories { herd.push(CowYield.of(history, barn_zone, max_gap)) }
+  for history in histories {
+    herd.push(CowYield.of(history, barn_zone, max_gap, time_away))
+  }
 
   herd
 }

@@ -1,4 +1,4 @@
-import ./examples { bella, complete, hour, interrupted, january }
+import ./examples { bella, bella_left_on, complete, hour, interrupted, january, moment, zone_named }
 
 // Each day of January, with its grams and whether it's fully covered.
 fn days_of(log: [Visit]) -> List<(Int, Int, Bool)> {
@@ -55,6 +55,31 @@ test "a day knows the longest interval that overlaps it, and not one that only t
   expect spread_days.values().map(each => each.longest_interval) == [14h, 30h, 30h]
 }
 
+test "time away begins at the barn's midnight, and takes an interval that ends just then" {
+  time_away = bella_left_on([1])
+  barn_zone = zone_named("Europe/Amsterdam")
+  log = [complete(11, 900), complete(23, 1200), complete(47, 2400)]
+  cow = CowYield.of(bella(log), barn_zone, none, time_away)
+  expect cow.days.keys() == [january(2)] and cow.days[january(2)].is_fully_covered()
+  expect cow.unassigned == Unassigned { no_start: 900, away: 1200 }
+
+  just_before = Visit { ..log[1], ended_at: hour(23) - 1us }
+  expect CowYield.of(bella([log[0], just_before, log[2]]), barn_zone, none, time_away).unassigned
+    == Unassigned { no_start: 900, away: 2400 }
+}
+
+test "in an hour that's repeated across midnight, time away goes by the date on the clock" {
+  log = [
+    Visit { ..complete(0, 900), ended_at: moment("2006-10-28T12:00:00-02:30") },
+    Visit { ..complete(0, 1200), ended_at: moment("2006-10-28T23:30:00-03:30") },
+    Visit { ..complete(0, 700), ended_at: moment("2006-11-20T12:00:00-03:30") },
+  ]
+
+  time_away = TimeAway.of(away.parse("cow,left_on\nBella,2006-10-28"))
+  expect CowYield.of(bella(log), zone_named("America/St_Johns"), none, time_away).unassigned
+    == Unassigned { no_start: 900, away: 700 }
+}
+
 type HoursLater = Int where 1 <= it <= 40
 data Step { hours_later: HoursLater, grams: u16, is_complete: Bool }
 
@@ -62,17 +87,24 @@ data ModelHour { grams: F64, interval_length: Duration }
 
 // The model gives each hour a share of the first complete milking after it, and of the attempts
 // that led up to that one. It returns none for an hour that isn't between
-// two complete milkings, or is in a gap.
-fn made_in_hour(log: [Visit], hours: Int, max_gap: Duration?) -> ModelHour? {
+// two complete milkings, is in a gap, or is in an interval that spans time away.
+fn made_in_hour(log: [Visit], hours: Int, max_gap: Duration?, left_on: [time.Day]) -> ModelHour? {
   milkings = log.filter(visit => visit.outcome == :complete).map(visit => visit.ended_at)
   start = try milkings.filter(at => at <= hour(hours)).max()
   end = try milkings.filter(at => at > hour(hours)).min()
   if max_gap is some(longest) and end - start > longest { return none }
+  if left_on.any(day => start < hour(24 * Int(day)) <= end) { return none }
   pooled = log.filter(visit => start < visit.ended_at <= end).sum(visit => Int(visit.grams))
   ModelHour { grams: F64(pooled) / F64((end - start) / 1h), interval_length: end - start }
 }
 
-test "days agree with a model that goes hour by hour" (steps: List<Step>, max_hours: HoursLater?) {
+test "days agree with a model that goes hour by hour" (
+  steps: List<Step>,
+  max_hours: HoursLater?,
+  left_on: time.Day?,
+  left_again_on: time.Day?,
+) {
+  departures = [left_on, left_again_on].filter_map(day => day)
   max_gap = max_hours.map(hours => 1h * hours)
   var log = List<Visit>(), now = 0
   for step in steps {
@@ -82,11 +114,11 @@ test "days agree with a model that goes hour by hour" (steps: List<Step>, max_ho
     )
   }
 
-  days = CowYield.of(bella(log.reversed()), Zone.new_utc(), max_gap).days
+  days = CowYield.of(bella(log.reversed()), Zone.new_utc(), max_gap, bella_left_on(departures)).days
   var dates = List<time.Date>()
   for index in 0..=now / 24 {
     hourly = List
-      .filled_by(24, hours => made_in_hour(log, index * 24 + hours, max_gap))
+      .filled_by(24, hours => made_in_hour(log, index * 24 + hours, max_gap, departures))
       .filter_map(each => each)
     if hourly.is_empty() { continue }
 
