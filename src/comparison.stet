@@ -13,8 +13,13 @@ pub data Comparison {
 // Why a warning may not mean what it seems to.
 pub type Note = not_judged | long_interval(hours: Int)
 
+// The note for a flagged day, from the longest spread interval that overlaps it.
+pub fn interval_note(longest: Duration) -> Note? {
+  if longest > 24h { :long_interval(longest / 1h) } else { none }
+}
+
 // Whether `day` is a fully covered one, on which the cow made `grams`.
-spec fn is_full_day(herd: [CowYield], day: CowDay, grams: Int) -> Bool {
+pub spec fn is_full_day(herd: [CowYield], day: CowDay, grams: Int) -> Bool {
   any cow in herd {
     cow.name == day.cow
       and cow.days.get(day.date) is some(each)
@@ -24,7 +29,7 @@ spec fn is_full_day(herd: [CowYield], day: CowDay, grams: Int) -> Bool {
 }
 
 // Whether `totals` has each of the cow's fully covered days, with its milk.
-spec fn has_full_days_of(cow: CowYield, totals: Totals) -> Bool {
+pub spec fn has_full_days_of(cow: CowYield, totals: Totals) -> Bool {
   every date, each in cow.days {
     if each.is_fully_covered() { totals.get(CowDay { cow: cow.name, date }) == each.grams }
   }
@@ -32,7 +37,7 @@ spec fn has_full_days_of(cow: CowYield, totals: Totals) -> Bool {
 
 // A partial day is left out altogether. If its warning were only hidden, its low total would still
 // pull down the cow's usual yield, and could mask a real drop on the days after it.
-fn full_days(herd: [CowYield]) -> Totals {
+pub fn full_days(herd: [CowYield]) -> Totals {
   proved require herd.all_distinct(cow => cow.name)
   claim every day, grams in result { is_full_day(herd, day, grams) }
   claim every cow in herd { has_full_days_of(cow, result) }
@@ -163,11 +168,7 @@ pub fn Comparison.note_for(self, day: CowDay) -> Note? {
     hours * 3600 <= @longest_intervals[day].seconds() < (hours + 1) * 3600
   }
 
-  if @spread.warnings.has(day) {
-    longest = @longest_intervals[day]
-    return if longest > 24h { :long_interval(longest / 1h) } else { none }
-  }
-
+  if @spread.warnings.has(day) { return interval_note(@longest_intervals[day]) }
   if not @midnight.warnings.has(day) { return none }
   if @spread.totals.has(day) and not @spread.has_baseline_for(day) { :not_judged } else { none }
 }

@@ -1,0 +1,107 @@
+// These tests run the real Python, unless they set its answer.
+import ./examples { bella_left_on, complete, hour, interrupted, january }
+import ./old_report { Baseline, OldReport }
+import ./visits { RepeatedVisit }
+
+fn morning_at(hours: Int, left_on: [time.Day] = []) -> Morning {
+  Morning {
+    at: hour(hours),
+    overdue: 12h,
+    barn_zone: Zone.new_utc(),
+    max_gap: none,
+    time_away: bella_left_on(left_on),
+  }
+}
+
+// Bella gives these totals from 1 January on, in one milking at the end of each day.
+fn daily(totals: [u32]) -> List<Visit> {
+  [complete(0, 900)]
+    + List.filled_by(totals.size, index => complete(24 * (index + 1), totals[index]))
+}
+
+fn Morning.group_for(self, log: [Visit]) -> Group {
+  [entry] = @list(log) else panic("only Bella is in the log")
+  entry.group
+}
+
+test "a cow is only fine if the old function judged a recent day" {
+  expect morning_at(72).group_for(daily([100, 100, 100])) is :not_judged
+  expect morning_at(96).group_for(daily([100, 100, 100, 100])) is :fine
+
+  // The 4th is the last day that's fully covered.
+  patient = Morning { ..morning_at(143), overdue: 100h }
+  expect patient.group_for(daily([100, 100, 100, 100])) is :fine
+  expect Morning { ..patient, at: hour(144) }.group_for(daily([100, 100, 100, 100])) is :not_judged
+}
+
+test "which days were judged follows the old module's numbers" {
+  OldReport.baseline.answer_next(Baseline { days: 7, min_totals: 4 })
+  expect morning_at(96).group_for(daily([100, 100, 100, 100])) is :not_judged
+}
+
+test "a cow is overdue just after the limit, and an attempt doesn't end her wait" {
+  log = [interrupted(1, 5), complete(2, 900), interrupted(8, 30), interrupted(14, 0)]
+  expect morning_at(14).list(log)
+    == [Entry { cow: "Bella", wait: Wait { length: 12h, attempts: 2 }, group: :not_judged }]
+  expect Morning { ..morning_at(0), at: hour(14) + 1us }.group_for(log) is :overdue
+  expect morning_at(1).list(log)
+    == [Entry { cow: "Bella", wait: Wait { length: none, attempts: 1 }, group: :overdue }]
+  expect morning_at(0).list(log).is_empty()
+}
+
+test "a drop is her latest flagged recent day, with the run that ends there" {
+  log = daily([100, 100, 100, 50, 100, 50, 40, 30, 100, 100])
+  drop = Drop {
+    date: january(8),
+    grams: 30,
+    usual_grams: 77,
+    percent_down: 61,
+    days: 3,
+    note: none,
+  }
+
+  expect morning_at(each(192, 216, 239)).group_for(log) == :dropping(drop)
+  expect morning_at(240).group_for(log) is :fine
+}
+
+test "a cow is away from the date after she left, until any visit on a later date" {
+  log = daily([100, 100, 100, 50]) + [interrupted(170, 5)]
+  expect morning_at(119, left_on: [5]).group_for(log) is :dropping(_)
+  expect morning_at(120, left_on: [5]).group_for(log) is :away
+  expect morning_at(169, left_on: [20, 5]).group_for(log) is :away
+  expect morning_at(170, left_on: [20, 5]).group_for(log) is :overdue
+  expect morning_at(192, left_on: [8, 5]).group_for(log) is :away
+}
+
+test "a visit that's repeated after the list's time still refuses the log" {
+  expect morning_at(5)
+    .list([complete(1, 9), complete(8, 9), interrupted(8, 9)]) fails RepeatedVisit { .. }
+}
+
+test "a drop from a usual yield of nothing is refused" {
+  day = CowDay { cow: "Bella", date: january(1) }
+  OldReport.flag_drops.answer_next([old_report.Drop { day, usual_grams: 0 }])
+  expect morning_at(24).list(daily([100])) fails NoPercentage { day, usual_grams: 0 }
+}
+
+type HoursLater = Int where 1 <= it <= 30
+data Step { hours_later: HoursLater, grams: u16, is_complete: Bool, is_bella: Bool }
+
+test "visits after the list's time never change it" (
+  steps: List<Step>,
+  at: u8,
+  left_on: time.Day?,
+) {
+  var log = daily([9000, 9000, 9000, 9000]), now = 96
+  for step in steps {
+    now += step.hours_later
+    visit = if step.is_complete { complete(now, step.grams) } else { interrupted(now, step.grams) }
+    log.push(Visit { ..visit, cow: if step.is_bella { "Bella" } else { "Clover" } })
+  }
+
+  morning = morning_at(at, [left_on].filter_map(day => day))
+  seen = log.filter(visit => visit.ended_at <= hour(at))
+  entries = morning.list(log.reversed())
+  expect entries == morning.list(seen)
+  expect entries.map(entry => entry.cow) == Set.of(seen.map(visit => visit.cow)).keys().sorted()
+}
