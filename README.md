@@ -5,6 +5,7 @@ or four. This command spreads each milking evenly over the hours since the cow's
 one, pooling any interrupted attempts between them. It gives the old totals and the spread ones to
 the barn's old flagging function, in barn/milk_report.py, and lists the warnings that appear or
 vanish. That function flags a day that's more than 20% below the average of the week before it.
+The command also gives the herdsman a morning list of the cows to look at.
 
 ## Running it
 Build it with `stet build`, which needs Python 3.11 or later and a C compiler. Keep the folder
@@ -59,6 +60,42 @@ milkings halve on the 12th vanishes like a false alarm. With `--max-gap 72h`, it
 `totals` prints the spread totals as CSV, with a row for each cow's days and unassigned remainders:
 
     tmp/main totals sample/visits.csv --zone Europe/Amsterdam --max-gap 72h
+
+`morning` lists the cows to look at now:
+
+    tmp/main morning sample/visits.csv --zone Europe/Amsterdam
+
+    Cows at 2027-01-08 10:12: 3
+
+    Dropping: 2
+    cow     waiting  attempts  date          spread     usual  down  days
+    Daisy        4h         1  2027-01-06  14,078 g  23,780 g   40%     1
+    Clover       4h         0  2027-01-06  19,644 g  26,494 g   25%     1
+
+    Overdue: 0
+
+    Not judged: 0
+
+    Away: 0
+
+    Fine: 1
+
+The list is for `--at TIME`, written like `ended_at`, and leaves out any later visits. Its *recent
+days* are the two dates before that time's. Each cow is in the first group that fits:
+
+1. **Away:** `--away` says that she left before that date, and she isn't back.
+2. **Dropping:** the old function flags a recent day in her spread totals. The row has the latest such
+   day. `down` is how far it's below usual, and `days` counts her flagged dates in a row up to it.
+3. **Overdue:** she has no complete milking, or her last ended more than `--overdue` ago, which is 12h
+   unless you say. `waiting` is the hours since then, and `attempts` her interrupted visits since.
+4. **Not judged:** the old function judged neither recent day, so look at her yourself.
+5. **Fine.**
+
+**Without `--at`, the list is for the log's latest visit, and not for now.** So check the time on its
+first line. If the robot or its export has stopped, nobody becomes overdue, and one mistyped year can
+make nearly everyone so. For the present, add `--at "$(date -u +%FT%TZ)"`.
+
+For every command:
 
 - The log is CSV, in any order, and `-` reads it from standard input. Its columns are `cow`,
   `ended_at` (with an offset, as in `2027-01-01T06:12:00+01:00`), `grams`, and `outcome` (`complete`

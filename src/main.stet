@@ -1,5 +1,7 @@
 // daily-milk compare LOG --zone NAME [--max-gap DURATION] [--away FILE]
 // daily-milk totals LOG --zone NAME [--max-gap DURATION] [--away FILE]
+// daily-milk morning LOG --zone NAME [--max-gap DURATION] [--away FILE] [--at TIME]
+//   [--overdue DURATION]
 import cli
 import io
 import system
@@ -8,8 +10,10 @@ import zone { Zone }
 import ./away { Departure, TimeAway }
 import ./comparison { Comparison }
 import ./ledger
+import ./morning { Morning }
+import ./morning_report
 import ./report
-import ./visits { Visit }
+import ./visits { GivenTime, RepeatedVisit, Visit }
 import ./yields { CowYield }
 
 // Spreads each milking over the hours that produced it.
@@ -18,17 +22,24 @@ data Options {
   zone: Text,             // the barn's time zone, such as Europe/Amsterdam
   max_gap: Gap?,          // don't spread milk over a longer interval than this, such as 72h
   away: cli.FileOrDash?,  // a CSV of dry and sold cows, with the columns cow and left_on
+  at: GivenTime?,         // for morning: the list's time, if not the log's latest
+  overdue: Gap?,          // for morning: the longest wait that isn't overdue, if not 12h
 }
+  where command is :morning(_) or at is none, "--at is only for morning",
+    command is :morning(_) or overdue is none, "--overdue is only for morning"
+
+const default_overdue = 12h
 
 type Gap = Duration where it > 0s, "must be longer than 0s"
 
 type Command =
   | compare(log: cli.FileOrDash)  // list the warnings that appear or vanish with spread totals
   | totals(log: cli.FileOrDash)   // print each cow's spread totals and unassigned milk as CSV
+  | morning(log: cli.FileOrDash)  // list the cows to look at now
 
 fn Command.log(self) -> read cli.FileOrDash {
   match self {
-    :compare(file) | :totals(file) => file
+    :compare(file) | :totals(file) | :morning(file) => file
   }
 }
 
@@ -36,7 +47,9 @@ Options is cli.Cli {
   command as "COMMAND",
   zone as "--zone NAME",
   max_gap as "--max-gap DURATION",
-  away as "--away FILE"
+  away as "--away FILE",
+  at as "--at TIME",
+  overdue as "--overdue DURATION"
 }
 
 type Failure { exit_code: u8, message: Text }
@@ -47,6 +60,10 @@ const lost_output: u8 = 3
 const old_module_failed: u8 = 4
 
 fn invalid_log(problem: Str) -> Failure { Failure { exit_code: bad_log, message: problem } }
+
+fn module_failure(problem: Str) -> Failure {
+  Failure { exit_code: old_module_failed, message: "the old module failed: {problem}" }
+}
 
 fn read_file(file: cli.FileOrDash) -> List<u8> {
   io.reader_or_stdin(file.path()).read_all() catch e {
@@ -64,14 +81,36 @@ fn read_departures(file: cli.FileOrDash) -> List<Departure> {
   away.parse(text) catch e { fail invalid_log("{file.text()}: {e}") }
 }
 
+fn herd_of(
+  log: [Visit],
+  barn_zone: Zone,
+  max_gap: Duration?,
+  time_away: TimeAway,
+) -> List<CowYield> {
+  yields.of_herd(log, barn_zone, max_gap, time_away) catch e { fail invalid_log("{e}") }
+}
+
 fn compare(log: [Visit], herd: [CowYield], barn_zone: Zone, has_away_file: Bool = false) -> Text {
   proved require herd.all_distinct(cow => cow.name)
 
-  comparison = Comparison.of(log, herd, barn_zone) catch e {
-    fail Failure { exit_code: old_module_failed, message: "the old module failed: {e}" }
-  }
+  comparison = Comparison.of(log, herd, barn_zone) catch e { fail module_failure("{e}") }
 
   report.text(comparison, log, ledger.rows(herd), has_away_file)
+}
+
+fn list_time(options: Options, log: [Visit]) -> Moment {
+  options.at?.moment else log.map(visit => visit.ended_at).max() else fail Failure {
+    exit_code: cannot_start,
+    message: "the log has no visits, so --at is needed",
+  }
+}
+
+fn list_cows(settings: Morning, log: [Visit]) -> Text {
+  entries = settings.list(log) catch e {
+    fail if e is RepeatedVisit(_) { invalid_log("{e}") } else { module_failure("{e}") }
+  }
+
+  morning_report.text(settings, entries)
 }
 
 fn run(options: Options) {
@@ -121,13 +160,17 @@ fn run(options: Options) {
 
   log = read_log(options.command.log())
   time_away = TimeAway.of(if options.away is some(file) { read_departures(file) } else { [] })
-  herd = yields.of_herd(log, barn_zone, options.max_gap, time_away) catch e {
-    fail invalid_log("{e}")
-  }
-
   output = match options.command {
-    :compare(_) => compare(log, herd, barn_zone, has_away_file: options.away is not none)
-    :totals(_) => ledger.to_csv(herd)
+    :compare(_) => {
+      herd = herd_of(log, barn_zone, options.max_gap, time_away)
+      compare(log, herd, barn_zone, has_away_file: options.away is not none)
+    }
+    :totals(_) => ledger.to_csv(herd_of(log, barn_zone, options.max_gap, time_away))
+    :morning(_) => {
+      at = list_time(options, log)
+      overdue = options.overdue else default_overdue
+      list_cows(Morning { at, overdue, barn_zone, max_gap: options.max_gap, time_away }, log)
+    }
   }
 
   io.with_stdout(add => add(output)) catch e {

@@ -410,7 +410,7 @@ test "a file of departures is refused as a log is, with its name" with scenarios
   with_tool(() => {
     write_file("away.csv", "cow,left_on\nBella,2027-01-04\nZara,2027-02-30\n")
     write_file("binary.csv", [0xff])
-    for command in ["totals", "compare"] {
+    for command in ["totals", "compare", "morning"] {
       expect run_command("{command} short.csv --zone UTC --away away.csv")
         == refusal(1, "away.csv: left_on: must be a date, such as 2026-01-02, on line 3")
       expect run_command("{command} short.csv --zone UTC --away binary.csv")
@@ -419,6 +419,210 @@ test "a file of departures is refused as a log is, with its name" with scenarios
         == refusal(2, `"x": no such file or folder`)
       expect run_command("{command} - --zone UTC --away -", input: short_log)
         == refusal(2, "the log and --away can't both be standard input")
+    }
+  })
+}
+
+// Clover and Daisy drop, Fern and Hazel stop coming, Greta is new, and Ella's last day is the 6th.
+fn morning_log() -> Text {
+  start = "2027-01-03T00:00:00+01:00"
+  header
+    + twice_daily("Bella", start, usual(15))
+    + twice_daily("Clover", start, usual(13) + [9000, 9000])
+    + twice_daily("Daisy", start, usual(9) + [9000, 9000, 6000, 6000, 6000])
+    + twice_daily("Ella", start, usual(8))
+    + twice_daily("Fern", start, usual(14))
+    + twice_daily("Greta", "2027-01-08T12:00:00+01:00", usual(4))
+    + twice_daily("Hazel", start, usual(10))
+    + """
+      Daisy,2027-01-09T22:00:00+01:00,500,interrupted
+      Fern,2027-01-10T02:00:00+01:00,800,interrupted
+      Daisy,2027-01-10T03:00:00+01:00,0,interrupted
+      """
+}
+
+fn expect_morning(log: Str, departures: Str, at: Str, expected: Str) {
+  with_tool(() => {
+    write_file("away.csv", "cow,left_on\n" + departures)
+    expect run_command("morning - --zone Europe/Amsterdam --away away.csv --at {at}", input: log)
+      == CommandResult { stdout: expected }
+  })
+}
+
+test "morning puts each cow in the first group that fits" with scenarios {
+  expected = """
+    Cows at 2027-01-10 06:00: 7
+
+    Dropping: 2
+    cow     waiting  attempts  date          spread     usual  down  days
+    Daisy       18h         2  2027-01-08  12,000 g  22,800 g   47%     2
+    Clover       6h         0  2027-01-09  18,000 g  24,000 g   25%     1
+
+    Overdue: 2
+    cow    waiting  attempts
+    Hazel      66h         0
+    Fern       18h         1
+
+    Not judged: 1
+    Greta
+
+    Away: 1
+    Ella
+
+    Fine: 1
+
+    """
+
+  expect_morning(morning_log(), "Ella,2027-01-06", "2027-01-10T06:00:00+01:00", expected)
+}
+
+test "morning leaves out later visits, and a cow isn't away on her last day" with scenarios {
+  expected = """
+    Cows at 2027-01-06 23:59: 6
+
+    Dropping: 0
+
+    Overdue: 0
+
+    Not judged: 6
+    Bella, Clover, Daisy, Ella, Fern, Hazel
+
+    Away: 0
+
+    Fine: 0
+
+    """
+
+  expect_morning(morning_log(), "Ella,2027-01-06", "2027-01-06T22:59:59Z", expected)
+}
+
+test "overdue cows are sorted by the exact time that really passed" with scenarios {
+  log = """
+    cow,ended_at,grams,outcome
+    31,2027-03-27T10:00:00+01:00,400,interrupted
+    31,2027-03-27T14:10:00+01:00,9000,complete
+    8,2027-03-27T14:10:00+01:00,9000,complete
+    12,2027-03-27T14:59:59+01:00,9000,complete
+    7,2027-03-27T15:00:00+01:00,9000,complete
+    40,2027-03-28T01:00:00+01:00,700,interrupted
+    5,2027-03-28T05:00:00+02:00,9000,complete
+    40,2027-03-28T06:00:00+02:00,300,interrupted
+    """
+
+  expected = """
+    Cows at 2027-03-28 06:00: 6
+
+    Dropping: 0
+
+    Overdue: 4
+    cow  waiting  attempts
+    40     never         2
+    31       14h         0
+    8        14h         0
+    12       14h         0
+
+    Not judged: 2
+    5, 7
+
+    Away: 0
+
+    Fine: 0
+
+    """
+
+  with_tool(() => {
+    expect run_command("morning - --zone Europe/Amsterdam --overdue 14h", input: log)
+      == CommandResult { stdout: expected }
+  })
+}
+
+test "morning notes a long interval, and lists cows who are back from time away" with scenarios {
+  log = header
+    + twice_daily("Bella", "2027-01-03T00:00:00+01:00", usual(11) + [6000, 6000] + usual(2))
+    + twice_daily("Clover", "2027-01-03T00:00:00+01:00", usual(12))
+    + twice_daily("Clover", "2027-01-10T00:00:00+01:00", [17950])
+    + twice_daily("Daisy", "2027-01-01T00:00:00+01:00", usual(4))
+    + twice_daily("Daisy", "2027-01-06T12:00:00+01:00", usual(6) + [6000, 6000])
+    + twice_daily("Ella", "2027-01-01T00:00:00+01:00", usual(4))
+    + twice_daily("Fern", "2027-01-03T00:00:00+01:00", usual(9) + [6000, 6000] + usual(4))
+    + twice_daily("Greta", "2027-01-03T00:00:00+01:00", usual(9) + List.filled(5, 6000))
+    + "Ella,2027-01-10T05:00:00+01:00,300,interrupted"
+
+  expected = """
+    Cows at 2027-01-10 06:00: 6
+
+    Dropping: 2
+    cow     waiting  attempts  date          spread     usual  down  days  note
+    Bella        6h         0  2027-01-08  12,000 g  24,000 g   50%     1
+    Clover       6h         0  2027-01-09  11,967 g  22,997 g   47%     2  36h interval
+
+    Overdue: 1
+    cow   waiting  attempts
+    Ella     186h         1
+
+    Not judged: 1
+    Daisy
+
+    Away: 1
+    Greta
+
+    Fine: 1
+
+    """
+
+  departures = "Daisy,2027-01-02\nElla,2027-01-02\nGreta,2027-01-09\n"
+  expect_morning(log, departures, "2027-01-10T06:00:00+01:00", expected)
+}
+
+test "a log with no visits only has a morning list at a given time" with scenarios {
+  expected = """
+    Cows at 2027-01-10 05:00: 0
+
+    Dropping: 0
+
+    Overdue: 0
+
+    Not judged: 0
+
+    Away: 0
+
+    Fine: 0
+
+    """
+
+  with_tool(() => {
+    expect run_command("morning - --zone UTC", input: header)
+      == refusal(2, "the log has no visits, so --at is needed")
+    expect run_command("--at 2027-01-10T06:00+01:00 morning - --zone UTC", input: header)
+      == CommandResult { stdout: expected }
+  })
+}
+
+test "morning refuses a log that's only bad after its time" with scenarios {
+  command = "morning - --zone UTC --at 2026-01-01T00:00:00Z"
+  row = "Bella,2027-01-01T00:00:00Z,5,complete\n"
+  with_tool(() => {
+    expect run_command(command, input: header + row + row)
+      == refusal(1, "cow Bella has two visits that end at 2027-01-01T00:00:00Z")
+    expect run_command(command, input: header + row.replace(",5,", ",-5,"))
+      == refusal(1, "grams: must be from 0 to 4294967295, on line 2")
+  })
+}
+
+test "only morning takes --at and --overdue, and only with valid values" with scenarios {
+  with_tool(() => {
+    for (command, option, value) in [
+      ("totals", "--at", "2027-01-04T06:00:00+01:00"),
+      ("compare", "--at", "2027-01-04T06:00:00+01:00"),
+      ("totals", "--overdue", "12h"),
+      ("compare", "--overdue", "12h"),
+      ("morning", "--at", "2027-01-04T06:00:00"),
+      ("morning", "--at", "9999-01-01T00:00:00Z"),
+      ("morning", "--overdue", "0s"),
+      ("morning", "--overdue", "-1h"),
+    ] {
+      outcome = run_command("{command} short.csv --zone UTC {option} {value}")
+      expect outcome.exit_code == 2 and outcome.stdout == "" and outcome.stderr.contains(option)
     }
   })
 }
@@ -441,6 +645,11 @@ test "the first and last times that are allowed work in the furthest zones" with
     """
 
   with_tool(() => {
+    expect run_command("morning - --zone Etc/GMT+12 --at 0002-01-01T00:00:00Z", input: log).stdout
+      .starts_with("Cows at 0001-12-31 12:00: 1\n")
+    expect run_command("morning - --zone Etc/GMT-14", input: log).stdout
+      .starts_with("Cows at 9999-01-01 13:59: 2\n")
+
     for name in ["Etc/GMT+12", "Etc/GMT-14"] {
       outcome = run_command("compare - --zone {name}", input: log)
       expect outcome.exit_code == 0 and outcome.stdout.contains("17,179,869,180 g")
@@ -528,7 +737,7 @@ test "a spreadsheet can't run a cow's name" with scenarios {
 test "a cow's name can't clear the screen" with scenarios {
   log = header + "Bella\u{1b}[2J,2027-01-01T00:00:00Z,5,complete"
   with_tool(() => {
-    for command in ["totals", "compare"] {
+    for command in ["totals", "compare", "morning"] {
       expect run_command("{command} - --zone UTC", input: log)
         == refusal(1, "cow: can't contain a control character or a direction mark, on line 2")
     }
@@ -563,7 +772,7 @@ test "two stray quotes in remarks can't swallow the visits between them" with sc
     """
 
   with_tool(() => {
-    for command in ["totals", "compare"] {
+    for command in ["totals", "compare", "morning"] {
       expect run_command("{command} - --zone UTC", input: log)
         == refusal(1, "{stray_quote}, on line 3")
     }
@@ -579,7 +788,7 @@ test "a stray quote in the header can't swallow the first visit" with scenarios 
     """
 
   with_tool(() => {
-    for command in ["totals", "compare"] {
+    for command in ["totals", "compare", "morning"] {
       expect run_command("{command} - --zone UTC", input: log.replace("\n", "\r\n"))
         == refusal(1, "{stray_quote}, on line 1")
     }

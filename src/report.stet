@@ -5,7 +5,7 @@ import ./ledger { Kind, Row }
 import ./old_report { CowDay, Verdict }
 import ./visits { Visit }
 
-fn grams(amount: Int) -> Text { "{amount.with_commas()} g" }
+pub fn grams(amount: Int) -> Text { "{amount.with_commas()} g" }
 
 // A day's total in one set, followed by the usual yield if the day was flagged there.
 fn verdict_cells(verdict: Verdict, day: CowDay, if_missing: Str) -> List<Text> {
@@ -13,7 +13,7 @@ fn verdict_cells(verdict: Verdict, day: CowDay, if_missing: Str) -> List<Text> {
   [grams(total), verdict.warnings.get(day).map(usual => grams(usual)) else ""]
 }
 
-fn note_text(note: Note) -> Text {
+pub fn note_text(note: Note) -> Text {
   match note {
     :not_judged => "not judged"
     :long_interval(hours) => "{hours}h interval"
