@@ -5,6 +5,7 @@ The model works in exact fractions, a day at a time. Pass a number of cows to tr
 """
 
 import csv
+import math
 import os
 import random
 import subprocess
@@ -12,6 +13,7 @@ import sys
 from collections import Counter
 from datetime import date, datetime, time, timedelta
 from fractions import Fraction
+from itertools import count
 from pathlib import Path
 from zoneinfo import ZoneInfo
 
@@ -32,6 +34,7 @@ KINDS = {
     "unassigned_no_start": "unassigned, up to a cow's first complete milking",
     "unassigned_no_end": "unassigned, with no complete milking after it",
     "unassigned_long_gap": "unassigned, after a gap longer than --max-gap",
+    "unassigned_away": "unassigned, after time away",
 }
 
 
@@ -65,7 +68,20 @@ def collected(visits):
     return sum(grams for _, grams, _ in visits)
 
 
-def model(visits):
+def departures_of(visits, rng):
+    """Some of the dates that she went missing on, her last among them, and a few that mean little."""
+    dates = [local(at).date() for at, _, _ in visits]
+    last_days = [day for day, after in zip(dates, dates[1:] + [date.max]) if after - day > DAY]
+    strays = [rng.choice(dates) + rng.randint(-3, 3) * DAY for _ in range(rng.randrange(3))]
+    return [day for day in last_days if rng.random() < 0.6] + strays
+
+
+def spans_time_away(start, end, left_on):
+    first, last = local(start).date(), local(end).date()
+    return any(first <= day < last for day in left_on)
+
+
+def model(visits, left_on):
     """Returns each day's exact grams, the days that are fully covered, and the remainders."""
     grams, seconds = Counter(), Counter()
     milkings = [index for index, (_, _, outcome) in enumerate(visits) if outcome == "complete"]
@@ -73,10 +89,14 @@ def model(visits):
         "unassigned_no_start": collected(visits[: milkings[0] + 1] if milkings else []),
         "unassigned_no_end": collected(visits[milkings[-1] + 1 :] if milkings else visits),
         "unassigned_long_gap": 0,
+        "unassigned_away": 0,
     }
     for first, last in zip(milkings, milkings[1:]):
         start, end = visits[first][0], visits[last][0]
         pooled = collected(visits[first + 1 : last + 1])
+        if spans_time_away(start, end, left_on):
+            remainders["unassigned_away"] += pooled
+            continue
         if end - start > MAX_GAP_HOURS * HOUR:
             remainders["unassigned_long_gap"] += pooled
             continue
@@ -90,22 +110,41 @@ def model(visits):
     return grams, covered, remainders
 
 
-def long_interval_note(visits, day):
+def whole_gram_days(visits, left_on):
+    """Her fully covered days, with each interval's running total rounded down at each midnight."""
+    _, covered, _ = model(visits, left_on)
+    totals = dict.fromkeys(covered, 0)
+    milkings = [index for index, (_, _, outcome) in enumerate(visits) if outcome == "complete"]
+    for first, last in zip(milkings, milkings[1:]):
+        start, end = visits[first][0], visits[last][0]
+        pooled = collected(visits[first + 1 : last + 1])
+        day, made = local(start).date(), 0
+        while midnight(day) < end:
+            before, made = made, pooled * (min(end, midnight(day + DAY)) - start) // (end - start)
+            if day in covered:
+                totals[day] += made - before
+            day += DAY
+    return totals
+
+
+def long_interval_note(visits, left_on, day):
     milkings = [at for at, _, outcome in visits if outcome == "complete"]
     day_start, day_end = midnight(day), midnight(day + DAY)
-    lengths = [end - start for start, end in zip(milkings, milkings[1:]) if start < day_end and day_start < end]
+    overlapping = [(start, end) for start, end in zip(milkings, milkings[1:]) if start < day_end and day_start < end]
+    lengths = [end - start for start, end in overlapping if not spans_time_away(start, end, left_on)]
     long_ones = [length for length in lengths if 24 * HOUR < length <= MAX_GAP_HOURS * HOUR]
     return f"{max(long_ones) // HOUR}h interval" if long_ones else ""
 
 
-def run(command):
-    arguments = [command, "log.csv", "--zone", ZONE.key, "--max-gap", f"{MAX_GAP_HOURS}h"]
+def run(command, away, *options):
+    arguments = [command, "log.csv", "--zone", ZONE.key, "--max-gap", f"{MAX_GAP_HOURS}h", *options]
+    arguments += ["--away", "away.csv"] if away else []
     return subprocess.check_output([os.environ["PROGRAM"], *arguments], text=True)
 
 
-def check_totals(herd):
+def check_totals(herd, away):
     """Returns the program's totals for the fully covered days, and its grams of each kind."""
-    sheet = list(csv.DictReader(run("totals").splitlines()))
+    sheet = list(csv.DictReader(run("totals", away).splitlines()))
     assert sheet == sorted(sheet, key=lambda row: row["cow"])
 
     rows, by_kind = {cow: [] for cow in herd}, Counter()
@@ -116,7 +155,7 @@ def check_totals(herd):
     full_days = {}
     for cow, visits in herd.items():
         assert sum(int(row["grams"]) for row in rows[cow]) == collected(visits), cow
-        exact, covered, remainders = model(visits)
+        exact, covered, remainders = model(visits, away.get(cow, []))
         undated = [(row["kind"], int(row["grams"])) for row in rows[cow] if not row["date"]]
         assert undated == [(kind, grams) for kind, grams in remainders.items() if grams], cow
         days = [(date.fromisoformat(row["date"]), int(row["grams"]), row["kind"]) for row in rows[cow] if row["date"]]
@@ -180,14 +219,15 @@ def cow_section(old, new, unjudged):
     return ["Cows flagged on fully covered days", *table(rows)]
 
 
-def milk_section(log, by_kind):
-    assert all(by_kind[kind] for kind in KINDS), "the herd should have milk of each kind"
+def milk_section(log, by_kind, away):
+    kinds = [kind for kind in KINDS if away or kind != "unassigned_away"]
+    assert all(by_kind[kind] for kind in kinds), "the herd should have milk of each kind"
     rows = [["Milk collected", in_grams(sum(grams for _, _, grams, _ in log))]]
-    rows += [[f"  {label}", in_grams(by_kind[kind])] for kind, label in KINDS.items()]
+    rows += [[f"  {KINDS[kind]}", in_grams(by_kind[kind])] for kind in kinds]
     return table(rows, right_columns=[1])
 
 
-def check_report(herd, log, full_days, by_kind):
+def check_report(herd, away, log, full_days, by_kind):
     """Checks every line that `compare` prints."""
     by_date = {cow: Counter() for cow in full_days}
     for cow, ended_at, grams, _ in log:
@@ -197,18 +237,72 @@ def check_report(herd, log, full_days, by_kind):
     vanished = old.flagged - new.flagged
     unjudged = {(cow, day) for cow, day in vanished if day in full_days[cow] and not new.judges(cow, day)}
     notes = dict.fromkeys(unjudged, "not judged")
-    notes |= {(cow, day): note for cow, day in new.flagged if (note := long_interval_note(herd[cow], day))}
+    for cow, day in new.flagged:
+        if note := long_interval_note(herd[cow], away.get(cow, []), day):
+            notes[cow, day] = note
     expected = [
         warning_section("appear", new.flagged - old.flagged, old, new, notes),
         warning_section("vanish", vanished, old, new, notes),
         warning_section("stay", old.flagged & new.flagged, old, new, notes),
         ["A long interval may be a dry period or a hole in the log. See --max-gap."],
         cow_section(old, new, unjudged),
-        milk_section(log, by_kind),
+        milk_section(log, by_kind, away),
     ]
-    for section, expected_lines in zip(run("compare").split("\n\n"), expected, strict=True):
+    for section, expected_lines in zip(run("compare", away).split("\n\n"), expected, strict=True):
         for line, expected_line in zip(section.splitlines(), expected_lines, strict=True):
             assert line == expected_line, (line, expected_line)
+
+
+def waiting(visits, now):
+    """The seconds since her last complete milking, and her cells in either table."""
+    last = max((at for at, _, outcome in visits if outcome == "complete"), default=-math.inf)
+    attempts = sum(at > last for at, _, _ in visits)
+    return now - last, ["never" if last == -math.inf else f"{(now - last) // HOUR}h", str(attempts)]
+
+
+def morning_groups(herd, away, now, overdue_hours):
+    """Returns each group's (sort key, cells), for visits that all end by `now`."""
+    today = local(now).date()
+    spread = Verdict({cow: whole_gram_days(visits, away.get(cow, [])) for cow, visits in herd.items()})
+    groups = {title: [] for title in ["Dropping", "Overdue", "Not judged", "Away", "Fine"]}
+    for cow, visits in herd.items():
+        left_on, recent = away.get(cow, []), [today - 2 * DAY, today - DAY]
+        flagged = [day for day in recent if (cow, day) in spread.flagged]
+        seconds, cells = waiting(visits, now)
+        if any(day < today and all(local(at).date() <= day for at, _, _ in visits) for day in left_on):
+            groups["Away"].append((0, [cow]))
+        elif flagged:
+            day = flagged[-1]
+            down = math.floor(100 - Fraction(100 * spread.totals[cow][day], spread.usual[cow, day]))
+            days = next(back for back in count() if (cow, day - back * DAY) not in spread.flagged)
+            cells += [str(day), *spread.cells(cow, day, ""), f"{down}%", str(days)]
+            groups["Dropping"].append((-down, [cow, *cells, long_interval_note(visits, left_on, day)]))
+        elif seconds > overdue_hours * HOUR:
+            groups["Overdue"].append((-seconds, [cow, *cells]))
+        else:
+            groups["Fine" if any(spread.judges(cow, day) for day in recent) else "Not judged"].append((0, [cow]))
+    return groups
+
+
+def check_morning(herd, away, now, overdue_hours):
+    """Checks every line that `morning` prints."""
+    seen = {cow: [visit for visit in visits if visit[0] <= now] for cow, visits in herd.items() if visits[0][0] <= now}
+    expected = [f"Cows at {local(now):%Y-%m-%d %H:%M}: {len(seen)}"]
+    for title, members in morning_groups(seen, away, now, overdue_hours).items():
+        rows = [cells for _, cells in sorted(members)]
+        assert rows, f"the herd should have a cow who is {title}"
+        expected += ["", f"{title}: {len(rows)}"]
+        header = ["cow", "waiting", "attempts"]
+        if title == "Dropping":
+            header += ["date", "spread", "usual", "down", "days", "note" if any(row[-1] for row in rows) else ""]
+        if title in ("Dropping", "Overdue"):
+            expected += table([header, *rows], right_columns=[1, 2, 4, 5, 6, 7])
+        elif title != "Fine":
+            expected.append(", ".join(cow for [cow] in rows))
+
+    output = run("morning", away, "--at", local(now).isoformat(), "--overdue", f"{overdue_hours}h")
+    for line, expected_line in zip(output.splitlines(), expected, strict=True):
+        assert line == expected_line, (line, expected_line)
 
 
 rng = random.Random(1)
@@ -222,4 +316,15 @@ with open("log.csv", "w") as file:
     file.write("cow,ended_at,grams,outcome\n")
     file.writelines(f"{cow},{at.isoformat()},{grams},{outcome}\n" for cow, at, grams, outcome in log)
 
-check_report(herd, log, *check_totals(herd))
+departures = {cow: departures_of(visits, rng) for cow, visits in herd.items()} | {"stranger": [date(2026, 6, 1)]}
+rows = [f"{cow},{day}\n" for cow, days in departures.items() for day in days for _ in range(rng.randint(1, 2))]
+rng.shuffle(rows)
+with open("away.csv", "w") as file:
+    file.writelines(["cow,left_on\n", *rows])
+
+for away in [{}, departures]:
+    check_report(herd, away, log, *check_totals(herd, away))
+
+# The first is just after a midnight, and the others follow the changes of the clocks.
+for day, hours, overdue_hours in [(date(2026, 2, 1), 0, 12), (date(2026, 3, 29), 5, 9), (date(2026, 10, 26), 6, 12)]:
+    check_morning(herd, departures, midnight(day) + hours * HOUR + 59, overdue_hours)
