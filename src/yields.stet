@@ -5,7 +5,7 @@ import ./away { TimeAway }
 import ./calendar { Day, is_barn_day, is_known_day }
 import ./intervals {
   Grams, Interval, Production, Unassigned, are_in_order, is_between_milkings, is_recorded,
-  milk_after_time_away, milk_in_gaps, milk_with_no_end, milk_with_no_start,
+  milk_after_time_away, milk_in_gaps, milk_with_no_end, milk_with_no_start, spans_time_away,
 }
 import ./spreading { Piece, end_of_first, is_in_one_day, milk_dated, share_of }
 import ./visits { History, Visit, collected, has_repeat, visits_of }
@@ -67,6 +67,86 @@ spec fn is_longest_on(day: Day, longest: Duration, intervals: [Interval]) -> Boo
 spec fn is_milked_on_both_sides(log: [Visit], day: Day) -> Bool {
   (any visit in log { visit.outcome == :complete and visit.ended_at <= day.start })
     and any visit in log { visit.outcome == :complete and visit.ended_at >= day.end }
+}
+
+// Whether she has a complete milking after the day `left_on` has ended, and on or before `date`.
+spec fn is_milked_again_by(
+  date: time.Date,
+  left_on: time.Date,
+  log: [Visit],
+  barn_zone: Zone,
+) -> Bool {
+  first_day_away = left_on.plus_days(1) else return false
+  any visit in log {
+    visit.outcome == :complete
+      and visit.ended_at >= barn_zone.start_of_day(first_day_away)
+      and barn_zone.to_local(visit.ended_at).date <= date
+  }
+}
+
+spec fn has_no_day_away(
+  history: History,
+  days: Days,
+  time_away: TimeAway,
+  barn_zone: Zone,
+) -> Bool {
+  every departure in time_away.departures {
+    every date, each in days {
+      if departure.cow == history.cow
+          and departure.left_on.year > 0
+          and departure.left_on < date
+          and is_known_day(each.day, barn_zone) {
+        is_milked_again_by(date, departure.left_on, history.visits, barn_zone)
+      }
+    }
+  }
+}
+
+proof fn milked_again(
+  history: History,
+  interval: Interval,
+  day: Day,
+  left_on: time.Date,
+  barn_zone: Zone,
+) {
+  require is_between_milkings(interval, history.visits), overlaps(interval, day)
+  require is_known_day(day, barn_zone), left_on.year > 0, left_on < day.date
+  require not (barn_zone.to_local(interval.start).date
+    <= left_on
+    < barn_zone.to_local(interval.end).date)
+  claim is_milked_again_by(day.date, left_on, history.visits, barn_zone)
+}
+
+proof fn days_away_are_empty(
+  history: History,
+  recorded: [Interval],
+  days: Days,
+  time_away: TimeAway,
+  barn_zone: Zone,
+) {
+  require every interval in recorded {
+    is_between_milkings(interval, history.visits)
+      and not spans_time_away(interval, history.cow, time_away, barn_zone)
+  }
+
+  require are_reached(days, recorded), are_filed_by_date(days, barn_zone)
+  claim has_no_day_away(history, days, time_away, barn_zone)
+
+  prove every departure in time_away.departures {
+    every date, each in days {
+      every interval in recorded {
+        if departure.cow == history.cow
+            and 0 < departure.left_on.year
+            and departure.left_on < date
+            and is_known_day(each.day, barn_zone)
+            and overlaps(interval, each.day) {
+          is_milked_again_by(date, departure.left_on, history.visits, barn_zone)
+        }
+      }
+    }
+  } by {
+    milked_again(history, interval, each.day, departure.left_on, barn_zone)
+  }
 }
 
 proof fn covered_day_has_milkings(log: [Visit], recorded: [Interval], day: Day) {
@@ -340,6 +420,9 @@ pub fn CowYield.of(
     }
   }
 
+  // No day after she left has any of her milk, until the date on which she's milked again.
+  claim has_no_day_away(history, result.days, time_away, barn_zone)
+
   // No day counts as covered while some of its milk may be missing from either end of the log.
   claim every _, each in result.days {
     if each.is_fully_covered() { is_milked_on_both_sides(history.visits, each.day) }
@@ -350,6 +433,11 @@ pub fn CowYield.of(
     .without_time_away(history.cow, time_away, barn_zone)
     .without_gaps(max_gap)
   days = spread(production.intervals, barn_zone)
+  proof days_away_are_empty(history, production.intervals, days, time_away, barn_zone)
+  prove if max_gap is none and time_away.departures.all(each => each.cow != history.cow) {
+    production.intervals == whole.intervals
+  }
+
   prove every _, each in days {
     if each.is_fully_covered() { is_milked_on_both_sides(history.visits, each.day) }
   } by {
