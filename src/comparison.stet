@@ -15,6 +15,11 @@ pub type Note = not_judged | long_interval(hours: Int)
 
 // The note for a flagged day, from the longest spread interval that overlaps it.
 pub fn interval_note(longest: Duration) -> Note? {
+  claim (result is none) == (longest <= 24h)
+  claim if result is some(note) {
+    note is :long_interval(hours) and hours * 3600 <= longest.seconds() < (hours + 1) * 3600
+  }
+
   if longest > 24h { :long_interval(longest / 1h) } else { none }
 }
 

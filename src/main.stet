@@ -98,7 +98,15 @@ fn compare(log: [Visit], herd: [CowYield], barn_zone: Zone, has_away_file: Bool 
   report.text(comparison, log, ledger.rows(herd), has_away_file)
 }
 
+spec fn is_list_time(at: Moment, options: Options, log: [Visit]) -> Bool {
+  if options.at is some(given) { return at == given.moment }
+  log.any(visit => visit.ended_at == at) and log.all(visit => visit.ended_at <= at)
+}
+
 fn list_time(options: Options, log: [Visit]) -> Moment {
+  claim fails == (options.at is none and log.is_empty())
+  claim if succeeds { is_list_time(result, options, log) }
+
   options.at?.moment else log.map(visit => visit.ended_at).max() else fail Failure {
     exit_code: cannot_start,
     message: "the log has no visits, so --at is needed",
@@ -129,6 +137,25 @@ fn run(options: Options) {
       given.departures.is_empty()
     } else {
       any away.parse(_) returned listed { is_permutation(given.departures, listed) }
+    }
+  }
+
+  // The morning list goes by all of those too, and by the time and the wait that were given.
+  claim before Morning.list(settings, given) {
+    settings.max_gap == options.max_gap
+      and settings.overdue == (options.overdue else 12h)
+      and is_list_time(settings.at, options, given)
+      and (any visits.parse(_) returned whole_log { given == whole_log })
+      and any tzdata.load(name) returned loaded {
+        name == options.zone and loaded is some(named) and identical(settings.barn_zone, named)
+      }
+  }
+
+  claim before Morning.list(settings, _) {
+    if options.away is none {
+      settings.time_away.departures.is_empty()
+    } else {
+      any away.parse(_) returned listed { is_permutation(settings.time_away.departures, listed) }
     }
   }
 
