@@ -5,7 +5,7 @@ import ./away { TimeAway }
 import ./comparison { Note, has_full_days_of, is_full_day }
 import ./intervals { Grams }
 import ./old_report { CowDay, Verdict, earlier_totals }
-import ./visits { History, Visit, VisitTime, has_repeat, visits_of }
+import ./visits { History, Visit, VisitTime, has_repeat }
 import ./yields { CowYield }
 
 // The time that the list is for, and all else that it goes by besides the log.
@@ -71,6 +71,7 @@ spec fn Morning.is_wait_of(self, wait: Wait, history: History) -> Bool {
   length = wait.length
     else return history.visits.all(visit => visit.outcome == :interrupted)
       and wait.attempts == history.visits.size
+
   any last in history.visits {
     last.outcome == :complete
       and length == @at - last.ended_at
