@@ -106,8 +106,8 @@ For every command:
   accent. Each then lacks the other's milk, so write a cow's name the same way on every line.
 - `--zone` says where the barn's midnight is.
 - `--max-gap` treats a longer interval as a hole in the records. Its milk is unassigned, and its days
-  aren't covered. It has no default, and without it any interval is spread. **Use it if the log spans
-  a dry period or an outage,** which otherwise looks like a drop.
+  aren't covered. It has no default, and without it an interval of any length is spread. **Use it if
+  the log spans an outage, or a dry period that isn't in `--away`,** which otherwise looks like a drop.
 - `--away FILE` says when cows were dried off or sold. It's CSV, read by the log's rules, with the
   columns `cow` and `left_on`, her last day in milk, as in `2027-01-05`. She's back with any visit on
   a later date, and may have several rows. An interval across her time away isn't spread, and its milk
@@ -118,22 +118,23 @@ For every command:
 
 ## How sure it is
 **Proved**
-- Both commands work from the whole log that was read, with the `--zone` and `--max-gap` that were
-  given.
+- Every command works from the log that was read, with the `--zone`, `--max-gap` and rows of `--away`
+  that were given, and `morning` with its `--at` and `--overdue` or their defaults.
 - Each cow in the log has one history, with all of her visits and no others. Once its rows are read,
   a log is only refused as bad if a cow has two visits that end at once.
 - The grams on days and in remainders add up to exactly the grams collected, for each cow and for
   the herd. Each remainder has just the milk that its reason describes.
 - An interval runs from one complete milking to the very next, never from an interrupted one, and
   holds exactly the milk collected after its start and up to its end. None is left out, unless it's
-  longer than `--max-gap`.
+  longer than `--max-gap`, or starts on or before one of her `left_on` dates and ends on a later one.
+- No day after a cow's `left_on` gets any of her milk, until the date on which she's milked again.
 - A day's total is the sum of its shares of the cow's intervals. Each share goes by how much of the
   interval lies between that day's two midnights, to within a gram.
 - A day counts as fully covered if, and only if, every moment of it lies in a recorded interval.
-  Without `--max-gap`, those are just the days with a complete milking on each side.
+  Without `--max-gap` or time away, those are just the days with a complete milking on each side.
 - The spread totals that are judged are those of every fully covered day, and of no other.
-- Python is given every visit, at its time by the barn's clock, and each midnight total is one that
-  it answered with.
+- In `compare`, Python is given every visit, at its time by the barn's clock, and each midnight total
+  is one that it answered with.
 - Both sets of totals go whole to the same Python function. Every warning that it answers with is
   kept, with its usual yield, and none is added.
 - A warning is sorted into appear, vanish or stay by just which sets of totals gave it.
@@ -143,27 +144,34 @@ For every command:
   than 24 hours overlaps its day. The note has the longest one's whole hours. No other warning has it.
 - `totals` has one row for each day and for each remainder that isn't empty, with the right cow,
   date, grams and kind, and no other rows. No day is listed unless an interval reaches it.
+- The morning list has each cow with a visit by its time once, in the first group that fits, and no
+  other cow. She's never Fine unless a recent day of hers is fully covered and has enough earlier
+  totals, by the two numbers that Python answered with.
+- The list is made from the visits up to its time alone. A later one can only get the log refused.
+- Her wait, her attempts, and a drop's date, totals, percentage, days and note are as described above.
 
 **Where the proofs stop**
-- They start at the visits that were read, and end at the rows, warnings and notes, before those
-  become text. They don't rule out a panic, or a run that never ends.
+- They start at the visits that were read, and end at the rows, warnings, notes and groups, before
+  those become text. They don't rule out a panic, or a run that never ends.
 - They take Stet's zone library's word for the barn's clock, and for when a date starts. It promises
   nothing in the year 9999, so from 31 December 9998 on, a day's total, its longest interval and
-  that no covered day is missed are only tested.
+  that no covered day is missed are only tested. The rule about days after a `left_on` isn't proved
+  for those days either, or for a `left_on` in the year 0.
 - They don't see into Python, or into the glue in src/old_report.py.
 
 **Checked on every run**
-- Spread totals give no drop for a day that isn't fully covered. `compare` fails if Python flags a
-  day that it wasn't given, or flags one day twice.
+- Spread totals give no drop for a day that isn't fully covered. `compare` and `morning` fail if
+  Python flags a day that it wasn't given, or flags one day twice.
 - The old module's midnight totals add up to the milk collected from each cow, or `compare` fails.
 - Each piece of an interval lies within one day.
 - No cow's name has a control character, so none reaches the output.
 
-The checks on Python's answers are proved to refuse just what's described here.
+The checks on Python's answers are proved to refuse just what's described here. `morning` also
+refuses a drop from a usual yield of 0 g, which is only tested.
 
 **Only tested**
-- Reading the log and the command line, which rows are refused, which spaces are dropped from a
-  name, and the exit codes.
+- Reading the log, the `--away` file and the command line, which rows are refused, which spaces are
+  dropped from a name, and the exit codes.
 - On generated logs, that each line of an accepted log is one visit, unless it's empty or has only
   empty cells.
 - That the zones' data gives the right midnights, including when the clocks change.
@@ -174,8 +182,9 @@ The checks on Python's answers are proved to refuse just what's described here.
   `Verdict.has_baseline_for` in src/old_report.stet has to change too.
 - On generated visits, that spread totals never flag a steady cow, and do flag a day of half her
   yield if she's milked every 16 hours or less.
-- The order, labels and text of both outputs, the lists of flagged cows and the account of the milk,
-  and that printing a note changes no warning or total. Every line of both is compared with a plain
-  model, on a year of 120 cows and 200 short stays.
+- The order, labels and text of all three outputs, the lists of flagged cows, the account of the milk,
+  that each cow is printed or counted under her group, and that printing a note changes no warning or
+  total. Every line is compared with a plain model, on a year of 120 cows and 200 short stays.
 
-Once, by hand, 2.8 million visits took 3 s for `totals`, and 48 s and about 1 GB for `compare`.
+Once, by hand, 2.8 million visits took 4 s for `totals`, 17 s and 750 MB for `morning`, and about a
+minute and 1 GB for `compare`.
