@@ -1,14 +1,21 @@
 # Notes
 
 ## Open questions
-None.
+- **Should `--fallback` also flag a day that isn't fully covered?** Its ticket says that any day which
+  the spread totals didn't judge may be flagged by its midnight total. SPEC.md says that a day which
+  isn't fully covered is never reported as a drop (rule 3), and the ticket doesn't lift that. So the
+  rule is kept, and `--fallback` only uses fully covered days. No case in the ticket tells the two
+  apart. Keeping it means no warning for the day on which the log comes back, or for yesterday if she
+  has had no complete milking since midnight, even if she's really ill. Lifting it would flag healthy
+  cows whose milk is only missing from the log, and SPEC.md would have to change.
 
 ## Rules that always hold
 1. Every gram collected belongs to exactly one day or to a reported unassigned remainder.
 2. An interrupted milking never starts a new production interval. Its milk counts with the cow's
    next complete milking.
 3. A day that isn't fully covered by recorded intervals is never reported as a drop. Every day that
-   is fully covered is given to the old function.
+   is fully covered is given to the old function. With `--fallback` too, a day that isn't covered is
+   never in a cow's row or counted in her `days`.
 4. A milking's milk goes to the days that produced it, in proportion to their share of its hours.
 5. Both sets of totals are judged by the same old function, and every warning that it gives for one
    set and not for the other is listed.
@@ -21,8 +28,10 @@ None.
    one visit whose milk is accounted for.
 10. No milk is spread across a cow's time away.
 11. Each cow with a visit by the morning list's time is in exactly one of its groups. She's never
-    Fine unless the old function judged one of her recent days.
+    Fine unless the old function judged one of her recent days in the spread totals.
 12. With `--at`, valid visits after that time never change the list.
+13. Midnight totals never overrule the spread totals on a day that those judged.
+14. `--fallback` only ever moves a cow into Dropping, and without it every answer is as before.
 
 ## Other rules
 - A day is fully covered if intervals span it from midnight to midnight. It may be 23 or 25 hours
@@ -82,5 +91,10 @@ None.
 - Dropping shows her latest flagged recent day, and is sorted by `down` as shown, greatest first.
   Overdue has `never` first, and then the longest exact wait. Ties, and the other lists, go by name.
 - Dropping only has the column `note` if one of its rows has a note, and no line explains it.
-- `morning` doesn't ask the old module for midnight totals. It exits with 4 if a drop that it would
-  show has no percentage, as with a usual yield of 0 g, which today's module never flags.
+- `morning` exits with 4 if a drop that it would show has no percentage, as with a usual yield of 0 g,
+  which today's module never flags.
+- Only with `--fallback` does `morning` ask the old module for midnight totals. It checks them as
+  `compare` does, and exits with 4 if they're refused.
+- With `--fallback`, a day also counts as flagged if `compare` would note its warning as `not judged`,
+  on the visits up to the list's time. The usual yield of its midnight total is the old report's, so
+  it may include days that aren't fully covered, and days from before her time away.
