@@ -11,7 +11,7 @@ pub data Comparison {
 }
 
 // Why a warning may not mean what it seems to.
-pub type Note = not_judged | long_interval(hours: Int)
+pub type Note = not_judged | long_interval(hours: Int) | midnight_total
 
 // The note for a flagged day, from the longest spread interval that overlaps it.
 pub fn interval_note(longest: Duration) -> Note? {

@@ -1,7 +1,7 @@
 // daily-milk compare LOG --zone NAME [--max-gap DURATION] [--away FILE]
 // daily-milk totals LOG --zone NAME [--max-gap DURATION] [--away FILE]
 // daily-milk morning LOG --zone NAME [--max-gap DURATION] [--away FILE] [--at TIME]
-//   [--overdue DURATION]
+//   [--overdue DURATION] [--fallback]
 import cli
 import io
 import system
@@ -24,9 +24,11 @@ data Options {
   away: cli.FileOrDash?,  // a CSV of dry and sold cows, with the columns cow and left_on
   at: GivenTime?,         // for morning: the list's time, if not the log's latest
   overdue: Gap?,          // for morning: the longest wait that isn't overdue, if not 12h
+  fallback: Bool,         // for morning: use midnight totals on covered days that weren't judged
 }
   where command is :morning(_) or at is none, "--at is only for morning",
-    command is :morning(_) or overdue is none, "--overdue is only for morning"
+    command is :morning(_) or overdue is none, "--overdue is only for morning",
+    command is :morning(_) or not fallback, "--fallback is only for morning"
 
 const default_overdue = 12h
 
@@ -140,10 +142,11 @@ fn run(options: Options) {
     }
   }
 
-  // The morning list goes by all of those too, and by the time and the wait that were given.
+  // The morning list goes by all of those too, and by its own options as they were given.
   claim before Morning.list(settings, given) {
     settings.max_gap == options.max_gap
       and settings.overdue == (options.overdue else 12h)
+      and settings.fallback == options.fallback
       and is_list_time(settings.at, options, given)
       and (any visits.parse(_) returned whole_log { given == whole_log })
       and any tzdata.load(name) returned loaded {
@@ -194,9 +197,16 @@ fn run(options: Options) {
     }
     :totals(_) => ledger.to_csv(herd_of(log, barn_zone, options.max_gap, time_away))
     :morning(_) => {
-      at = list_time(options, log)
-      overdue = options.overdue else default_overdue
-      list_cows(Morning { at, overdue, barn_zone, max_gap: options.max_gap, time_away }, log)
+      settings = Morning {
+        at: list_time(options, log),
+        overdue: options.overdue else default_overdue,
+        fallback: options.fallback,
+        barn_zone,
+        max_gap: options.max_gap,
+        time_away,
+      }
+
+      list_cows(settings, log)
     }
   }
 

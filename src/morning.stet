@@ -12,6 +12,7 @@ import ./yields { CowYield }
 pub data Morning {
   at: VisitTime,
   overdue: Duration,
+  fallback: Bool,
   barn_zone: Zone,
   max_gap: Duration?,
   time_away: TimeAway,
@@ -107,63 +108,106 @@ fn Morning.is_away(self, history: History) -> Bool {
   @time_away.has_left(history.cow, last_seen, @date_of(@at))
 }
 
-spec fn is_flagged_before(spread: Verdict, last: CowDay, back: Int) -> Bool {
-  last.date.plus_days(-back) is some(date) and spread.warnings.has(CowDay { ..last, date })
+// What the old function said about the herd. There's only a midnight verdict with --fallback.
+data Verdicts { spread: Verdict, midnight: Verdict? }
+
+// Whether the old function judged the day in the spread totals.
+spec fn is_judged_day(spread: Verdict, day: CowDay) -> Bool {
+  spread.totals.has(day)
+    and earlier_totals(spread.totals, day, spread.baseline.days) >= spread.baseline.min_totals
+}
+
+spec fn Verdicts.is_flagged(self, day: CowDay) -> Bool {
+  @spread.warnings.has(day)
+    or (@spread.totals.has(day)
+      and not is_judged_day(@spread, day)
+      and @midnight is some(midnight)
+      and midnight.warnings.has(day))
+}
+
+fn Verdicts.flags(self, day: CowDay) -> Bool {
+  claim result == @is_flagged(day)
+
+  if @spread.warnings.has(day) { return true }
+  midnight = @midnight else return false
+
+  // The spread totals didn't judge a day that isn't fully covered either, but that's never a drop.
+  midnight.warnings.has(day) and @spread.totals.has(day) and not @spread.has_baseline_for(day)
+}
+
+spec fn is_flagged_before(verdicts: Verdicts, last: CowDay, back: Int) -> Bool {
+  last.date.plus_days(-back) is some(date) and verdicts.is_flagged(CowDay { ..last, date })
 }
 
 // Whether the cow is flagged on just `days` dates in a row, ending with `last`.
-spec fn is_run(spread: Verdict, last: CowDay, days: Int) -> Bool {
+spec fn is_run(verdicts: Verdicts, last: CowDay, days: Int) -> Bool {
   days >= 0
-    and (every back in 0..days { is_flagged_before(spread, last, back) })
-    and not is_flagged_before(spread, last, days)
+    and (every back in 0..days { is_flagged_before(verdicts, last, back) })
+    and not is_flagged_before(verdicts, last, days)
 }
 
-fn flagged_in_a_row(spread: Verdict, last: CowDay) -> Int {
-  claim is_run(spread, last, result)
+fn flagged_in_a_row(verdicts: Verdicts, last: CowDay) -> Int {
+  claim is_run(verdicts, last, result)
 
   var days = 0
-  while last.date.plus_days(-days) is some(date) and spread.warnings.has(CowDay { ..last, date }) {
+  while last.date.plus_days(-days) is some(date) and verdicts.flags(CowDay { ..last, date }) {
     days += 1
   }
 
   days
 }
 
+spec fn has_numbers_of(drop: Drop, verdict: Verdict, day: CowDay) -> Bool {
+  verdict.warnings.get(day) == drop.usual_grams and verdict.totals.get(day) == drop.grams
+}
+
 // Whether the drop has the numbers and the note of one of the cow's flagged days.
-spec fn is_drop_of(drop: Drop, cow: CowYield, spread: Verdict) -> Bool {
+spec fn is_drop_of(drop: Drop, cow: CowYield, verdicts: Verdicts) -> Bool {
   day = CowDay { cow: cow.name, date: drop.date }
-  spread.warnings.get(day) == drop.usual_grams
-    and spread.totals.get(day) == drop.grams
+  verdicts.is_flagged(day)
     and drop.percent_down * drop.usual_grams
       <= 100 * (drop.usual_grams - drop.grams)
       < (drop.percent_down + 1) * drop.usual_grams
-    and is_run(spread, day, drop.days)
-    and cow.days.get(drop.date) is some(each)
-    and drop.note == comparison.interval_note(each.longest_interval)
+    and is_run(verdicts, day, drop.days)
+    and if verdicts.spread.warnings.has(day) {
+      has_numbers_of(drop, verdicts.spread, day)
+        and cow.days.get(drop.date) is some(each)
+        and drop.note == comparison.interval_note(each.longest_interval)
+    } else {
+      verdicts.midnight is some(midnight)
+        and has_numbers_of(drop, midnight, day)
+        and drop.note is some(:midnight_total)
+    }
 }
 
-fn Drop.of(date: time.Date, cow: CowYield, spread: Verdict) -> Drop {
-  claim if succeeds { result.date == date and is_drop_of(result, cow, spread) }
+fn Drop.of(date: time.Date, cow: CowYield, verdicts: Verdicts) -> Drop {
+  proved require verdicts.is_flagged(CowDay { cow: cow.name, date })
+  claim if succeeds { result.date == date and is_drop_of(result, cow, verdicts) }
 
   day = CowDay { cow: cow.name, date }
-  (grams, usual_grams) = (spread.totals[day], spread.warnings[day])
+  spread = verdicts.spread
+  (grams, usual_grams, note) = if spread.warnings.has(day) {
+    longest = cow.days[date].longest_interval
+    (spread.totals[day], spread.warnings[day], comparison.interval_note(longest))
+  } else {
+    midnight = verdicts.midnight else panic("one set of totals flagged the day")
+    (midnight.totals[day], midnight.warnings[day], some(Note.midnight_total))
+  }
+
   Drop {
     date,
     grams,
     usual_grams,
     percent_down: (usual_grams - grams).mul_div(100, usual_grams, :floor)
       else fail NoPercentage { day, usual_grams },
-    days: flagged_in_a_row(spread, day),
-    note: comparison.interval_note(cow.days[date].longest_interval),
+    days: flagged_in_a_row(verdicts, day),
+    note,
   }
 }
 
-// Whether the old function judged one of the cow's recent days.
+// Whether the old function judged one of the cow's recent days in the spread totals.
 spec fn Morning.is_judged(self, cow: Str, spread: Verdict) -> Bool {
-  any day, _ in spread.totals {
-    @is_recent(day, cow)
-      and earlier_totals(spread.totals, day, spread.baseline.days) >= spread.baseline.min_totals
-  }
+  any day, _ in spread.totals { @is_recent(day, cow) and is_judged_day(spread, day) }
 }
 
 // Whether `group` is the first one that fits the cow.
@@ -172,15 +216,15 @@ spec fn Morning.is_group_of(
   group: Group,
   history: History,
   cow: CowYield,
-  spread: Verdict,
+  verdicts: Verdicts,
 ) -> Bool {
   if @has_not_returned(history) { return group is :away }
-  if any day, _ in spread.warnings { @is_recent(day, cow.name) } {
+  if any day: CowDay { verdicts.is_flagged(day) and @is_recent(day, cow.name) } {
     return group is :dropping(drop)
-      and is_drop_of(drop, cow, spread)
+      and is_drop_of(drop, cow, verdicts)
       and @is_recent(CowDay { cow: cow.name, date: drop.date }, cow.name)
-      and every day, _ in spread.warnings {
-        if @is_recent(day, cow.name) { day.date <= drop.date }
+      and every day: CowDay {
+        if verdicts.is_flagged(day) and @is_recent(day, cow.name) { day.date <= drop.date }
       }
   }
 
@@ -190,27 +234,47 @@ spec fn Morning.is_group_of(
     return group is :overdue
   }
 
-  if @is_judged(cow.name, spread) { group is :fine } else { group is :not_judged }
+  if @is_judged(cow.name, verdicts.spread) { group is :fine } else { group is :not_judged }
 }
 
-fn Morning.group_of(self, history: History, cow: CowYield, spread: Verdict) -> Group {
-  claim if succeeds { @is_group_of(result, history, cow, spread) }
+fn Morning.group_of(self, history: History, cow: CowYield, verdicts: Verdicts) -> Group {
+  claim if succeeds { @is_group_of(result, history, cow, verdicts) }
 
   if @is_away(history) { return :away }
 
   recent = @recent_days(cow.name)
-  if recent.first_where(day => spread.warnings.has(day)) is some(flagged) {
-    return :dropping(Drop.of(flagged.date, cow, spread))
+  if recent.first_where(day => verdicts.flags(day)) is some(flagged) {
+    return :dropping(Drop.of(flagged.date, cow, verdicts))
   }
 
   waited = @wait_of(history).length else return :overdue
   if waited > @overdue { return :overdue }
 
+  spread = verdicts.spread
   is_judged = recent.any(day => spread.totals.has(day) and spread.has_baseline_for(day))
   if is_judged { :fine } else { :not_judged }
 }
 
-fn Morning.entries_for(self, histories: [History]) -> List<Entry> {
+fn Morning.verdicts_on(self, herd: [CowYield], seen: [Visit]) -> Verdicts {
+  proved require herd.all_distinct(cow => cow.name)
+
+  // The spread totals are those of every fully covered day, and of no other.
+  claim if succeeds {
+    (every cow in herd { has_full_days_of(cow, result.spread.totals) })
+      and every day, grams in result.spread.totals { is_full_day(herd, day, grams) }
+  }
+
+  claim if succeeds {
+    any old_report.judge(_) returned verdict { identical(verdict, result.spread) }
+  }
+
+  spread = old_report.judge(comparison.full_days(herd))
+  if not @fallback { return Verdicts { spread, midnight: none } }
+  Verdicts { spread, midnight: old_report.judge(old_report.midnight_totals(seen, @barn_zone)) }
+}
+
+// `seen` has the visits that the histories were made from.
+fn Morning.entries_for(self, histories: [History], seen: [Visit]) -> List<Entry> {
   proved require histories.all_distinct(history => history.cow)
   spec cows = histories.map(history => CowYield.of(history, @barn_zone, @max_gap, @time_away))
 
@@ -222,37 +286,38 @@ fn Morning.entries_for(self, histories: [History]) -> List<Entry> {
     every index, entry in result { @is_wait_of(entry.wait, histories[index]) }
   }
 
-  // The old function is given every fully covered day, and no other.
-  claim before old_report.judge(totals) {
-    (every cow in cows { has_full_days_of(cow, totals) })
-      and every day, grams in totals { is_full_day(cows, day, grams) }
+  // The old function judges these cows, and these visits.
+  claim before Morning.verdicts_on(morning, judged, given) {
+    identical(morning, self) and identical(judged, cows) and given == seen
   }
 
   // Each cow's group goes by its answer.
   claim if succeeds {
-    any old_report.judge(_) returned spread {
+    any Morning.verdicts_on(_, _, _) returned verdicts {
       every index, entry in result {
-        @is_group_of(entry.group, histories[index], cows[index], spread)
+        @is_group_of(entry.group, histories[index], cows[index], verdicts)
       }
     }
   }
 
   // A cow is never called fine unless she was judged, and has been milked in time.
   claim if succeeds {
-    any old_report.judge(_) returned spread {
+    any Morning.verdicts_on(_, _, _) returned verdicts {
       every entry in result {
         if entry.group is :fine {
-          @is_judged(entry.cow, spread) and entry.wait.length is some(length) and length <= @overdue
+          @is_judged(entry.cow, verdicts.spread)
+            and entry.wait.length is some(length)
+            and length <= @overdue
         }
       }
     }
   }
 
   herd = histories.map(history => CowYield.of(history, @barn_zone, @max_gap, @time_away))
-  spread = old_report.judge(comparison.full_days(herd))
+  verdicts = @verdicts_on(herd, seen)
   var entries = List<Entry>()
   for index, history in histories {
-    group = @group_of(history, herd[index], spread)
+    group = @group_of(history, herd[index], verdicts)
     entries.push(Entry { cow: history.cow, wait: @wait_of(history), group })
   }
 
@@ -261,7 +326,7 @@ fn Morning.entries_for(self, histories: [History]) -> List<Entry> {
 
 // Returns an entry for each cow with a visit by the list's time, in order of their names.
 pub fn Morning.list(self, log: [Visit]) -> List<Entry> {
-  spec seen = log.filter(visit => visit.ended_at <= @at)
+  spec by_then = log.filter(visit => visit.ended_at <= @at)
 
   // Each cow with a visit by then is listed once, and no other cow is.
   claim if succeeds { result.all_distinct(entry => entry.cow) }
@@ -273,17 +338,19 @@ pub fn Morning.list(self, log: [Visit]) -> List<Entry> {
   }
 
   // The list comes from those visits alone. A later one can only refuse it, by being repeated.
-  claim before Morning.entries_for(morning, histories) {
+  claim before Morning.entries_for(morning, histories, listed) {
     identical(morning, self)
-      and any visits.by_cow(given) returned made { given == seen and identical(made, histories) }
+      and listed == by_then
+      and any visits.by_cow(given) returned made { given == by_then and identical(made, histories) }
   }
 
   claim if succeeds {
-    any Morning.entries_for(_, _) returned entries { result == entries }
+    any Morning.entries_for(_, _, _) returned entries { result == entries }
   }
 
   claim (Morning.entries_for never called) == has_repeat(log)
 
   _ = visits.by_cow(log)  // A repeated visit refuses the log, even if it's too late to be listed.
-  @entries_for(visits.by_cow(log.filter(visit => visit.ended_at <= @at)))
+  seen = log.filter(visit => visit.ended_at <= @at)
+  @entries_for(visits.by_cow(seen), seen)
 }

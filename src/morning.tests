@@ -7,6 +7,7 @@ fn morning_at(hours: Int, left_on: [time.Day] = []) -> Morning {
   Morning {
     at: hour(hours),
     overdue: 12h,
+    fallback: false,
     barn_zone: Zone.new_utc(),
     max_gap: none,
     time_away: bella_left_on(left_on),
@@ -84,6 +85,46 @@ test "a drop from a usual yield of nothing is refused" {
   expect morning_at(24).list(daily([100])) fails NoPercentage { day, usual_grams: 0 }
 }
 
+fn Morning.with_fallback(self) -> Morning { Morning { ..self, fallback: true } }
+
+test "midnight totals don't flag yesterday until a milking has covered the end of it" {
+  log = [
+    complete(6, 100),
+    complete(30, 100),
+    complete(54, 100),
+    complete(78, 50),
+    complete(102, 90),
+  ]
+  expect morning_at(101).with_fallback().group_for(log) is :overdue
+  expect morning_at(102).with_fallback().group_for(log) == :dropping(Drop {
+    date: january(4),
+    grams: 50,
+    usual_grams: 100,
+    percent_down: 50,
+    days: 1,
+    note: :midnight_total,
+  })
+}
+
+test "midnight totals are only asked for with --fallback, and are checked as in compare" {
+  log = daily([100, 100, 100, 50])
+  expect morning_at(96).group_for(log) is :dropping(_)
+  expect OldReport.daily_totals never called
+
+  OldReport.daily_totals.answer_next([])
+  expect morning_at(96).with_fallback().list(log) fails old_report.WrongTotals { cow: "Bella" }
+}
+
+test "a midnight drop from a usual yield of nothing is refused" {
+  day = CowDay { cow: "Bella", date: january(1) }
+  OldReport.flag_drops.answer_next([])
+  OldReport.flag_drops.answer_next([old_report.Drop { day, usual_grams: 0 }])
+  expect morning_at(24).with_fallback().list(daily([100])) fails NoPercentage {
+    day,
+    usual_grams: 0,
+  }
+}
+
 type HoursLater = Int where 1 <= it <= 30
 data Step { hours_later: HoursLater, grams: u16, is_complete: Bool, is_bella: Bool }
 
@@ -91,6 +132,7 @@ test "visits after the list's time never change it" (
   steps: List<Step>,
   at: u8,
   left_on: time.Day?,
+  fallback: Bool,
 ) {
   var log = daily([9000, 9000, 9000, 9000]), now = 96
   for step in steps {
@@ -99,7 +141,7 @@ test "visits after the list's time never change it" (
     log.push(Visit { ..visit, cow: if step.is_bella { "Bella" } else { "Clover" } })
   }
 
-  morning = morning_at(at, [left_on].filter_map(day => day))
+  morning = Morning { ..morning_at(at, [left_on].filter_map(day => day)), fallback }
   seen = log.filter(visit => visit.ended_at <= hour(at))
   entries = morning.list(log.reversed())
   expect entries == morning.list(seen)

@@ -17,6 +17,7 @@ pub fn note_text(note: Note) -> Text {
   match note {
     :not_judged => "not judged"
     :long_interval(hours) => "{hours}h interval"
+    :midnight_total => "midnight total"
   }
 }
 
