@@ -227,13 +227,17 @@ def milk_section(log, by_kind, away):
     return table(rows, right_columns=[1])
 
 
+def midnight_verdict(herd):
+    by_date = {cow: Counter() for cow in herd}
+    for cow, visits in herd.items():
+        for at, grams, _ in visits:
+            by_date[cow][local(at).date()] += grams
+    return Verdict(by_date)
+
+
 def check_report(herd, away, log, full_days, by_kind):
     """Checks every line that `compare` prints."""
-    by_date = {cow: Counter() for cow in full_days}
-    for cow, ended_at, grams, _ in log:
-        by_date[cow][ended_at.date()] += grams
-
-    old, new = Verdict(by_date), Verdict(full_days)
+    old, new = midnight_verdict(herd), Verdict(full_days)
     vanished = old.flagged - new.flagged
     unjudged = {(cow, day) for cow, day in vanished if day in full_days[cow] and not new.judges(cow, day)}
     notes = dict.fromkeys(unjudged, "not judged")
@@ -260,23 +264,32 @@ def waiting(visits, now):
     return now - last, ["never" if last == -math.inf else f"{(now - last) // HOUR}h", str(attempts)]
 
 
-def morning_groups(herd, away, now, overdue_hours):
+def morning_groups(herd, away, now, overdue_hours, fallback):
     """Returns each group's (sort key, cells), for visits that all end by `now`."""
     today = local(now).date()
     spread = Verdict({cow: whole_gram_days(visits, away.get(cow, [])) for cow, visits in herd.items()})
+    flagged_by = dict.fromkeys(spread.flagged, spread)
+    if fallback:
+        old = midnight_verdict(herd)
+        unjudged = {(cow, day) for cow, day in old.flagged if not spread.judges(cow, day)}
+        # Whatever the midnight totals say, a day that isn't fully covered is never a drop.
+        flagged_by |= {(cow, day): old for cow, day in unjudged if day in spread.totals[cow]}
+
     groups = {title: [] for title in ["Dropping", "Overdue", "Not judged", "Away", "Fine"]}
     for cow, visits in herd.items():
         left_on, recent = away.get(cow, []), [today - 2 * DAY, today - DAY]
-        flagged = [day for day in recent if (cow, day) in spread.flagged]
+        flagged = [day for day in recent if (cow, day) in flagged_by]
         seconds, cells = waiting(visits, now)
         if any(day < today and all(local(at).date() <= day for at, _, _ in visits) for day in left_on):
             groups["Away"].append((0, [cow]))
         elif flagged:
             day = flagged[-1]
-            down = math.floor(100 - Fraction(100 * spread.totals[cow][day], spread.usual[cow, day]))
-            days = next(back for back in count() if (cow, day - back * DAY) not in spread.flagged)
-            cells += [str(day), *spread.cells(cow, day, ""), f"{down}%", str(days)]
-            groups["Dropping"].append((-down, [cow, *cells, long_interval_note(visits, left_on, day)]))
+            verdict = flagged_by[cow, day]
+            down = math.floor(100 - Fraction(100 * verdict.totals[cow][day], verdict.usual[cow, day]))
+            days = next(back for back in count() if (cow, day - back * DAY) not in flagged_by)
+            cells += [str(day), *verdict.cells(cow, day, ""), f"{down}%", str(days)]
+            note = long_interval_note(visits, left_on, day) if verdict is spread else "midnight total"
+            groups["Dropping"].append((-down, [cow, *cells, note]))
         elif seconds > overdue_hours * HOUR:
             groups["Overdue"].append((-seconds, [cow, *cells]))
         else:
@@ -284,11 +297,11 @@ def morning_groups(herd, away, now, overdue_hours):
     return groups
 
 
-def check_morning(herd, away, now, overdue_hours):
+def check_morning(herd, away, now, overdue_hours, fallback):
     """Checks every line that `morning` prints."""
     seen = {cow: [visit for visit in visits if visit[0] <= now] for cow, visits in herd.items() if visits[0][0] <= now}
     expected = [f"Cows at {local(now):%Y-%m-%d %H:%M}: {len(seen)}"]
-    for title, members in morning_groups(seen, away, now, overdue_hours).items():
+    for title, members in morning_groups(seen, away, now, overdue_hours, fallback).items():
         rows = [cells for _, cells in sorted(members)]
         assert rows, f"the herd should have a cow who is {title}"
         expected += ["", f"{title}: {len(rows)}"]
@@ -300,9 +313,20 @@ def check_morning(herd, away, now, overdue_hours):
         elif title != "Fine":
             expected.append(", ".join(cow for [cow] in rows))
 
-    output = run("morning", away, "--at", local(now).isoformat(), "--overdue", f"{overdue_hours}h")
+    options = ["--at", local(now).isoformat(), "--overdue", f"{overdue_hours}h"] + ["--fallback"] * fallback
+    output = run("morning", away, *options)
     for line, expected_line in zip(output.splitlines(), expected, strict=True):
         assert line == expected_line, (line, expected_line)
+    return output
+
+
+def write_log(herd, rng):
+    log = [(cow, local(at), grams, outcome) for cow, visits in herd.items() for at, grams, outcome in visits]
+    rng.shuffle(log)
+    with open("log.csv", "w") as file:
+        file.write("cow,ended_at,grams,outcome\n")
+        file.writelines(f"{cow},{at.isoformat()},{grams},{outcome}\n" for cow, at, grams, outcome in log)
+    return log
 
 
 rng = random.Random(1)
@@ -310,11 +334,7 @@ herd = {f"cow{number}": visits_between(date(2026, 1, 1), date(2026, 12, 31), rng
 for number in range(SHORT_STAYS):
     arrival = date(2026, 1, 1) + rng.randrange(365) * DAY
     herd[f"guest{number}"] = visits_between(arrival, arrival + rng.randrange(12) * DAY, rng)
-log = [(cow, local(at), grams, outcome) for cow, visits in herd.items() for at, grams, outcome in visits]
-rng.shuffle(log)
-with open("log.csv", "w") as file:
-    file.write("cow,ended_at,grams,outcome\n")
-    file.writelines(f"{cow},{at.isoformat()},{grams},{outcome}\n" for cow, at, grams, outcome in log)
+log = write_log(herd, rng)
 
 departures = {cow: departures_of(visits, rng) for cow, visits in herd.items()} | {"stranger": [date(2026, 6, 1)]}
 rows = [f"{cow},{day}\n" for cow, days in departures.items() for day in days for _ in range(rng.randint(1, 2))]
@@ -327,4 +347,15 @@ for away in [{}, departures]:
 
 # The first is just after a midnight, and the others follow the changes of the clocks.
 for day, hours, overdue_hours in [(date(2026, 2, 1), 0, 12), (date(2026, 3, 29), 5, 9), (date(2026, 10, 26), 6, 12)]:
-    check_morning(herd, departures, midnight(day) + hours * HOUR + 59, overdue_hours)
+    for fallback in [False, True]:
+        check_morning(herd, departures, midnight(day) + hours * HOUR + 59, overdue_hours, fallback)
+
+# For all but a few cows, the log is down from 25 January until the afternoon of the 29th. The old report
+# flags most of them on that day, which isn't fully covered. The spread totals judge again from 2 February.
+down, back = midnight(date(2026, 1, 25)), midnight(date(2026, 1, 29)) + 15 * HOUR
+for number in range(COWS // 10, COWS):
+    herd[f"cow{number}"] = [visit for visit in herd[f"cow{number}"] if not down <= visit[0] < back]
+write_log(herd, rng)
+for day in [date(2026, 1, 31), date(2026, 2, 2), date(2026, 2, 3)]:
+    output = check_morning(herd, departures, midnight(day) + 6 * HOUR, 12, fallback=True)
+    assert "midnight total" in output, "the herd should have a cow that only the midnight totals flag"
