@@ -173,6 +173,9 @@ pub fn Comparison.note_for(self, day: CowDay) -> Note? {
     hours * 3600 <= @longest_intervals[day].seconds() < (hours + 1) * 3600
   }
 
+  // Only the morning list falls back on a midnight total.
+  claim result is not some(:midnight_total)
+
   if @spread.warnings.has(day) { return interval_note(@longest_intervals[day]) }
   if not @midnight.warnings.has(day) { return none }
   if @spread.totals.has(day) and not @spread.has_baseline_for(day) { :not_judged } else { none }

@@ -237,14 +237,51 @@ spec fn Morning.is_group_of(
   if @is_judged(cow.name, verdicts.spread) { group is :fine } else { group is :not_judged }
 }
 
+// Whether the day is the one in the cow's row, or another that its `days` counts.
+spec fn is_reported(day: CowDay, drop: Drop, cow: Str) -> Bool {
+  day.cow == cow and 0 <= drop.date.day_number() - day.date.day_number() < max(drop.days, 1)
+}
+
+proof fn reported_days_are_flagged(drop: Drop, cow: CowYield, verdicts: Verdicts) {
+  require is_drop_of(drop, cow, verdicts)
+
+  spec last = CowDay { cow: cow.name, date: drop.date }
+
+  claim every day: CowDay {
+    if is_reported(day, drop, cow.name) { verdicts.is_flagged(day) }
+  } by {
+    prove is_flagged_before(verdicts, last, drop.date.day_number() - day.date.day_number())
+  }
+}
+
 fn Morning.group_of(self, history: History, cow: CowYield, verdicts: Verdicts) -> Group {
+  spec spread_alone = Verdicts { spread: verdicts.spread, midnight: none }
+
   claim if succeeds { @is_group_of(result, history, cow, verdicts) }
+
+  // Midnight totals only ever move a cow into Dropping, and never out of Away.
+  claim if succeeds and (result is not :dropping(_) or @has_not_returned(history)) {
+    @is_group_of(result, history, cow, spread_alone)
+  }
+
+  // No day is reported as a drop unless it has a spread total, which takes a fully covered day. If
+  // that total was judged, it was flagged.
+  claim if succeeds and result is :dropping(drop) {
+    every day: CowDay {
+      if is_reported(day, drop, cow.name) {
+        verdicts.spread.totals.has(day)
+          and (verdicts.spread.warnings.has(day) or not is_judged_day(verdicts.spread, day))
+      }
+    }
+  }
 
   if @is_away(history) { return :away }
 
   recent = @recent_days(cow.name)
   if recent.first_where(day => verdicts.flags(day)) is some(flagged) {
-    return :dropping(Drop.of(flagged.date, cow, verdicts))
+    drop = Drop.of(flagged.date, cow, verdicts)
+    proof reported_days_are_flagged(drop, cow, verdicts)
+    return :dropping(drop)
   }
 
   waited = @wait_of(history).length else return :overdue
@@ -266,6 +303,16 @@ fn Morning.verdicts_on(self, herd: [CowYield], seen: [Visit]) -> Verdicts {
 
   claim if succeeds {
     any old_report.judge(_) returned verdict { identical(verdict, result.spread) }
+  }
+
+  // With --fallback, the same function judges the old module's own totals for those visits.
+  claim if not @fallback { old_report.midnight_totals never called }
+  claim if succeeds { (result.midnight is not none) == @fallback }
+  claim if succeeds and result.midnight is some(midnight) {
+    (any old_report.judge(_) returned verdict { identical(verdict, midnight) })
+      and any old_report.midnight_totals(given, in_zone) returned totals {
+        given == seen and identical(in_zone, @barn_zone) and identical(totals, midnight.totals)
+      }
   }
 
   spread = old_report.judge(comparison.full_days(herd))
@@ -308,6 +355,19 @@ fn Morning.entries_for(self, histories: [History], seen: [Visit]) -> List<Entry>
           @is_judged(entry.cow, verdicts.spread)
             and entry.wait.length is some(length)
             and length <= @overdue
+        }
+      }
+    }
+  }
+
+  // A day that isn't fully covered is never reported as a drop, whichever totals flag it.
+  claim if succeeds {
+    every entry in result {
+      every day: CowDay {
+        if entry.group is :dropping(drop) and is_reported(day, drop, entry.cow) {
+          any cow in cows {
+            cow.name == day.cow and cow.days.get(day.date) is some(each) and each.is_fully_covered()
+          }
         }
       }
     }
