@@ -292,7 +292,7 @@ fn Morning.group_of(self, history: History, cow: CowYield, verdicts: Verdicts) -
   if is_judged { :fine } else { :not_judged }
 }
 
-fn Morning.verdicts_on(self, herd: [CowYield], seen: [Visit]) -> Verdicts {
+fn Morning.verdicts_on(self, herd: [CowYield], histories: [History]) -> Verdicts {
   proved require herd.all_distinct(cow => cow.name)
 
   // The spread totals are those of every fully covered day, and of no other.
@@ -305,23 +305,26 @@ fn Morning.verdicts_on(self, herd: [CowYield], seen: [Visit]) -> Verdicts {
     any old_report.judge(_) returned verdict { identical(verdict, result.spread) }
   }
 
-  // With --fallback, the same function judges the old module's own totals for those visits.
+  // With --fallback, the same function judges the old module's own totals for all of their visits.
   claim if not @fallback { old_report.midnight_totals never called }
   claim if succeeds { (result.midnight is not none) == @fallback }
   claim if succeeds and result.midnight is some(midnight) {
     (any old_report.judge(_) returned verdict { identical(verdict, midnight) })
       and any old_report.midnight_totals(given, in_zone) returned totals {
-        given == seen and identical(in_zone, @barn_zone) and identical(totals, midnight.totals)
+        given == histories.flat_map(history => history.visits)
+          and identical(in_zone, @barn_zone)
+          and identical(totals, midnight.totals)
       }
   }
 
   spread = old_report.judge(comparison.full_days(herd))
   if not @fallback { return Verdicts { spread, midnight: none } }
+
+  seen = histories.flat_map(history => history.visits)
   Verdicts { spread, midnight: old_report.judge(old_report.midnight_totals(seen, @barn_zone)) }
 }
 
-// `seen` has the visits that the histories were made from.
-fn Morning.entries_for(self, histories: [History], seen: [Visit]) -> List<Entry> {
+fn Morning.entries_for(self, histories: [History]) -> List<Entry> {
   proved require histories.all_distinct(history => history.cow)
   spec cows = histories.map(history => CowYield.of(history, @barn_zone, @max_gap, @time_away))
 
@@ -333,9 +336,9 @@ fn Morning.entries_for(self, histories: [History], seen: [Visit]) -> List<Entry>
     every index, entry in result { @is_wait_of(entry.wait, histories[index]) }
   }
 
-  // The old function judges these cows, and these visits.
+  // The old function judges these cows' yields, and their visits.
   claim before Morning.verdicts_on(morning, judged, given) {
-    identical(morning, self) and identical(judged, cows) and given == seen
+    identical(morning, self) and identical(judged, cows) and identical(given, histories)
   }
 
   // Each cow's group goes by its answer.
@@ -374,7 +377,7 @@ fn Morning.entries_for(self, histories: [History], seen: [Visit]) -> List<Entry>
   }
 
   herd = histories.map(history => CowYield.of(history, @barn_zone, @max_gap, @time_away))
-  verdicts = @verdicts_on(herd, seen)
+  verdicts = @verdicts_on(herd, histories)
   var entries = List<Entry>()
   for index, history in histories {
     group = @group_of(history, herd[index], verdicts)
@@ -386,7 +389,7 @@ fn Morning.entries_for(self, histories: [History], seen: [Visit]) -> List<Entry>
 
 // Returns an entry for each cow with a visit by the list's time, in order of their names.
 pub fn Morning.list(self, log: [Visit]) -> List<Entry> {
-  spec by_then = log.filter(visit => visit.ended_at <= @at)
+  spec seen = log.filter(visit => visit.ended_at <= @at)
 
   // Each cow with a visit by then is listed once, and no other cow is.
   claim if succeeds { result.all_distinct(entry => entry.cow) }
@@ -398,19 +401,17 @@ pub fn Morning.list(self, log: [Visit]) -> List<Entry> {
   }
 
   // The list comes from those visits alone. A later one can only refuse it, by being repeated.
-  claim before Morning.entries_for(morning, histories, listed) {
+  claim before Morning.entries_for(morning, histories) {
     identical(morning, self)
-      and listed == by_then
-      and any visits.by_cow(given) returned made { given == by_then and identical(made, histories) }
+      and any visits.by_cow(given) returned made { given == seen and identical(made, histories) }
   }
 
   claim if succeeds {
-    any Morning.entries_for(_, _, _) returned entries { result == entries }
+    any Morning.entries_for(_, _) returned entries { result == entries }
   }
 
   claim (Morning.entries_for never called) == has_repeat(log)
 
   _ = visits.by_cow(log)  // A repeated visit refuses the log, even if it's too late to be listed.
-  seen = log.filter(visit => visit.ended_at <= @at)
-  @entries_for(visits.by_cow(seen), seen)
+  @entries_for(visits.by_cow(log.filter(visit => visit.ended_at <= @at)))
 }
