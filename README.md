@@ -88,12 +88,32 @@ days* are the two dates before that time's. Each cow is in the first group that 
    day. `down` is how far it's below usual, and `days` counts her flagged dates in a row up to it.
 3. **Overdue:** she has no complete milking, or her last ended more than `--overdue` ago, which is 12h
    unless you say. `waiting` is the hours since then, and `attempts` her interrupted visits since.
-4. **Not judged:** the old function judged neither recent day, so look at her yourself.
+4. **Not judged:** the spread totals judged neither recent day, so look at her yourself.
 5. **Fine.**
 
 **Without `--at`, the list is for the log's latest visit, and not for now.** So check the time on its
 first line. If the robot or its export has stopped, nobody becomes overdue, and one mistyped year can
 make nearly everyone so. For the present, add `--at "$(date -u +%FT%TZ)"`.
+
+After an outage of the log, or when a cow has just calved, the spread totals have too few days to judge
+by. `--fallback` then gives you the old report's warning:
+
+    tmp/main morning visits.csv --zone Europe/Amsterdam --max-gap 72h --fallback
+
+    Dropping: 1
+    cow     waiting  attempts  date          spread     usual  down  days  note
+    Clover       0h         0  2027-01-10  12,000 g  24,000 g   50%     1  midnight total
+
+With it, a fully covered day that the spread totals didn't judge counts as flagged if the old function
+flags it in her midnight totals. One run of `days` may have both kinds. In a row with the note
+`midnight total`, `spread` is that total, and `usual` and `down` go by the midnight totals too. They
+never overrule a day that the spread totals judged, and never clear a cow.
+
+**These warnings include the old report's false alarms,** such as a milking that only slipped past
+midnight. **A day that isn't fully covered is still never a drop,** even if the old report flags it,
+since some of its milk may only be missing from the log. That's the day on which the log comes back,
+and yesterday if she has had no complete milking since midnight. So still look at the cows who are
+Overdue or Not judged.
 
 For every command:
 
@@ -119,7 +139,7 @@ For every command:
 ## How sure it is
 **Proved**
 - Every command works from the log that was read, with the `--zone`, `--max-gap` and rows of `--away`
-  that were given, and `morning` with its `--at` and `--overdue` or their defaults.
+  that were given, and `morning` with its `--at`, `--overdue` and `--fallback` or their defaults.
 - Each cow in the log has one history, with all of her visits and no others. Once its rows are read,
   a log is only refused as bad if a cow has two visits that end at once.
 - The grams on days and in remainders add up to exactly the grams collected, for each cow and for
@@ -134,7 +154,7 @@ For every command:
   Without `--max-gap` or time away, those are just the days with a complete milking on each side.
 - The spread totals that are judged are those of every fully covered day, and of no other.
 - In `compare`, Python is given every visit, at its time by the barn's clock, and each midnight total
-  is one that it answered with.
+  is one that it answered with. So it is with `--fallback`, for the visits up to the list's time.
 - Both sets of totals go whole to the same Python function. Every warning that it answers with is
   kept, with its usual yield, and none is added.
 - A warning is sorted into appear, vanish or stay by just which sets of totals gave it.
@@ -149,6 +169,10 @@ For every command:
   totals, by the two numbers that Python answered with.
 - The list is made from the visits up to its time alone. A later one can only get the log refused.
 - Her wait, her attempts, and a drop's date, totals, percentage, days and note are as described above.
+- `--fallback` only moves a cow into Dropping, and never out of Away. Without it, the list uses no
+  midnight totals.
+- With or without it, each day that a row of Dropping shows or counts is fully covered. If the spread
+  totals judged that day, they flagged it, and a row for a day that they flagged has their numbers.
 
 **Where the proofs stop**
 - They start at the visits that were read, and end at the rows, warnings, notes and groups, before
@@ -162,7 +186,8 @@ For every command:
 **Checked on every run**
 - Spread totals give no drop for a day that isn't fully covered. `compare` and `morning` fail if
   Python flags a day that it wasn't given, or flags one day twice.
-- The old module's midnight totals add up to the milk collected from each cow, or `compare` fails.
+- The old module's midnight totals add up to the milk collected from each cow, or `compare` and
+  `morning --fallback` fail.
 - Each piece of an interval lies within one day.
 - No cow's name has a control character, so none reaches the output.
 
@@ -184,7 +209,8 @@ refuses a drop from a usual yield of 0 g, which is only tested.
   yield if she's milked every 16 hours or less.
 - The order, labels and text of all three outputs, the lists of flagged cows, the account of the milk,
   that each cow is printed or counted under her group, and that printing a note changes no warning or
-  total. Every line is compared with a plain model, on a year of 120 cows and 200 short stays.
+  total. Every line is compared with a plain model, on a year of 120 cows and 200 short stays,
+  and for `--fallback` also after an outage.
 
-Once, by hand, 2.8 million visits took 4 s for `totals`, 17 s and 750 MB for `morning`, and about a
-minute and 1 GB for `compare`.
+Once, by hand, 2.8 million visits took 4 s for `totals`, 17 s and 750 MB for `morning`, 46 s and
+1.2 GB for `morning --fallback`, and about a minute and 1 GB for `compare`.
