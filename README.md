@@ -113,7 +113,7 @@ never overrule a day that the spread totals judged, and never clear a cow.
 midnight. **A day that isn't fully covered is still never a drop,** even if the old report flags it,
 since some of its milk may only be missing from the log. That's the day on which the log comes back,
 and yesterday if she has had no complete milking since midnight. So still look at the cows who are
-Overdue or Not judged.
+Overdue or Not judged. Even that misses a cow who is Fine because the day before yesterday was judged.
 
 For every command:
 
@@ -137,51 +137,60 @@ For every command:
   answer was refused. A closed pipe, as with `| head`, gives 141.
 
 ## How sure it is
-**Proved**
-- Every command works from the log that was read, with the `--zone`, `--max-gap` and rows of `--away`
-  that were given, and `morning` with its `--at`, `--overdue` and `--fallback` or their defaults.
-- Each cow in the log has one history, with all of her visits and no others. Once its rows are read,
-  a log is only refused as bad if a cow has two visits that end at once.
+An *interval* is the time from one of a cow's complete milkings to her next.
+
+**Proved about the milk**
+- Every command uses the whole log that was read, and the options that were given or their defaults.
+- A cow's spread totals come from all of her visits, and from no other cow's.
+- Once its rows are read, a log is only refused as bad if a cow has two visits that end at once.
 - The grams on days and in remainders add up to exactly the grams collected, for each cow and for
   the herd. Each remainder has just the milk that its reason describes.
-- An interval runs from one complete milking to the very next, never from an interrupted one, and
-  holds exactly the milk collected after its start and up to its end. None is left out, unless it's
-  longer than `--max-gap`, or starts on or before one of her `left_on` dates and ends on a later one.
-- No day after a cow's `left_on` gets any of her milk, until the date on which she's milked again.
-- A day's total is the sum of its shares of the cow's intervals. Each share goes by how much of the
-  interval lies between that day's two midnights, to within a gram.
-- A day counts as fully covered if, and only if, every moment of it lies in a recorded interval.
-  Without `--max-gap` or time away, those are just the days with a complete milking on each side.
-- The spread totals that are judged are those of every fully covered day, and of no other.
-- In `compare`, Python is given every visit, at its time by the barn's clock, and each midnight total
-  is one that it answered with. So it is with `--fallback`, for the visits up to the list's time.
-- Both sets of totals go whole to the same Python function. Every warning that it answers with is
-  kept, with its usual yield, and none is added.
-- A warning is sorted into appear, vanish or stay by just which sets of totals gave it.
-- A warning is `not judged` if, and only if, it vanished from a fully covered day, and the cow has too
-  few spread totals on the dates before it, by the two numbers that Python answered with.
-- A warning that appears or stays has an interval's note if, and only if, a spread interval of more
-  than 24 hours overlaps its day. The note has the longest one's whole hours. No other warning has it.
-- `totals` has one row for each day and for each remainder that isn't empty, with the right cow,
-  date, grams and kind, and no other rows. No day is listed unless an interval reaches it.
-- The morning list has each cow with a visit by its time once, in the first group that fits, and no
-  other cow. She's never Fine unless a recent day of hers is fully covered and has enough earlier
-  totals, by the two numbers that Python answered with.
-- The list is made from the visits up to its time alone. A later one can only get the log refused.
-- Her wait, her attempts, and a drop's date, totals, percentage, days and note are as described above.
+- An interrupted visit never starts an interval. Its milk is pooled with her next complete milking.
+- Every interval is spread, unless it's longer than `--max-gap` or crosses her time away.
+- No milk is spread onto a day after a cow's `left_on`, until the date of her next complete milking.
+- A day's total is the sum of its shares of her intervals. Each share goes by how much of the
+  interval lies in that day, to within a gram.
+- A day is fully covered if, and only if, spread intervals fill it from midnight to midnight. Without
+  `--max-gap` or time away, those are just the days with a complete milking before and after them.
+- `totals` has one row for each day that a spread interval reaches, one for each remainder that isn't
+  empty, and no others. Each has the right cow, date, grams and kind.
+
+**Proved about the warnings**
+- The old function is given the spread total of every fully covered day, and of no other day.
+- The old module makes the midnight totals from every visit, at its time by the barn's clock. None of
+  its totals is changed, and none is added. That none is lost is only checked by their sum, which
+  would miss a total of 0 g.
+- Both sets of totals go to the same old function. Every warning that it gives is kept, with its
+  usual yield, and none is added.
+- Whether a warning appears, vanishes or stays depends only on which sets of totals gave it.
+- A warning has the note `not judged` if, and only if, it vanished from a fully covered day that has
+  too few spread totals in the week before it.
+- A warning has a note such as `96h interval` if, and only if, it appears or stays, and a spread
+  interval of more than 24 hours overlaps its day. The note gives the longest one's whole hours.
+
+**Proved about the morning list**
+- It's made from just the visits up to its time. A later one can only get the log refused.
+- Each cow with a visit by then is in just one group, the first that fits. No other cow is listed.
+- A cow is only Fine if the spread totals judged at least one of her two recent days. **That needn't be
+  yesterday,** so she can be Fine after a bad day, if she has had no complete milking since midnight.
+- Her wait and her attempts count from her last complete milking. A row of Dropping has her latest
+  flagged recent day, with the right total, usual yield, `down`, `days` and note.
 - `--fallback` only moves a cow into Dropping, and never out of Away. Without it, the list uses no
   midnight totals.
-- With or without it, each day that a row of Dropping shows or counts is fully covered. If the spread
-  totals judged that day, they flagged it, and a row for a day that they flagged has their numbers.
+- Midnight totals never overrule the spread totals on a day that those judged, and only flag a day
+  that's fully covered. The usual yield of a midnight total may still include days that aren't.
 
 **Where the proofs stop**
 - They start at the visits that were read, and end at the rows, warnings, notes and groups, before
-  those become text. They don't rule out a panic, or a run that never ends.
-- They take Stet's zone library's word for the barn's clock, and for when a date starts. It promises
-  nothing in the year 9999, so from 31 December 9998 on, a day's total, its longest interval and
-  that no covered day is missed are only tested. The rule about days after a `left_on` isn't proved
-  for those days either, or for a `left_on` in the year 0.
-- They don't see into Python, or into the glue in src/old_report.py.
+  those become text.
+- They say what an answer is, and not that there will be one. They don't rule out a panic, a run that
+  never ends, or a needless exit with 4.
+- They don't see into Python, or into the glue in src/old_report.py. So in these rules, a fully covered
+  day is *judged* if it has enough earlier totals by the old module's two numbers, now three days of
+  seven. That the old function really skips the other days is only tested.
+- They take Stet's zone library's word for the barn's clock and its midnights. Its data is built into
+  the program, so build with a newer Stet if your country changes its clock rules.
+- Some rules about days aren't proved from 31 December 9998 on, or for a `left_on` in the year 0.
 
 **Checked on every run**
 - Spread totals give no drop for a day that isn't fully covered. `compare` and `morning` fail if
@@ -191,8 +200,8 @@ For every command:
 - Each piece of an interval lies within one day.
 - No cow's name has a control character, so none reaches the output.
 
-The checks on Python's answers are proved to refuse just what's described here. `morning` also
-refuses a drop from a usual yield of 0 g, which is only tested.
+The first two checks are proved to refuse just what's described here. `morning` also refuses a drop
+from a usual yield of 0 g, which is only tested.
 
 **Only tested**
 - Reading the log, the `--away` file and the command line, which rows are refused, which spaces are
@@ -207,9 +216,9 @@ refuses a drop from a usual yield of 0 g, which is only tested.
   `Verdict.has_baseline_for` in src/old_report.stet has to change too.
 - On generated visits, that spread totals never flag a steady cow, and do flag a day of half her
   yield if she's milked every 16 hours or less.
-- The order, labels and text of all three outputs, the lists of flagged cows, the account of the milk,
-  that each cow is printed or counted under her group, and that printing a note changes no warning or
-  total. Every line is compared with a plain model, on a year of 120 cows and 200 short stays,
+- All that's printed: the order and the labels, the mark `not covered`, the hours of `waiting`, the
+  lists of flagged cows, the account of the milk, and that each warning and cow is under the right
+  heading. Every line is compared with a plain model, on a year of 120 cows and 200 short stays,
   and for `--fallback` also after an outage.
 
 Once, by hand, 2.8 million visits took 4 s for `totals`, 17 s and 750 MB for `morning`, 46 s and
