@@ -68,3 +68,70 @@ Each of these follows the written rules, but could hurt. Unless it says otherwis
 In a scratch copy, `midnight_totals` was made to drop every total of 0 g. Its claims were still proved,
 and all the tests and scripts passed. That slip would lose the old warning for a day of only failed
 attempts. The program as committed does keep it.
+
+## 2027-01-08, a second review, at 8034288
+The code is as it was for the review above, so that bug and those questions are still open. This one
+looked elsewhere, and found one more bug, in the command line. README.md's proved part wasn't checked.
+
+### What was tried
+- About 40 odd `--away` files and dates, and odd durations, zone names and repeated options.
+- 12,000 logs with quotes, line endings, byte-order marks and the like put in at the edges of cells,
+  against a CSV reader written for this review. Each one that was accepted had every cow's milk right.
+- A year of 300 cows, shuffled and rewritten with random offsets, which gave the same report. The 24
+  given cases all pass.
+- The program moved, linked, and run with no environment, closed streams, a slow FIFO, pipes that don't
+  block, and file names that aren't UTF-8. The log was also replaced during a run.
+- Signals and a 12 s pause during a run, and Python killed, short of memory, or printing. None gave a
+  wrong report, and no signal left a process behind. A failure exits with 4, or with 101 if the
+  runtime's helper process is killed in the first moments. An old module that can't be imported fails
+  the build.
+- Five years of 2,000 cows, which is 11 million visits (130 s and 3.8 GB for `compare`). Also 20,000
+  cows with 500,000 `--away` rows, 500,000 pooled attempts of the most grams, and 20,000 columns, none
+  of which took over 4 s.
+
+### Bug: with two `--away` files, the first is ignored without a word
+**Input.** A barn keeps one list of dry cows, and another of sold ones.
+
+    printf 'cow,left_on\nBella,2027-01-01\n' > dry.csv
+    printf 'cow,left_on\n' > sold.csv
+    cat > log.csv <<'END'
+    cow,ended_at,grams,outcome
+    Bella,2027-01-01T18:00:00Z,8000,complete
+    Bella,2027-03-01T06:00:00Z,8000,complete
+    END
+    tmp/main totals log.csv --zone UTC --away dry.csv --away sold.csv
+
+**Right answer.** Either `Bella,,8000,unassigned_away`, as with the two options the other way round, or
+exit code 2 for a wrong command line, as with two logs. NOTES.md's rule 10 says that no milk is spread
+across a cow's time away, and README.md says that every command uses the options that were given.
+Nothing there or in `--help` says that only the last file counts.
+
+**What it did.** It spread her dry period as 58 full days of about 137 g, and exited with 0, with nothing
+on standard error. `morning --at 2027-02-01T06:00:00Z` has her Overdue, waiting 732h, and not Away. The first
+file needn't even exist. In a longer log, `compare` gave a dry cow seven false warnings, and on her
+return `morning` called her Fine, where one file with both lists has her Not judged.
+
+The last `--zone` or `--max-gap` also wins, but that's usual for a setting, and drops no records.
+
+### For the owner to decide
+These go on from the eight above, with the same cow unless it says otherwise.
+
+9. **Should a day with one lost row have a note?** Without her 13:00 row of the 10th, she's Dropping by
+   33% on the 11th, with no note, even with `--max-gap 72h`. The interval is only 16 hours, so it looks
+   like a real drop. An outage of a few hours would do that to every cow who was milked during it.
+10. **Should a milking that no cow could give be refused?** With 80,000 g typed for 8,000 g on the 9th,
+    she's Dropping by 29% for each day from the 10th to the 16th, with no note. That row of the log is
+    never shown, and only her usual yield of 34,285 g hints at it.
+11. **Should `--max-gap` treat a run of failed attempts as a hole in the log?** From the 8th to the 10th,
+    all nine of her visits are interrupted, at 2,000 g each. She completes one of 2,000 g at 05:00 on the
+    11th. With no options she's Dropping by 67%. With `--max-gap 72h --fallback` she's only Not judged,
+    though the log has no hole, and the old report flags all three days. This bears on the open question
+    in NOTES.md.
+12. **Should `morning` warn if its time comes from one stray visit?** She halves on the 10th, and without
+    `--at` is Dropping on the 11th. If another cow has one visit mistyped as 2028, Dropping is empty,
+    and she's just Overdue. README.md warns of the overdue cows, but not that the drops go too.
+13. **Should a name in `--away` that matches no cow be reported?** If a spreadsheet has turned the tag
+    `007` into `7`, her row is ignored without a word, as the ticket asked. She's Overdue, and not Away.
+14. **Should an invisible character make a second cow?** A zero-width joiner (U+200D) after her name, in
+    the 13:00 row of the 10th, takes that milking from her. She's then both Dropping and Overdue, under
+    two names that look the same. A zero-width space there is dropped. A soft hyphen or U+200C isn't.
