@@ -2,7 +2,7 @@
 import glue
 import sim
 import server/scenarios { CommandResult, run_command, start_command, write_file }
-import ./examples { complete, moment }
+import ./examples { complete, hour, moment }
 import ./old_report { Baseline, Drop, OldReport, OldVisit, Total }
 
 const header = "cow,ended_at,grams,outcome\n"
@@ -856,6 +856,68 @@ test "only morning takes --fallback, and with no value" with scenarios {
       outcome = run_command("{command} short.csv --zone Europe/Amsterdam {option}")
       expect outcome.exit_code == 2 and outcome.stdout == ""
       expect outcome.stderr.contains("--fallback")
+    }
+  })
+}
+
+// The log's rows for complete milkings at 05:00, 13:00 and 21:00 UTC, from 1 January on.
+fn thrice_daily(cow: Str, grams: [Int]) -> Text {
+  var rows = ""
+  for index, each in grams { rows.add("{cow},{hour(5 + 8 * index)},{each},complete\n") }
+
+  rows
+}
+
+fn usual_days(days: Size) -> List<Int> { List.filled(3 * days, 8000) }
+
+// The list at 06:00 on `date` in which one cow isn't judged, and any others are fine.
+fn list_of_one_not_judged(date: Str, cow: Str, fine: Int) -> CommandResult {
+  stdout = """
+    Cows at {date} 06:00: {fine + 1}
+
+    Dropping: 0
+
+    Overdue: 0
+
+    Not judged: 1
+    {cow}
+
+    Away: 0
+
+    Fine: {fine}
+
+    """
+
+  CommandResult { stdout }
+}
+
+test "a cow isn't fine after a terrible day that's only partly covered" with scenarios {
+  log = header
+    + thrice_daily("Bella", usual_days(9))
+    + "Bella,2027-01-10T20:00:00Z,1000,complete\n"
+    + thrice_daily("Clover", usual_days(10))
+
+  with_tool(() => {
+    for option in ["", " --fallback"] {
+      expect run_command("morning - --zone UTC --at 2027-01-11T06:00:00Z{option}", input: log)
+        == list_of_one_not_judged("2027-01-11", "Bella", fine: 1)
+    }
+  })
+}
+
+test "just a fifth less for each second is fine, even after a day of 23 hours" with scenarios {
+  var log: Text = header
+  for (cow, grams) in [("Exact", 16000), ("Under", 15999)] {
+    log += twice_daily(cow, "2026-03-24T00:00:00+01:00", usual(11))
+    log += twice_daily(cow, "2026-03-29T12:00:00+02:00", [11000, 12000])
+    log += twice_daily(cow, "2026-03-30T20:00:00+02:00", [grams])
+  }
+
+  command = "morning - --zone Europe/Amsterdam --at 2026-03-31T06:00:00+02:00"
+  with_tool(() => {
+    for option in ["", " --fallback"] {
+      expect run_command(command + option, input: log)
+        == list_of_one_not_judged("2026-03-31", "Under", fine: 1)
     }
   })
 }
