@@ -10,9 +10,16 @@ import ./intervals {
 import ./spreading { Piece, end_of_first, is_in_one_day, milk_dated, share_of }
 import ./visits { History, Visit, collected, has_repeat, visits_of }
 
-// Intervals cover the day without a break from its start to `covered_until`.
-// `longest_interval` is the whole length of the longest one that overlaps the day.
-pub data DayYield { day: Day, grams: Grams, covered_until: Moment, longest_interval: Duration }
+// Intervals cover the day without a break from its start to `covered_until`. `covered_time` is all
+// the time that they have in the day, including any after a break. `longest_interval` is the whole
+// length of the longest one that overlaps the day.
+pub data DayYield {
+  day: Day,
+  grams: Grams,
+  covered_until: Moment,
+  covered_time: Duration,
+  longest_interval: Duration,
+}
 
 pub fn DayYield.is_fully_covered(self) -> Bool { @covered_until == @day.end }
 
@@ -48,6 +55,19 @@ spec fn are_reached(days: Days, intervals: [Interval]) -> Bool {
 
 spec fn overlaps(interval: Interval, day: Day) -> Bool {
   interval.start < day.end and day.start < interval.end
+}
+
+spec fn covered_time_for(days: Days, date: time.Date) -> Duration {
+  if days.get(date) is some(each) { each.covered_time } else { 0s }
+}
+
+// How much of the time from `start` to `end` lies in the day.
+spec fn time_in(day: Day, start: Moment, end: Moment) -> Duration {
+  max(min(end, day.end) - max(start, day.start), 0s)
+}
+
+spec fn micros_covered(intervals: [Interval], day: Day) -> Int {
+  intervals.sum(interval => time_in(day, interval.start, interval.end).micros())
 }
 
 spec fn longest_for(days: Days, date: time.Date) -> Duration {
@@ -161,6 +181,7 @@ proof fn covered_day_has_milkings(log: [Visit], recorded: [Interval], day: Day) 
 
 fn DayYield.add(edit self, piece: Piece, interval_length: Duration) {
   @grams += piece.grams
+  @covered_time += piece.end - piece.start
   @longest_interval = max(@longest_interval, interval_length)
   if piece.start == @covered_until { @covered_until = piece.end }
 }
@@ -216,6 +237,12 @@ fn add_piece(edit days: Days, piece: Piece, interval_length: Duration) {
       == if date == piece.day.date { max(before, interval_length) } else { before }
   }
 
+  claim every date: time.Date {
+    before = covered_time_for(old days, date)
+    covered_time_for(days, date)
+      == if date == piece.day.date { before + (piece.end - piece.start) } else { before }
+  }
+
   spec was = cover_of(old days, piece.day)
   claim cover_of(days, piece.day) == if was == piece.start { piece.end } else { was }
   claim every other: Day {
@@ -226,6 +253,7 @@ fn add_piece(edit days: Days, piece: Piece, interval_length: Duration) {
     day: piece.day,
     grams: 0,
     covered_until: piece.day.start,
+    covered_time: 0s,
     longest_interval: 0s,
   }
 
@@ -257,6 +285,13 @@ fn add_interval(edit days: Days, interval: Interval, barn_zone: Zone) {
   // A day's cover grows by the interval's time, and by no other.
   claim only_gains(old days, days, interval, barn_zone)
   claim every day: Day {
+    if is_known_day(day, barn_zone) {
+      covered_time_for(days, day.date)
+        == covered_time_for(old days, day.date) + time_in(day, interval.start, interval.end)
+    }
+  }
+
+  claim every day: Day {
     if is_known_day(day, barn_zone) and is_caught_up(old days, day, interval.start) {
       is_caught_up(days, day, interval.end)
     }
@@ -287,6 +322,13 @@ fn add_interval(edit days: Days, interval: Interval, barn_zone: Zone) {
 
     invariant only_gains(old days, days, interval, barn_zone)
     invariant every day: Day {
+      if is_known_day(day, barn_zone) {
+        gained = time_in(day, interval.start, end_of_first(index, pieces, interval))
+        covered_time_for(days, day.date) == covered_time_for(old days, day.date) + gained
+      }
+    }
+
+    invariant every day: Day {
       if is_known_day(day, barn_zone) and is_caught_up(old days, day, interval.start) {
         is_caught_up(days, day, end_of_first(index, pieces, interval))
       }
@@ -314,6 +356,12 @@ fn spread(intervals: [Interval], barn_zone: Zone) -> Days {
   }
 
   claim every day: Day {
+    if is_known_day(day, barn_zone) {
+      covered_time_for(result, day.date).micros() == micros_covered(intervals, day)
+    }
+  }
+
+  claim every day: Day {
     if is_known_day(day, barn_zone) { is_longest_on(day, longest_for(result, day.date), intervals) }
   }
 
@@ -333,6 +381,16 @@ fn spread(intervals: [Interval], barn_zone: Zone) -> Days {
     invariant every day: Day {
       if is_known_day(day, barn_zone) {
         total_for(days, day.date) == made_on(intervals[..index], day)
+      }
+    }
+
+    // The bound shows that the sum stays within a Duration's range.
+    invariant every day: Day {
+      if is_known_day(day, barn_zone) {
+        covered = covered_time_for(days, day.date)
+        reached = if index > 0 { intervals[index - 1].end } else { day.start }
+        covered.micros() == micros_covered(intervals[..index], day)
+          and 0s <= covered <= time_in(day, day.start, reached)
       }
     }
 
@@ -394,6 +452,13 @@ pub fn CowYield.of(
   claim every day: Day {
     if is_known_day(day, barn_zone) {
       is_longest_on(day, longest_for(result.days, day.date), recorded)
+    }
+  }
+
+  // Each day knows how much of its time they cover, wherever in the day that is.
+  claim every day: Day {
+    if is_known_day(day, barn_zone) {
+      covered_time_for(result.days, day.date).micros() == micros_covered(recorded, day)
     }
   }
 

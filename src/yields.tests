@@ -36,6 +36,7 @@ test "a gap in the middle of a day leaves it partly covered" {
   log = [complete(22, 900), complete(26, 400), complete(44, 1800), complete(50, 600)]
   days = CowYield.of(bella(log), Zone.new_utc(), max_gap: 12h).days
   expect days[january(2)].grams == 600 and not days[january(2)].is_fully_covered()
+  expect days[january(2)].covered_time == 6h
 }
 
 test "a day knows the longest interval that overlaps it, and not one that only touches it" {
@@ -125,6 +126,7 @@ test "days agree with a model that goes hour by hour" (
     date = january(1).plus_days(index) else panic("the log is short")
     dates.push(date)
     expect days[date].is_fully_covered() == (hourly.size == 24)
+    expect days[date].covered_time == 1h * hourly.size
     expect days[date].longest_interval == hourly.map(each => each.interval_length).max()
 
     // The running total is rounded down at both midnights, so a day is off by less than a gram.
