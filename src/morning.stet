@@ -51,9 +51,14 @@ fn Morning.days_ago(self, cow: Str, days: Int) -> CowDay {
   CowDay { cow, date }
 }
 
+// Yesterday's age is 1.
+spec fn Morning.age_of(self, date: time.Date) -> Int {
+  @barn_zone.to_local(@at).date.day_number() - date.day_number()
+}
+
 // Whether the day is one of the cow's two dates before the list's.
 spec fn Morning.is_recent(self, day: CowDay, cow: Str) -> Bool {
-  day.cow == cow and 1 <= @barn_zone.to_local(@at).date.day_number() - day.date.day_number() <= 2
+  day.cow == cow and 1 <= @age_of(day.date) <= 2
 }
 
 // The latest comes first.
@@ -210,6 +215,20 @@ spec fn Morning.is_judged(self, cow: Str, spread: Verdict) -> Bool {
   any day, _ in spread.totals { @is_recent(day, cow) and is_judged_day(spread, day) }
 }
 
+// Whether yesterday is only partly covered, and its milk for each covered second is more than a
+// fifth below that of the day before.
+spec fn Morning.has_slowed(self, cow: CowYield) -> Bool {
+  any date, last in cow.days {
+    any earlier_date, earlier in cow.days {
+      @age_of(date) == 1
+        and @age_of(earlier_date) == 2
+        and not last.is_fully_covered()
+        and 5 * last.grams * earlier.covered_time.micros()
+          < 4 * earlier.grams * last.covered_time.micros()
+    }
+  }
+}
+
 // Whether `group` is the first one that fits the cow.
 spec fn Morning.is_group_of(
   self,
@@ -234,7 +253,8 @@ spec fn Morning.is_group_of(
     return group is :overdue
   }
 
-  if @is_judged(cow.name, verdicts.spread) { group is :fine } else { group is :not_judged }
+  is_cleared = @is_judged(cow.name, verdicts.spread) and not @has_slowed(cow)
+  if is_cleared { group is :fine } else { group is :not_judged }
 }
 
 // Whether the day is the one in the cow's row, or another that its `days` counts.

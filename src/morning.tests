@@ -147,3 +147,23 @@ test "visits after the list's time never change it" (
   expect entries == morning.list(seen)
   expect entries.map(entry => entry.cow) == Set.of(seen.map(visit => visit.cow)).keys().sorted()
 }
+
+type HourOfDay = Int where 1 <= it <= 23
+type HourlyGrams = Int where 0 <= it <= 1200
+
+// She makes 1,000 g an hour up to the end of the 5th, and `hourly` on the 6th.
+test "however yesterday's milkings fall, she's only fine if her milk kept up" (
+  first: HourOfDay,
+  others: List<HourOfDay>,
+  hourly: HourlyGrams,
+  fallback: Bool,
+) {
+  var log = daily(List.filled(5, u32(24000))), last = 0
+  for hours in Set.of(others + [first]).keys().sorted() {
+    log.push(complete(120 + hours, u32(hourly * (hours - last))))
+    last = hours
+  }
+
+  group = Morning { ..morning_at(150), overdue: 30h, fallback }.group_for(log)
+  expect group == if hourly >= 800 { Group.fine } else { Group.not_judged }
+}

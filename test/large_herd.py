@@ -82,7 +82,7 @@ def spans_time_away(start, end, left_on):
 
 
 def model(visits, left_on):
-    """Returns each day's exact grams, the days that are fully covered, and the remainders."""
+    """Returns each day's exact grams and covered seconds, the days that are fully covered, and the remainders."""
     grams, seconds = Counter(), Counter()
     milkings = [index for index, (_, _, outcome) in enumerate(visits) if outcome == "complete"]
     remainders = {
@@ -107,22 +107,22 @@ def model(visits, left_on):
             seconds[day] += overlap
             day += DAY
     covered = {day for day in seconds if seconds[day] == midnight(day + DAY) - midnight(day)}
-    return grams, covered, remainders
+    return grams, seconds, covered, remainders
 
 
 def whole_gram_days(visits, left_on):
-    """Her fully covered days, with each interval's running total rounded down at each midnight."""
-    _, covered, _ = model(visits, left_on)
-    totals = dict.fromkeys(covered, 0)
+    """Her days, with each spread interval's running total rounded down at each midnight."""
+    totals = Counter()
     milkings = [index for index, (_, _, outcome) in enumerate(visits) if outcome == "complete"]
     for first, last in zip(milkings, milkings[1:]):
         start, end = visits[first][0], visits[last][0]
         pooled = collected(visits[first + 1 : last + 1])
+        if spans_time_away(start, end, left_on) or end - start > MAX_GAP_HOURS * HOUR:
+            continue
         day, made = local(start).date(), 0
         while midnight(day) < end:
             before, made = made, pooled * (min(end, midnight(day + DAY)) - start) // (end - start)
-            if day in covered:
-                totals[day] += made - before
+            totals[day] += made - before
             day += DAY
     return totals
 
@@ -155,7 +155,7 @@ def check_totals(herd, away):
     full_days = {}
     for cow, visits in herd.items():
         assert sum(int(row["grams"]) for row in rows[cow]) == collected(visits), cow
-        exact, covered, remainders = model(visits, away.get(cow, []))
+        exact, _, covered, remainders = model(visits, away.get(cow, []))
         undated = [(row["kind"], int(row["grams"])) for row in rows[cow] if not row["date"]]
         assert undated == [(kind, grams) for kind, grams in remainders.items() if grams], cow
         days = [(date.fromisoformat(row["date"]), int(row["grams"]), row["kind"]) for row in rows[cow] if row["date"]]
@@ -264,10 +264,25 @@ def waiting(visits, now):
     return now - last, ["never" if last == -math.inf else f"{(now - last) // HOUR}h", str(attempts)]
 
 
+def has_slowed(yesterday, grams, seconds, covered):
+    if yesterday in covered or not seconds[yesterday] or not seconds[yesterday - DAY]:
+        return False
+    rate, earlier_rate = (Fraction(grams[day], seconds[day]) for day in [yesterday, yesterday - DAY])
+    return earlier_rate - rate > earlier_rate / 5
+
+
 def morning_groups(herd, away, now, overdue_hours, fallback):
     """Returns each group's (sort key, cells), for visits that all end by `now`."""
     today = local(now).date()
-    spread = Verdict({cow: whole_gram_days(visits, away.get(cow, [])) for cow, visits in herd.items()})
+    full_days, in_doubt = {}, set()
+    for cow, visits in herd.items():
+        grams = whole_gram_days(visits, away.get(cow, []))
+        _, seconds, covered, _ = model(visits, away.get(cow, []))
+        full_days[cow] = {day: grams[day] for day in covered}
+        if has_slowed(today - DAY, grams, seconds, covered):
+            in_doubt.add(cow)
+
+    spread = Verdict(full_days)
     flagged_by = dict.fromkeys(spread.flagged, spread)
     if fallback:
         old = midnight_verdict(herd)
@@ -292,8 +307,10 @@ def morning_groups(herd, away, now, overdue_hours, fallback):
             groups["Dropping"].append((-down, [cow, *cells, note]))
         elif seconds > overdue_hours * HOUR:
             groups["Overdue"].append((-seconds, [cow, *cells]))
+        elif cow in in_doubt or not any(spread.judges(cow, day) for day in recent):
+            groups["Not judged"].append((0, [cow]))
         else:
-            groups["Fine" if any(spread.judges(cow, day) for day in recent) else "Not judged"].append((0, [cow]))
+            groups["Fine"].append((0, [cow]))
     return groups
 
 
