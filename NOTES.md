@@ -1,13 +1,7 @@
 # Notes
 
 ## Open questions
-- **Should `--fallback` also flag a day that isn't fully covered?** Its ticket says that any day which
-  the spread totals didn't judge may be flagged by its midnight total. SPEC.md says that a day which
-  isn't fully covered is never reported as a drop (rule 3), and the ticket doesn't lift that. So the
-  rule is kept, and `--fallback` only uses fully covered days. No case in the ticket tells the two
-  apart. Keeping it means no warning for the day on which the log comes back, or for yesterday if she
-  has had no complete milking since midnight, even if she's really ill. Lifting it would flag healthy
-  cows whose milk is only missing from the log, and SPEC.md would have to change.
+None.
 
 ## Rules that always hold
 1. Every gram collected belongs to exactly one day or to a reported unassigned remainder.
@@ -32,6 +26,8 @@
 12. With `--at`, valid visits after that time never change the list.
 13. Midnight totals never overrule the spread totals on a day that those judged.
 14. `--fallback` only ever moves a cow into Dropping, and without it every answer is as before.
+15. A cow is never Fine if yesterday is only partly covered, and its spread total per covered second
+    is more than a fifth below that of the day before. This only moves a cow from Fine to Not judged.
 
 ## Other rules
 - A day is fully covered if intervals span it from midnight to midnight. It may be 23 or 25 hours
@@ -88,6 +84,9 @@
 - A cow is only Away from the date after her `left_on`. Any visit on a later date brings her back,
   even an interrupted one.
 - A wait of exactly `--overdue` isn't overdue.
+- Rule 15 uses the whole grams that `totals` shows, and the time that really passed, with no further
+  rounding. Covered time on both sides of a hole counts. Exactly a fifth is Fine, whatever the old
+  module's threshold. The rule doesn't apply if none of yesterday is covered.
 - Dropping shows her latest flagged recent day, and is sorted by `down` as shown, greatest first.
   Overdue has `never` first, and then the longest exact wait. Ties, and the other lists, go by name.
 - Dropping only has the column `note` if one of its rows has a note, and no line explains it.

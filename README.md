@@ -88,7 +88,10 @@ days* are the two dates before that time's. Each cow is in the first group that 
    day. `down` is how far it's below usual, and `days` counts her flagged dates in a row up to it.
 3. **Overdue:** she has no complete milking, or her last ended more than `--overdue` ago, which is 12h
    unless you say. `waiting` is the hours since then, and `attempts` her interrupted visits since.
-4. **Not judged:** the spread totals judged neither recent day, so look at her yourself.
+4. **Not judged,** so look at her yourself, if:
+   - the spread totals judged neither recent day, or
+   - yesterday is only partly covered, and its spread total per covered second is more than a fifth
+     below that of the day before. The fifth is fixed, whatever the old module's threshold.
 5. **Fine.**
 
 **Without `--at`, the list is for the log's latest visit, and not for now.** So check the time on its
@@ -113,7 +116,7 @@ never overrule a day that the spread totals judged, and never clear a cow.
 midnight. **A day that isn't fully covered is still never a drop,** even if the old report flags it,
 since some of its milk may only be missing from the log. That's the day on which the log comes back,
 and yesterday if she has had no complete milking since midnight. So still look at the cows who are
-Overdue or Not judged. Even that misses a cow who is Fine because the day before yesterday was judged.
+Overdue or Not judged.
 
 For every command:
 
@@ -152,6 +155,7 @@ An *interval* is the time from one of a cow's complete milkings to her next.
   interval lies in that day, to within a gram.
 - A day is fully covered if, and only if, spread intervals fill it from midnight to midnight. Without
   `--max-gap` or time away, those are just the days with a complete milking before and after them.
+- A day's covered time is all the time that spread intervals have in it.
 - `totals` has one row for each day that a spread interval reaches, one for each remainder that isn't
   empty, and no others. Each has the right cow, date, grams and kind.
 
@@ -171,8 +175,9 @@ An *interval* is the time from one of a cow's complete milkings to her next.
 **Proved about the morning list**
 - It's made from just the visits up to its time. A later one can only get the log refused.
 - Each cow with a visit by then is in just one group, the first that fits. No other cow is listed.
-- A cow is only Fine if the spread totals judged at least one of her two recent days. **That needn't be
-  yesterday,** so she can be Fine after a bad day, if she has had no complete milking since midnight.
+- A cow is only Fine if the spread totals judged at least one of her two recent days. If yesterday is
+  only partly covered, its milk per covered second can't be more than a fifth below the day before's.
+  **If none of yesterday is covered, she can be Fine by the day before alone.**
 - Her wait and her attempts count from her last complete milking. A row of Dropping has her latest
   flagged recent day, with the right total, usual yield, `down`, `days` and note.
 - `--fallback` only moves a cow into Dropping, and never out of Away. Without it, the list uses no

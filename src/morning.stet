@@ -6,7 +6,7 @@ import ./comparison { Note, has_full_days_of, is_full_day }
 import ./intervals { Grams }
 import ./old_report { CowDay, Verdict, earlier_totals }
 import ./visits { History, Visit, VisitTime, has_repeat }
-import ./yields { CowYield }
+import ./yields { CowYield, DayYield }
 
 // The time that the list is for, and all else that it goes by besides the log.
 pub data Morning {
@@ -229,6 +229,23 @@ spec fn Morning.has_slowed(self, cow: CowYield) -> Bool {
   }
 }
 
+// Whether `day` is more than a fifth below `earlier`, in milk for each covered second. The fifth is
+// fixed, whatever the old module's threshold.
+fn is_much_slower(day: DayYield, earlier: DayYield) -> Bool {
+  5 * i128(day.grams) * earlier.covered_time.micros()
+    < 4 * i128(earlier.grams) * day.covered_time.micros()
+}
+
+// Whether her recent days give a reason to look at her that the old function can't see.
+fn Morning.is_in_doubt(self, cow: CowYield) -> Bool {
+  claim result == @has_slowed(cow)
+
+  recent = @recent_days(cow.name)
+  yesterday = cow.days.get(recent[0].date) else return false
+  day_before = cow.days.get(recent[1].date) else return false
+  not yesterday.is_fully_covered() and is_much_slower(yesterday, day_before)
+}
+
 // Whether `group` is the first one that fits the cow.
 spec fn Morning.is_group_of(
   self,
@@ -309,7 +326,7 @@ fn Morning.group_of(self, history: History, cow: CowYield, verdicts: Verdicts) -
 
   spread = verdicts.spread
   is_judged = recent.any(day => spread.totals.has(day) and spread.has_baseline_for(day))
-  if is_judged { :fine } else { :not_judged }
+  if is_judged and not @is_in_doubt(cow) { :fine } else { :not_judged }
 }
 
 fn Morning.verdicts_on(self, herd: [CowYield], histories: [History]) -> Verdicts {

@@ -167,3 +167,37 @@ test "however yesterday's milkings fall, she's only fine if her milk kept up" (
   group = Morning { ..morning_at(150), overdue: 30h, fallback }.group_for(log)
   expect group == if hourly >= 800 { Group.fine } else { Group.not_judged }
 }
+
+test "yesterday's covered time is all that her intervals have, on either side of a hole" {
+  morning = Morning { ..morning_at(150), max_gap: 8h }
+  start = List.filled_by(16, index => complete(8 * index, 8000))
+  hole = [complete(124, 4000), complete(140, 16000)]
+  expect morning.group_for(start + hole + [complete(148, 4800)]) is :fine
+  expect morning.group_for(start + hole + [complete(148, 4799)]) is :not_judged
+
+  // The hole may begin the day, or take all of it.
+  expect morning.group_for(start + [complete(140, 20000), complete(148, 6400)]) is :fine
+  expect morning.group_for(start + [complete(140, 20000), complete(148, 6399)]) is :not_judged
+  expect morning.group_for(start + [complete(144, 1), complete(148, 1)]) is :fine
+}
+
+test "the fifth is exact, for the most grams and for part of a second" {
+  log = daily(List.filled(5, u32(4_294_967_280)))
+  exact = complete(140, 2_863_311_520)
+  expect morning_at(150).group_for(log + [exact]) is :fine
+  expect morning_at(150).group_for(log + [Visit { ..exact, ended_at: hour(140) + 1us }])
+    is :not_judged
+}
+
+test "a cow who slowed yesterday stays in any group but fine" {
+  log = daily([100, 100, 100, 100]) + [complete(116, 1)]
+  expect morning_at(128).group_for(log) is :not_judged
+  expect morning_at(129).group_for(log) is :overdue
+  expect morning_at(128, left_on: [5]).group_for(log) is :away
+  expect morning_at(128).group_for(daily([100, 100, 100, 50]) + [complete(116, 1)])
+    is :dropping(Drop { grams: 50, days: 1, .. })
+}
+
+test "only the old function judges a yesterday that's fully covered" {
+  expect morning_at(120).group_for(daily([100, 100, 100, 130, 100])) is :fine
+}
