@@ -922,6 +922,18 @@ test "just a fifth less for each second is fine, even after a day of 23 hours" w
   })
 }
 
+test "a cow who gives nothing isn't fine once that's her usual yield" with scenarios {
+  log = header + thrice_daily("Bella", usual_days(7) + List.filled(28, 0))
+  with_tool(() => {
+    expect run_command("morning - --zone UTC --at 2027-01-16T06:00:00Z", input: log).stdout
+      .contains("Dropping: 1\n")
+    for option in ["", " --fallback"] {
+      expect run_command("morning - --zone UTC --at 2027-01-17T06:00:00Z{option}", input: log)
+        == list_of_one_not_judged("2027-01-17", "Bella", fine: 0)
+    }
+  })
+}
+
 test "a log with no visits has no warnings" with scenarios {
   with_tool(() => {
     outcome = run_command("compare - --zone UTC", input: header)
