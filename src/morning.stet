@@ -229,6 +229,18 @@ spec fn Morning.has_slowed(self, cow: CowYield) -> Bool {
   }
 }
 
+// Whether her latest fully covered recent day has a spread total of 0 g.
+spec fn Morning.gave_nothing(self, cow: CowYield) -> Bool {
+  any date, each in cow.days {
+    1 <= @age_of(date) <= 2
+      and each.is_fully_covered()
+      and each.grams == 0
+      and every later_date, later in cow.days {
+        if 1 <= @age_of(later_date) < @age_of(date) { not later.is_fully_covered() }
+      }
+  }
+}
+
 // Whether `day` is more than a fifth below `earlier`, in milk for each covered second. The fifth is
 // fixed, whatever the old module's threshold.
 fn is_much_slower(day: DayYield, earlier: DayYield) -> Bool {
@@ -270,7 +282,8 @@ spec fn Morning.is_group_of(
     return group is :overdue
   }
 
-  is_cleared = @is_judged(cow.name, verdicts.spread) and not @has_slowed(cow)
+  is_cleared =
+    @is_judged(cow.name, verdicts.spread) and not @has_slowed(cow) and not @gave_nothing(cow)
   if is_cleared { group is :fine } else { group is :not_judged }
 }
 
@@ -396,6 +409,15 @@ fn Morning.entries_for(self, histories: [History]) -> List<Entry> {
             and entry.wait.length is some(length)
             and length <= @overdue
         }
+      }
+    }
+  }
+
+  // Nor is she fine without milk on a recent day, whatever the old function takes to be usual.
+  claim if succeeds {
+    every index, entry in result {
+      if entry.group is :fine {
+        any date, each in cows[index].days { 1 <= @age_of(date) <= 2 and each.grams > 0 }
       }
     }
   }

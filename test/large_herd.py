@@ -279,7 +279,8 @@ def morning_groups(herd, away, now, overdue_hours, fallback):
         grams = whole_gram_days(visits, away.get(cow, []))
         _, seconds, covered, _ = model(visits, away.get(cow, []))
         full_days[cow] = {day: grams[day] for day in covered}
-        if has_slowed(today - DAY, grams, seconds, covered):
+        recent_totals = [grams[day] for day in [today - 2 * DAY, today - DAY] if day in covered]
+        if has_slowed(today - DAY, grams, seconds, covered) or recent_totals[-1:] == [0]:
             in_doubt.add(cow)
 
     spread = Verdict(full_days)
@@ -351,6 +352,12 @@ herd = {f"cow{number}": visits_between(date(2026, 1, 1), date(2026, 12, 31), rng
 for number in range(SHORT_STAYS):
     arrival = date(2026, 1, 1) + rng.randrange(365) * DAY
     herd[f"guest{number}"] = visits_between(arrival, arrival + rng.randrange(12) * DAY, rng)
+
+# Some cows give nothing for up to three weeks, which end around the morning list of 26 October.
+for number in range(COWS // 6):
+    first, last = midnight(date(2026, 10, 5) + number * DAY), midnight(date(2026, 10, 24) + number % 4 * DAY)
+    cow = f"cow{number}"
+    herd[cow] = [(at, 0 if first <= at < last else grams, outcome) for at, grams, outcome in herd[cow]]
 log = write_log(herd, rng)
 
 departures = {cow: departures_of(visits, rng) for cow, visits in herd.items()} | {"stranger": [date(2026, 6, 1)]}
