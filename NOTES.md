@@ -28,6 +28,8 @@ None.
 14. `--fallback` only ever moves a cow into Dropping, and without it every answer is as before.
 15. A cow is never Fine if yesterday is only partly covered, and its spread total per covered second
     is more than a fifth below that of the day before. This only moves a cow from Fine to Not judged.
+16. A cow is never Fine if her latest fully covered recent day has a spread total of 0 g. This too
+    only moves a cow from Fine to Not judged.
 
 ## Other rules
 - A day is fully covered if intervals span it from midnight to midnight. It may be 23 or 25 hours

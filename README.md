@@ -89,7 +89,8 @@ days* are the two dates before that time's. Each cow is in the first group that 
 3. **Overdue:** she has no complete milking, or her last ended more than `--overdue` ago, which is 12h
    unless you say. `waiting` is the hours since then, and `attempts` her interrupted visits since.
 4. **Not judged,** so look at her yourself, if:
-   - the spread totals judged neither recent day, or
+   - the spread totals judged neither recent day,
+   - her latest fully covered recent day has a spread total of 0 g, or
    - yesterday is only partly covered, and its spread total per covered second is more than a fifth
      below that of the day before. The fifth is fixed, whatever the old module's threshold.
 5. **Fine.**
@@ -175,9 +176,10 @@ An *interval* is the time from one of a cow's complete milkings to her next.
 **Proved about the morning list**
 - It's made from just the visits up to its time. A later one can only get the log refused.
 - Each cow with a visit by then is in just one group, the first that fits. No other cow is listed.
-- A cow is only Fine if the spread totals judged at least one of her two recent days. If yesterday is
-  only partly covered, its milk per covered second can't be more than a fifth below the day before's.
-  **If none of yesterday is covered, she can be Fine by the day before alone.**
+- A cow is only Fine if the spread totals judged at least one of her two recent days, and the latest
+  of them that's fully covered has some milk. If yesterday is only partly covered, its milk per covered
+  second can't be more than a fifth below the day before's. **If none of yesterday is covered, she can
+  be Fine by the day before alone.**
 - Her wait and her attempts count from her last complete milking. A row of Dropping has her latest
   flagged recent day, with the right total, usual yield, `down`, `days` and note.
 - `--fallback` only moves a cow into Dropping, and never out of Away. Without it, the list uses no

@@ -250,12 +250,15 @@ fn is_much_slower(day: DayYield, earlier: DayYield) -> Bool {
 
 // Whether her recent days give a reason to look at her that the old function can't see.
 fn Morning.is_in_doubt(self, cow: CowYield) -> Bool {
-  claim result == @has_slowed(cow)
+  claim result == (@has_slowed(cow) or @gave_nothing(cow))
 
   recent = @recent_days(cow.name)
-  yesterday = cow.days.get(recent[0].date) else return false
+  yesterday = cow.days.get(recent[0].date)
+  if yesterday is some(day) and day.is_fully_covered() { return day.grams == 0 }
+
   day_before = cow.days.get(recent[1].date) else return false
-  not yesterday.is_fully_covered() and is_much_slower(yesterday, day_before)
+  if day_before.is_fully_covered() and day_before.grams == 0 { return true }
+  yesterday is some(day) and is_much_slower(day, day_before)
 }
 
 // Whether `group` is the first one that fits the cow.

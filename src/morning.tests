@@ -201,3 +201,19 @@ test "a cow who slowed yesterday stays in any group but fine" {
 test "only the old function judges a yesterday that's fully covered" {
   expect morning_at(120).group_for(daily([100, 100, 100, 130, 100])) is :fine
 }
+
+test "a cow isn't fine if her latest fully covered recent day has no milk" {
+  morning = Morning { ..morning_at(126), overdue: 30h, fallback: each(false, true) }
+  expect morning.group_for(daily([0, 0, 0, 0, 0])) is :not_judged
+  expect morning.group_for(daily([0, 0, 0, 0, 1])) is :fine
+
+  // Her usual yield is rounded down to 0 g, so this isn't a drop.
+  expect morning.group_for(daily([0, 0, 0, 1, 0])) is :not_judged
+
+  // Milk on a day that's only partly covered doesn't clear her.
+  expect morning.group_for(daily([0, 0, 0, 0])) is :not_judged
+  expect morning.group_for(daily([0, 0, 0, 0]) + [complete(116, 9000)]) is :not_judged
+  expect morning.group_for(daily([0, 0, 0, 1])) is :fine
+
+  expect morning_at(126).group_for(daily([0, 0, 0, 0])) is :overdue
+}
