@@ -423,6 +423,99 @@ test "a file of departures is refused as a log is, with its name" with scenarios
   })
 }
 
+test "a dry period in the first of two --away files isn't spread" with scenarios {
+  log = """
+    cow,ended_at,grams,outcome
+    Bella,2027-01-01T18:00:00Z,8000,complete
+    Bella,2027-03-01T06:00:00Z,8000,complete
+    """
+
+  expected = """
+    cow,date,grams,kind
+    Bella,,8000,unassigned_no_start
+    Bella,,8000,unassigned_away
+
+    """
+
+  with_tool(() => {
+    write_file("dry.csv", "cow,left_on\nBella,2027-01-01\n")
+    write_file("sold.csv", "cow,left_on\n")
+    expect run_command("totals - --zone UTC --away dry.csv --away sold.csv", input: log)
+      == CommandResult { stdout: expected }
+  })
+}
+
+test "each --away file has its own header, and one may be standard input" with scenarios {
+  log = """
+    cow,ended_at,grams,outcome
+    Bella,2027-01-01T18:00:00Z,8000,complete
+    Clover,2027-01-01T18:00:00Z,8000,complete
+    Daisy,2027-01-01T18:00:00Z,8000,complete
+    """
+
+  expected = """
+    Cows at 2027-02-01 06:00: 3
+
+    Dropping: 0
+
+    Overdue: 1
+    cow     waiting  attempts
+    Clover     732h         0
+
+    Not judged: 0
+
+    Away: 2
+    Bella, Daisy
+
+    Fine: 0
+
+    """
+
+  with_tool(() => {
+    write_file("log.csv", log)
+    write_file("dry.csv", "cow,left_on\nBella,2027-01-01\n")
+    expect run_command(
+      "morning log.csv --zone UTC --at 2027-02-01T06:00:00Z --away dry.csv --away -",
+      input: "left_on,cow\n2027-01-01,Daisy\n",
+    ) == CommandResult { stdout: expected }
+  })
+}
+
+test "the first --away file that's bad or unreadable fails the run" with scenarios {
+  missing = refusal(2, `"missing.csv": no such file or folder`)
+  bad = refusal(1, "bad.csv: left_on: there's no column with this name, on line 1")
+  with_tool(() => {
+    write_file("sold.csv", "cow,left_on\n")
+    write_file("bad.csv", "cow\n")
+    for command in ["totals", "compare", "morning"] {
+      start = "{command} short.csv --zone UTC"
+      expect run_command("{start} --away missing.csv --away sold.csv") == missing
+      expect run_command("{start} --away missing.csv --away bad.csv") == missing
+      expect run_command("{start} --away sold.csv --away bad.csv --away missing.csv") == bad
+    }
+  })
+}
+
+test "standard input can only be named once, counting the log" with scenarios {
+  with_tool(() => {
+    for command in ["totals", "compare", "morning"] {
+      expect run_command("{command} short.csv --zone UTC --away - --away x --away -")
+        == refusal(2, "only one --away file can be standard input")
+      expect run_command("{command} - --zone UTC --away - --away x", input: short_log)
+        == refusal(2, "the log and --away can't both be standard input")
+    }
+  })
+}
+
+test "for the other options, the last value wins" with scenarios {
+  earlier = "--zone Asia/Tokyo --max-gap 1h --overdue 1h --at 2027-01-02T09:00:00Z"
+  last = "--zone UTC --max-gap 72h --overdue 9h --at 2027-01-08T08:00:00Z"
+  with_tool(() => {
+    outcome = run_command("morning - {earlier} {last}", input: sample_log)
+    expect outcome.exit_code == 0 and outcome == run_command("morning - {last}", input: sample_log)
+  })
+}
+
 // Clover and Daisy drop, Fern and Hazel stop coming, Greta is new, and Ella's last day is the 6th.
 fn morning_log() -> Text {
   start = "2027-01-03T00:00:00+01:00"
