@@ -2,7 +2,7 @@
 import glue
 import sim
 import server/scenarios { CommandResult, run_command, start_command, write_file }
-import ./examples { complete, hour, moment }
+import ./examples { complete, hour, january, moment }
 import ./old_report { Baseline, Drop, OldReport, OldVisit, Total }
 
 const header = "cow,ended_at,grams,outcome\n"
@@ -492,6 +492,38 @@ test "the first --away file that's bad or unreadable fails the run" with scenari
       expect run_command("{start} --away missing.csv --away sold.csv") == missing
       expect run_command("{start} --away missing.csv --away bad.csv") == missing
       expect run_command("{start} --away sold.csv --away bad.csv --away missing.csv") == bad
+    }
+  })
+}
+
+type Third = Int where 0 <= it <= 2
+type EarlyDay = Int where 3 <= it <= 9
+data AwayRow { cow: Third, left_on: EarlyDay, file: Third }
+
+test "however the rows are shared among --away files, they count as one file" (
+  rows: List<AwayRow>,
+  first_file: Third,
+) with scenarios {
+  lines = rows.map(row => "{["Bella", "Ella", "Hazel"][row.cow]},{january(row.left_on)}\n")
+  with_tool(() => {
+    write_file("log.csv", morning_log())
+    write_file("all.csv", "cow,left_on\n" + lines.join(""))
+    var options = ""
+    for turn in 0..3 {
+      file = (first_file + turn) % 3
+      var text = "cow,left_on\n"
+      for index, row in rows {
+        if row.file == file { text += lines[index] }
+      }
+
+      write_file("{file}.csv", text)
+      options += " --away {file}.csv"
+    }
+
+    for command in ["totals", "compare", "morning"] {
+      expected = run_command("{command} log.csv --zone UTC --away all.csv")
+      expect expected.exit_code == 0
+      expect run_command("{command} log.csv --zone UTC{options}") == expected
     }
   })
 }
