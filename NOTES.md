@@ -20,7 +20,7 @@ None.
 8. A note never adds, removes or moves a warning, or changes a total.
 9. In a log that's accepted, every line after the header that isn't empty, or only empty cells, is
    one visit whose milk is accounted for.
-10. No milk is spread across a cow's time away.
+10. No milk is spread across a cow's time away, in any `--away` file and whatever their order.
 11. Each cow with a visit by the morning list's time is in exactly one of its groups. She's never
     Fine unless the old function judged one of her recent days in the spread totals.
 12. With `--at`, valid visits after that time never change the list.
@@ -73,9 +73,11 @@ None.
   isn't spread. That includes one that ends just at midnight. Its milk, with any pooled attempts, is
   `unassigned_away`, her last row in `totals`, even if it's also longer than `--max-gap`.
 - With `--away`, the account in `compare` ends with `unassigned, after time away`, even if that's 0 g.
-- The file is read by the log's rules, and `-` reads it from standard input. It exits with 2 if both
-  are `-`. Repeats, and cows that aren't in the log, are ignored, but their rows have to be valid.
-  A message about the file begins with its name.
+- Each file is read by the log's rules, and `-` reads it from standard input. Repeats, and cows that
+  aren't in the log, are ignored, but their rows have to be valid. A message about a file begins with
+  its name.
+- The log is read first, and then the files in the order given. The first that's bad or unreadable
+  fails the run. Naming `-` more than once, counting the log, exits with 2 before any is read.
 - For time away and the morning list, a time's date is the one that the barn's clock shows, even in
   an hour that's repeated across midnight.
 

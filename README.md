@@ -136,6 +136,8 @@ For every command:
   columns `cow` and `left_on`, her last day in milk, as in `2027-01-05`. She's back with any visit on
   a later date, and may have several rows. An interval across her time away isn't spread, and its milk
   is `unassigned_away`. A name that isn't in the log is ignored, so spell it as the log does.
+- Repeat `--away` to use the rows of several files, as if they were one. Each has its own header, and
+  only one of them or the log can be `-`. For any other option that's repeated, the last value wins.
 - The exit code is 0 with or without warnings, 1 for a bad log or `--away` file, 2 for a wrong command
   line or a file that can't be read, 3 if output was lost, and 4 if the old module failed or its
   answer was refused. A closed pipe, as with `| head`, gives 141.
@@ -144,7 +146,8 @@ For every command:
 An *interval* is the time from one of a cow's complete milkings to her next.
 
 **Proved about the milk**
-- Every command uses the whole log that was read, and the options that were given or their defaults.
+- Every command uses the whole log that was read, the rows of every `--away` file, and the other options
+  or their defaults. Reading those from the command line is only tested.
 - A cow's spread totals come from all of her visits, and from no other cow's.
 - Once its rows are read, a log is only refused as bad if a cow has two visits that end at once.
 - The grams on days and in remainders add up to exactly the grams collected, for each cow and for
@@ -211,7 +214,7 @@ The first two checks are proved to refuse just what's described here. `morning` 
 from a usual yield of 0 g, which is only tested.
 
 **Only tested**
-- Reading the log, the `--away` file and the command line, which rows are refused, which spaces are
+- Reading the log, the `--away` files and the command line, which rows are refused, which spaces are
   dropped from a name, and the exit codes.
 - On generated logs, that each line of an accepted log is one visit, unless it's empty or has only
   empty cells.

@@ -1,6 +1,6 @@
-// daily-milk compare LOG --zone NAME [--max-gap DURATION] [--away FILE]
-// daily-milk totals LOG --zone NAME [--max-gap DURATION] [--away FILE]
-// daily-milk morning LOG --zone NAME [--max-gap DURATION] [--away FILE] [--at TIME]
+// daily-milk compare LOG --zone NAME [--max-gap DURATION] [--away FILE]...
+// daily-milk totals LOG --zone NAME [--max-gap DURATION] [--away FILE]...
+// daily-milk morning LOG --zone NAME [--max-gap DURATION] [--away FILE]... [--at TIME]
 //   [--overdue DURATION] [--fallback]
 import cli
 import io
@@ -19,12 +19,12 @@ import ./yields { CowYield }
 // Spreads each milking over the hours that produced it.
 data Options {
   command: Command,
-  zone: Text,             // the barn's time zone, such as Europe/Amsterdam
-  max_gap: Gap?,          // don't spread milk over a longer interval than this, such as 72h
-  away: cli.FileOrDash?,  // a CSV of dry and sold cows, with the columns cow and left_on
-  at: GivenTime?,         // for morning: the list's time, if not the log's latest
-  overdue: Gap?,          // for morning: the longest wait that isn't overdue, if not 12h
-  fallback: Bool,         // for morning: use midnight totals on covered days that weren't judged
+  zone: Text,  // the barn's time zone, such as Europe/Amsterdam
+  max_gap: Gap?,  // don't spread milk over a longer interval than this, such as 72h
+  away: List<cli.FileOrDash>,  // a CSV of dry and sold cows, with the columns cow and left_on
+  at: GivenTime?,  // for morning: the list's time, if not the log's latest
+  overdue: Gap?,  // for morning: the longest wait that isn't overdue, if not 12h
+  fallback: Bool,  // for morning: use midnight totals on covered days that weren't judged
 }
   where command is :morning(_) or at is none, "--at is only for morning",
     command is :morning(_) or overdue is none, "--overdue is only for morning",
@@ -83,6 +83,34 @@ fn read_departures(file: cli.FileOrDash) -> List<Departure> {
   away.parse(text) catch e { fail invalid_log("{file.text()}: {e}") }
 }
 
+fn read_time_away(files: [cli.FileOrDash]) -> TimeAway {
+  var departures = List<Departure>()
+  for index, file in files {
+    invariant every done in files[..index] { read_departures(done) returned _ }
+    invariant every each: Departure {
+      departures.has(each) == any away.parse(_) returned listed { listed.has(each) }
+    }
+
+    departures += read_departures(file)
+  }
+
+  TimeAway.of(departures)
+}
+
+fn check_stdin_is_read_once(options: Options) {
+  dashes = options.away.count(file => file.file() is none)
+  if dashes > 0 and options.command.log().file() is none {
+    fail Failure {
+      exit_code: cannot_start,
+      message: "the log and --away can't both be standard input",
+    }
+  }
+
+  if dashes > 1 {
+    fail Failure { exit_code: cannot_start, message: "only one --away file can be standard input" }
+  }
+}
+
 fn herd_of(
   log: [Visit],
   barn_zone: Zone,
@@ -133,13 +161,13 @@ fn run(options: Options) {
       }
   }
 
-  // They go by all of the departures that were read, or by none if there's no such file.
+  // Every --away file is read, and the yields go by all of their departures and no others.
   claim before yields.of_herd(_, _, _, given) {
-    if options.away is none {
-      given.departures.is_empty()
-    } else {
-      any away.parse(_) returned listed { is_permutation(given.departures, listed) }
-    }
+    (every file in options.away { read_departures(file) returned _ })
+      and away.parse.calls.size == options.away.size
+      and every each: Departure {
+        given.departures.has(each) == any away.parse(_) returned listed { listed.has(each) }
+      }
   }
 
   // The morning list goes by all of those too, and by its own options as they were given.
@@ -155,11 +183,12 @@ fn run(options: Options) {
   }
 
   claim before Morning.list(settings, _) {
-    if options.away is none {
-      settings.time_away.departures.is_empty()
-    } else {
-      any away.parse(_) returned listed { is_permutation(settings.time_away.departures, listed) }
-    }
+    (every file in options.away { read_departures(file) returned _ })
+      and away.parse.calls.size == options.away.size
+      and every each: Departure {
+        settings.time_away.departures.has(each)
+          == any away.parse(_) returned listed { listed.has(each) }
+      }
   }
 
   // Both sides of a comparison are of that log, in that zone.
@@ -181,19 +210,13 @@ fn run(options: Options) {
     message: "there's no time zone named {options.zone}",
   }
 
-  if options.command.log().file() is none and options.away is some(file) and file.file() is none {
-    fail Failure {
-      exit_code: cannot_start,
-      message: "the log and --away can't both be standard input",
-    }
-  }
-
+  check_stdin_is_read_once(options)
   log = read_log(options.command.log())
-  time_away = TimeAway.of(if options.away is some(file) { read_departures(file) } else { [] })
+  time_away = read_time_away(options.away)
   output = match options.command {
     :compare(_) => {
       herd = herd_of(log, barn_zone, options.max_gap, time_away)
-      compare(log, herd, barn_zone, has_away_file: options.away is not none)
+      compare(log, herd, barn_zone, has_away_file: not options.away.is_empty())
     }
     :totals(_) => ledger.to_csv(herd_of(log, barn_zone, options.max_gap, time_away))
     :morning(_) => {
