@@ -52,8 +52,8 @@ None.
   `not judged` doesn't count as a midnight one either. Each cow who has one is on a last line, even
   if she's on another too, and that line is left out if there's no such cow.
 - An interval's running total is rounded down at each midnight, so an odd gram goes to a later day.
-- `--max-gap` has no default, and without it an interval of any length is spread, even one from a
-  mistyped year. An interval of exactly `--max-gap` is still spread.
+- An interval of exactly `--max-gap` is still spread. The default, 365 days of 24 hours, works just as
+  if it were given, and a value that's given replaces it, even a longer one.
 - `totals` has no row for an empty remainder, or for a day that no interval reaches.
 - One bad row refuses the whole log, and so do two visits by one cow that end at the same instant, and
   two columns with one name, even if they'd be ignored. A row of empty cells is skipped.

@@ -130,8 +130,9 @@ For every command:
   accent. Each then lacks the other's milk, so write a cow's name the same way on every line.
 - `--zone` says where the barn's midnight is.
 - `--max-gap` treats a longer interval as a hole in the records. Its milk is unassigned, and its days
-  aren't covered. It has no default, and without it an interval of any length is spread. **Use it if
-  the log spans an outage, or a dry period that isn't in `--away`,** which otherwise looks like a drop.
+  aren't covered. It's 365 days of 24 hours unless you give a shorter or a longer one, so a milking
+  from a reset clock isn't spread over decades. **Give a shorter one if the log spans an outage, or a
+  dry period that isn't in `--away`,** which otherwise looks like a drop.
 - `--away FILE` says when cows were dried off or sold. It's CSV, read by the log's rules, with the
   columns `cow` and `left_on`, her last day in milk, as in `2027-01-05`. She's back with any visit on
   a later date, and may have several rows. An interval across her time away isn't spread, and its milk
@@ -157,8 +158,9 @@ An *interval* is the time from one of a cow's complete milkings to her next.
 - No milk is spread onto a day after a cow's `left_on`, until the date of her next complete milking.
 - A day's total is the sum of its shares of her intervals. Each share goes by how much of the
   interval lies in that day, to within a gram.
-- A day is fully covered if, and only if, spread intervals fill it from midnight to midnight. Without
-  `--max-gap` or time away, those are just the days with a complete milking before and after them.
+- A day is fully covered if, and only if, spread intervals fill it from midnight to midnight. For a
+  cow with no time away, those are just the days with a complete milking before and after them, that no
+  interval longer than `--max-gap` overlaps.
 - A day's covered time is all the time that spread intervals have in it.
 - `totals` has one row for each day that a spread interval reaches, one for each remainder that isn't
   empty, and no others. Each has the right cow, date, grams and kind.
@@ -226,6 +228,7 @@ from a usual yield of 0 g, which is only tested.
   `Verdict.has_baseline_for` in src/old_report.stet has to change too.
 - On generated visits, that spread totals never flag a steady cow, and do flag a day of half her
   yield if she's milked every 16 hours or less.
+- That milkings with a wrong year, far from her others, add no days and little time to a run.
 - All that's printed: the order and the labels, the mark `not covered`, the hours of `waiting`, the
   lists of flagged cows, the account of the milk, and that each warning and cow is under the right
   heading. Every line is compared with a plain model, on a year of 120 cows and 200 short stays,

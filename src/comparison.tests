@@ -116,7 +116,11 @@ test "a steady cow is never flagged, however she visits" (steps: List<Step>, lim
   for (name, start) in odd_weeks {
     barn_zone = zone_named(name)
     log = steady_cow(moment(start), all_steps)
-    herd = yields.of_herd(log, barn_zone, limit.map(minutes => 8h + 1m * minutes))
+    herd = yields.of_herd(
+      log,
+      barn_zone,
+      limit.map(minutes => 8h + 1m * minutes) else yields.default_max_gap,
+    )
     spread = Comparison.of(log, herd, barn_zone).spread
     expect spread.totals.size >= 3 and spread.warnings.is_empty()
 

@@ -208,23 +208,22 @@ pub fn Production.without_time_away(
 pub spec fn length(start: Moment, end: Moment) -> Int { end.micros() - start.micros() }
 
 // An interval of exactly `max_gap` is still spread.
-pub spec fn is_trusted(interval: Interval, max_gap: Duration?) -> Bool {
-  longest = max_gap else return true
-  length(interval.start, interval.end) <= longest.micros()
+pub spec fn is_trusted(interval: Interval, max_gap: Duration) -> Bool {
+  length(interval.start, interval.end) <= max_gap.micros()
 }
 
-pub spec fn milk_in_gaps(intervals: [Interval], max_gap: Duration?) -> Int {
+pub spec fn milk_in_gaps(intervals: [Interval], max_gap: Duration) -> Int {
   intervals.sum(interval => if is_trusted(interval, max_gap) { 0 } else { Int(interval.grams) })
 }
 
-pub fn Interval.is_longer_than(self, max_gap: Duration?) -> Bool {
+pub fn Interval.is_longer_than(self, max_gap: Duration) -> Bool {
   claim result == not is_trusted(self, max_gap)
 
-  max_gap is some(longest) and @end - @start > longest
+  @end - @start > max_gap
 }
 
 // Treats each interval that's longer than `max_gap` as a hole in the records, such as a dry period.
-pub fn Production.without_gaps(self, max_gap: Duration?) -> Production {
+pub fn Production.without_gaps(self, max_gap: Duration) -> Production {
   claim result.intervals.sum(interval => interval.grams) + result.unassigned.total()
     == @intervals.sum(interval => interval.grams) + @unassigned.total()
   claim result.intervals == @intervals.filter(interval => is_trusted(interval, max_gap))

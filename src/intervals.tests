@@ -35,7 +35,7 @@ test "only an interval that's longer than the limit is a gap" {
     interrupted(60, 30),
     complete(97, 700),
   ]))
-  expect production.without_gaps(none) == production
+  expect production.without_gaps(365 * 24h) == production
   expect production.without_gaps(48h) == Production {
     intervals: [Interval { start: hour(0), end: hour(48), grams: 500 }],
     unassigned: Unassigned { no_start: 900, long_gap: 730 },

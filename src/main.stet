@@ -20,7 +20,7 @@ import ./yields { CowYield }
 data Options {
   command: Command,
   zone: Text,  // the barn's time zone, such as Europe/Amsterdam
-  max_gap: Gap?,  // don't spread milk over a longer interval than this, such as 72h
+  max_gap: Gap?,  // the longest interval to spread, such as 72h, if not 365d
   away: List<cli.FileOrDash>,  // a CSV of dry and sold cows, with the columns cow and left_on
   at: GivenTime?,  // for morning: the list's time, if not the log's latest
   overdue: Gap?,  // for morning: the longest wait that isn't overdue, if not 12h
@@ -114,7 +114,7 @@ fn check_stdin_is_read_once(options: Options) {
 fn herd_of(
   log: [Visit],
   barn_zone: Zone,
-  max_gap: Duration?,
+  max_gap: Duration,
   time_away: TimeAway,
 ) -> List<CowYield> {
   yields.of_herd(log, barn_zone, max_gap, time_away) catch e { fail invalid_log("{e}") }
@@ -152,9 +152,10 @@ fn list_cows(settings: Morning, log: [Visit]) -> Text {
 }
 
 fn run(options: Options) {
-  // The herd's yields come from the log that was read, with the zone and the limit that were given.
-  claim before yields.of_herd(given, in_zone, max_gap, _) {
-    max_gap == options.max_gap
+  // The herd's yields come from the log that was read, with the zone that was given, and the
+  // limit that was given or its default.
+  claim before yields.of_herd(given, in_zone, limit, _) {
+    limit == (options.max_gap else (365 * 24h))
       and (any visits.parse(_) returned whole_log { given == whole_log })
       and any tzdata.load(name) returned loaded {
         name == options.zone and loaded is some(named) and identical(in_zone, named)
@@ -172,7 +173,7 @@ fn run(options: Options) {
 
   // The morning list goes by all of those too, and by its own options as they were given.
   claim before Morning.list(settings, given) {
-    settings.max_gap == options.max_gap
+    settings.max_gap == (options.max_gap else (365 * 24h))
       and settings.overdue == (options.overdue else 12h)
       and settings.fallback == options.fallback
       and is_list_time(settings.at, options, given)
@@ -213,19 +214,20 @@ fn run(options: Options) {
   check_stdin_is_read_once(options)
   log = read_log(options.command.log())
   time_away = read_time_away(options.away)
+  max_gap = options.max_gap else yields.default_max_gap
   output = match options.command {
     :compare(_) => {
-      herd = herd_of(log, barn_zone, options.max_gap, time_away)
+      herd = herd_of(log, barn_zone, max_gap, time_away)
       compare(log, herd, barn_zone, has_away_file: not options.away.is_empty())
     }
-    :totals(_) => ledger.to_csv(herd_of(log, barn_zone, options.max_gap, time_away))
+    :totals(_) => ledger.to_csv(herd_of(log, barn_zone, max_gap, time_away))
     :morning(_) => {
       settings = Morning {
         at: list_time(options, log),
         overdue: options.overdue else default_overdue,
         fallback: options.fallback,
         barn_zone,
-        max_gap: options.max_gap,
+        max_gap,
         time_away,
       }
 

@@ -1317,7 +1317,6 @@ test "a wrong command line is refused" with scenarios {
 
 // Changes one byte of a valid log, or truncates the log there.
 test "a damaged log is either totaled or refused" (position: u16, new_byte: u8?) with scenarios {
-  set_time_limit(120s)  // A damaged year can stretch an interval over millions of days.
   var input = copy short_log.bytes
   index = Int(position) % input.size
   if new_byte is some(byte) { input[index] = byte } else { input.truncate(index) }

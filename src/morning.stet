@@ -14,7 +14,7 @@ pub data Morning {
   overdue: Duration,
   fallback: Bool,
   barn_zone: Zone,
-  max_gap: Duration?,
+  max_gap: Duration,
   time_away: TimeAway,
 }
 

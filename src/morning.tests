@@ -9,7 +9,7 @@ fn morning_at(hours: Int, left_on: [time.Day] = []) -> Morning {
     overdue: 12h,
     fallback: false,
     barn_zone: Zone.new_utc(),
-    max_gap: none,
+    max_gap: yields.default_max_gap,
     time_away: bella_left_on(left_on),
   }
 }

@@ -5,10 +5,15 @@ import ./away { TimeAway }
 import ./calendar { Day, is_barn_day, is_known_day }
 import ./intervals {
   Grams, Interval, Production, Unassigned, are_in_order, is_between_milkings, is_recorded,
-  milk_after_time_away, milk_in_gaps, milk_with_no_end, milk_with_no_start, spans_time_away,
+  is_trusted, milk_after_time_away, milk_in_gaps, milk_with_no_end, milk_with_no_start,
+  spans_time_away,
 }
 import ./spreading { Piece, end_of_first, is_in_one_day, milk_dated, share_of }
 import ./visits { History, Visit, collected, has_repeat, visits_of }
+
+// No cow makes one milking over years, and spreading one takes time and memory for each of its
+// days.
+pub const default_max_gap = 365 * 24h
 
 // Intervals cover the day without a break from its start to `covered_until`. `covered_time` is all
 // the time that they have in the day, including any after a break. `longest_interval` is the whole
@@ -423,7 +428,7 @@ fn spread(intervals: [Interval], barn_zone: Zone) -> Days {
 pub fn CowYield.of(
   history: History,
   barn_zone: Zone,
-  max_gap: Duration? = none,
+  max_gap: Duration = default_max_gap,
   time_away: TimeAway = TimeAway.of([]),
 ) -> CowYield {
   spec whole = Production.of(history)
@@ -474,10 +479,10 @@ pub fn CowYield.of(
     }
   }
 
-  // Unless gaps are limited or she has been away, no pattern of visits hides a day between two
+  // Unless a gap overlaps it or she has been away, no pattern of visits hides a day between two
   // complete milkings.
   claim every day: Day {
-    if max_gap is none
+    if whole.intervals.all(each => is_trusted(each, max_gap) or not overlaps(each, day))
         and time_away.departures.all(each => each.cow != history.cow)
         and is_known_day(day, barn_zone)
         and is_milked_on_both_sides(history.visits, day) {
@@ -499,8 +504,8 @@ pub fn CowYield.of(
     .without_gaps(max_gap)
   days = spread(production.intervals, barn_zone)
   proof days_away_are_empty(history, production.intervals, days, time_away, barn_zone)
-  prove if max_gap is none and time_away.departures.all(each => each.cow != history.cow) {
-    production.intervals == whole.intervals
+  prove if time_away.departures.all(each => each.cow != history.cow) {
+    in_milk.intervals == whole.intervals
   }
 
   prove every _, each in days {
@@ -515,7 +520,7 @@ pub fn CowYield.of(
 pub fn of_herd(
   log: [Visit],
   barn_zone: Zone,
-  max_gap: Duration? = none,
+  max_gap: Duration = default_max_gap,
   time_away: TimeAway = TimeAway.of([]),
 ) -> List<CowYield> {
   claim if succeeds { result.sum(each => milk_of(each)) == collected(log) }

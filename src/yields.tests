@@ -60,13 +60,16 @@ test "time away begins at the barn's midnight, and takes an interval that ends j
   time_away = bella_left_on([1])
   barn_zone = zone_named("Europe/Amsterdam")
   log = [complete(11, 900), complete(23, 1200), complete(47, 2400)]
-  cow = CowYield.of(bella(log), barn_zone, none, time_away)
+  cow = CowYield.of(bella(log), barn_zone, time_away: time_away)
   expect cow.days.keys() == [january(2)] and cow.days[january(2)].is_fully_covered()
   expect cow.unassigned == Unassigned { no_start: 900, away: 1200 }
 
   just_before = Visit { ..log[1], ended_at: hour(23) - 1us }
-  expect CowYield.of(bella([log[0], just_before, log[2]]), barn_zone, none, time_away).unassigned
-    == Unassigned { no_start: 900, away: 2400 }
+  expect CowYield.of(
+    bella([log[0], just_before, log[2]]),
+    barn_zone,
+    time_away: time_away,
+  ).unassigned == Unassigned { no_start: 900, away: 2400 }
 }
 
 test "in an hour that's repeated across midnight, time away goes by the date on the clock" {
@@ -77,7 +80,7 @@ test "in an hour that's repeated across midnight, time away goes by the date on 
   ]
 
   time_away = TimeAway.of(away.parse("cow,left_on\nBella,2006-10-28"))
-  expect CowYield.of(bella(log), zone_named("America/St_Johns"), none, time_away).unassigned
+  expect CowYield.of(bella(log), zone_named("America/St_Johns"), time_away: time_away).unassigned
     == Unassigned { no_start: 900, away: 700 }
 }
 
@@ -89,11 +92,11 @@ data ModelHour { grams: F64, interval_length: Duration }
 // The model gives each hour a share of the first complete milking after it, and of the attempts
 // that led up to that one. It returns none for an hour that isn't between
 // two complete milkings, is in a gap, or is in an interval that spans time away.
-fn made_in_hour(log: [Visit], hours: Int, max_gap: Duration?, left_on: [time.Day]) -> ModelHour? {
+fn made_in_hour(log: [Visit], hours: Int, max_gap: Duration, left_on: [time.Day]) -> ModelHour? {
   milkings = log.filter(visit => visit.outcome == :complete).map(visit => visit.ended_at)
   start = try milkings.filter(at => at <= hour(hours)).max()
   end = try milkings.filter(at => at > hour(hours)).min()
-  if max_gap is some(longest) and end - start > longest { return none }
+  if end - start > max_gap { return none }
   if left_on.any(day => start < hour(24 * Int(day)) <= end) { return none }
   pooled = log.filter(visit => start < visit.ended_at <= end).sum(visit => Int(visit.grams))
   ModelHour { grams: F64(pooled) / F64((end - start) / 1h), interval_length: end - start }
@@ -106,7 +109,7 @@ test "days agree with a model that goes hour by hour" (
   left_again_on: time.Day?,
 ) {
   departures = [left_on, left_again_on].filter_map(day => day)
-  max_gap = max_hours.map(hours => 1h * hours)
+  max_gap = max_hours.map(hours => 1h * hours) else default_max_gap
   var log = List<Visit>(), now = 0
   for step in steps {
     now += step.hours_later
