@@ -2,8 +2,8 @@
 import glue
 import sim
 import server/scenarios { CommandResult, run_command, start_command, write_file }
-import ./examples { complete, hour, january, moment }
-import ./old_report { Baseline, Drop, OldReport, OldVisit, Total }
+import ./examples { complete, hour, interrupted, january, moment }
+import ./old_report { Baseline, CowDay, Drop, OldReport, OldVisit, Total }
 
 const header = "cow,ended_at,grams,outcome\n"
 
@@ -1112,6 +1112,40 @@ test "a cow who gives nothing isn't fine once that's her usual yield" with scena
   })
 }
 
+test "a midnight total of 0 g keeps its warning" with scenarios {
+  log = header + thrice_daily("Bella", usual_days(7)) + """
+    Bella,2027-01-08T13:00:00Z,0,interrupted
+    Bella,2027-01-09T05:00:00Z,32000,complete
+    """
+
+  expected = """
+    Warnings that appear: 0
+
+    Warnings that vanish: 1
+    cow    date        midnight     usual    spread  usual
+    Bella  2027-01-08       0 g  24,000 g  24,000 g
+
+    Warnings that stay: 0
+
+    Cows flagged on fully covered days
+      only by spread totals    none
+      only by midnight totals  Bella
+      by both                  none
+
+    Milk collected                                      200,000 g
+      on fully covered days                             168,000 g
+      on partly covered days                             24,000 g
+      unassigned, up to a cow's first complete milking    8,000 g
+      unassigned, with no complete milking after it           0 g
+      unassigned, after a gap longer than --max-gap           0 g
+
+    """
+
+  with_tool(() => {
+    expect run_command("compare - --zone UTC", input: log) == CommandResult { stdout: expected }
+  })
+}
+
 test "a log with no visits has no warnings" with scenarios {
   with_tool(() => {
     outcome = run_command("compare - --zone UTC", input: header)
@@ -1207,6 +1241,23 @@ test "midnight totals that lose a cow's milk are reported" {
   expect compare(log, yields.of_herd(log, Zone.new_utc()), Zone.new_utc()) fails Failure {
     exit_code: 4,
     message: "the old module failed: its totals for cow Bella don't add up to the milk collected",
+  }
+}
+
+test "midnight totals that lose a day of 0 g are reported, though they add up" {
+  log = [complete(5, 900), interrupted(30, 0)]
+  herd = yields.of_herd(log, Zone.new_utc())
+  first = Total { day: CowDay { cow: "Bella", date: january(1) }, grams: 900 }
+  OldReport.daily_totals.answer_next([first])
+  expect compare(log, herd, Zone.new_utc()) fails Failure {
+    exit_code: 4,
+    message: "the old module failed: it gave no total for cow Bella on 2027-01-02, despite a visit",
+  }
+
+  OldReport.daily_totals.answer_next([Total { ..first, grams: 0 }, first])
+  expect compare(log[..1], herd, Zone.new_utc()) fails Failure {
+    exit_code: 4,
+    message: "the old module failed: it gave two totals for cow Bella on 2027-01-01",
   }
 }
 
