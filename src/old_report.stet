@@ -140,20 +140,29 @@ spec fn lists_visits(listed: [OldVisit], log: [Visit], barn_zone: Zone) -> Bool 
   }
 }
 
-// Whether each of the totals is one that Python answered with.
-spec fn come_from(totals: Totals, answer: [Total]) -> Bool {
-  every day, grams in totals {
-    any total in answer { total.day == day and total.grams == grams }
-  }
+// Whether `listed` has each of the totals once, and nothing else.
+spec fn lists_totals(listed: [Total], totals: Totals) -> Bool {
+  listed.size == totals.size
+    and (every total in listed { totals.get(total.day) == total.grams })
+    and every day, _ in totals {
+      any total in listed { total.day == day }
+    }
 }
 
 pub fn midnight_totals(log: [Visit], barn_zone: Zone) -> Totals {
   claim if succeeds { adds_up(result, log) }
 
-  // The totals are the old function's own, for the whole log.
+  // Each date on which a cow made a visit has a total, even if that's 0 g.
+  claim if succeeds {
+    every visit in log {
+      result.has(CowDay { cow: visit.cow, date: barn_zone.to_local(visit.ended_at).date })
+    }
+  }
+
+  // The totals are just the old function's own, for the whole log. None is lost, changed or added.
   claim before OldReport.daily_totals(listed) { lists_visits(listed, log, barn_zone) }
   claim if succeeds {
-    any OldReport.daily_totals(_) returned answered { come_from(result, answered) }
+    any OldReport.daily_totals(_) returned answered { lists_totals(answered, result) }
   }
 
   old_visits = log.map(visit => {
@@ -168,15 +177,6 @@ pub fn midnight_totals(log: [Visit], barn_zone: Zone) -> Totals {
   totals = Map.of(answer, total => (total.day, total.grams))
   check_adds_up(totals, log)
   totals
-}
-
-// Whether `listed` has each of the totals once, and nothing else.
-spec fn lists_totals(listed: [Total], totals: Totals) -> Bool {
-  listed.size == totals.size
-    and (every total in listed { totals.get(total.day) == total.grams })
-    and every day, _ in totals {
-      any total in listed { total.day == day }
-    }
 }
 
 // Whether `warnings` has each of the drops with its usual yield, and nothing else.

@@ -1,5 +1,6 @@
 // These tests run the real Python, unless they set its answer.
-import ./examples { complete, interrupted, january, zone_named }
+import ./examples { complete, hour, interrupted, january, zone_named }
+import ./visits { Outcome }
 
 fn bella_on(day: time.Day) -> CowDay { CowDay { cow: "Bella", date: january(day) } }
 
@@ -7,6 +8,23 @@ test "the old totals count every visit whole, on its date in the barn" {
   log = [complete(5, 900), interrupted(22, 50), complete(23, 700)]
   expect midnight_totals(log, zone_named("Europe/Amsterdam"))
     == Map.of_pairs([(bella_on(1), 950), (bella_on(2), 700)])
+}
+
+type HoursIn = Int where 0 <= it < 24 * 12
+type FewGrams = u32 where it <= 2
+data Milking { hours_in: HoursIn, grams: FewGrams, is_complete: Bool, is_bella: Bool }
+
+test "each date with a visit has its midnight total, however small" (milkings: List<Milking>) {
+  var log = List<Visit>(), expected: Totals = Map()
+  for each in milkings {
+    cow = if each.is_bella { "Bella" } else { "Clover" }
+    outcome: Outcome = if each.is_complete { :complete } else { :interrupted }
+    log.push(Visit { cow, ended_at: hour(each.hours_in), grams: each.grams, outcome })
+    date = january(1).plus_days(each.hours_in / 24) else panic("the log is short")
+    expected.get_or_insert(CowDay { cow, date }, 0) += each.grams
+  }
+
+  expect midnight_totals(log, Zone.new_utc()) == expected
 }
 
 // Has Python answer with these totals for a log in which Bella gave 1,600 g and Clover 500 g.
