@@ -14,7 +14,7 @@ None.
 5. Both sets of totals are judged by the same old function, and every warning that it gives for one
    set and not for the other is listed.
 6. A cow's totals come from her own visits, all of them (in `morning`, all that end by its time).
-   That goes for the midnight totals too.
+   That goes for the midnight totals too, and none of those is ever lost, even one of 0 g.
 7. A vanished warning is marked "not covered" or "not judged" if, and only if, the spread totals
    didn't judge its day.
 8. A note never adds, removes or moves a warning, or changes a total.
@@ -48,6 +48,8 @@ None.
   explains it.
 - A list of warnings only has the column `note` if one of its rows has a note.
 - The midnight totals count interrupted attempts too, and have no total for a date with no visit.
+- `compare` exits with 4 if the old module gives two totals for one cow's day, or none for a date on
+  which she made a visit, or if her totals don't add up to her milk.
 - The summary of flagged cows leaves out warnings on days that aren't fully covered. A warning that's
   `not judged` doesn't count as a midnight one either. Each cow who has one is on a last line, even
   if she's on another too, and that line is left out if there's no such cow.

@@ -168,8 +168,7 @@ An *interval* is the time from one of a cow's complete milkings to her next.
 **Proved about the warnings**
 - The old function is given the spread total of every fully covered day, and of no other day.
 - The old module makes the midnight totals from every visit, at its time by the barn's clock. None of
-  its totals is changed, and none is added. That none is lost is only checked by their sum, which
-  would miss a total of 0 g.
+  the totals that Python answers with is lost, changed or added, even one of 0 g.
 - Both sets of totals go to the same old function. Every warning that it gives is kept, with its
   usual yield, and none is added.
 - Whether a warning appears, vanishes or stays depends only on which sets of totals gave it.
@@ -207,8 +206,8 @@ An *interval* is the time from one of a cow's complete milkings to her next.
 **Checked on every run**
 - Spread totals give no drop for a day that isn't fully covered. `compare` and `morning` fail if
   Python flags a day that it wasn't given, or flags one day twice.
-- The old module's midnight totals add up to the milk collected from each cow, or `compare` and
-  `morning --fallback` fail.
+- The old module's midnight totals add up to the milk collected from each cow, and there's just one
+  for each date on which she made a visit, or `compare` and `morning --fallback` fail.
 - Each piece of an interval lies within one day.
 - No cow's name has a control character, so none reaches the output.
 

@@ -106,6 +106,18 @@ test "midnight totals don't flag yesterday until a milking has covered the end o
   })
 }
 
+test "a midnight total of 0 g flags a day that wasn't judged" {
+  log = [
+    complete(6, 100),
+    complete(30, 100),
+    complete(54, 100),
+    interrupted(78, 0),
+    complete(102, 90),
+  ]
+  expect morning_at(102).with_fallback().group_for(log)
+    is :dropping(Drop { grams: 0, percent_down: 100, note: some(:midnight_total), .. })
+}
+
 test "midnight totals are only asked for with --fallback, and are checked as in compare" {
   log = daily([100, 100, 100, 50])
   expect morning_at(96).group_for(log) is :dropping(_)

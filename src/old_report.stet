@@ -80,6 +80,21 @@ WrongTotals is Shown {
   }
 }
 
+// The cow's totals would still add up without one of 0 g, but that day's warning would be lost.
+pub data MissingTotal { day: CowDay }
+
+MissingTotal is Shown {
+  fn text(self) -> Text {
+    "it gave no total for cow {@day.cow} on {@day.date}, despite a visit"
+  }
+}
+
+pub data RepeatedTotal { day: CowDay }
+
+RepeatedTotal is Shown {
+  fn text(self) -> Text { "it gave two totals for cow {@day.cow} on {@day.date}" }
+}
+
 // A call into Python panics if its process ends, or if its answer doesn't fit the port's types. So
 // each call is isolated, and fails with this instead. The runtime has already printed the details.
 pub data NoAnswer {}
@@ -149,6 +164,30 @@ spec fn lists_totals(listed: [Total], totals: Totals) -> Bool {
     }
 }
 
+fn totals_of(answer: [Total]) -> Totals {
+  claim if succeeds { lists_totals(answer, result) }
+  claim succeeds == answer.all_distinct(total => total.day)
+
+  var totals: Totals = Map()
+  for index, total in answer {
+    invariant lists_totals(answer[..index], totals)
+
+    if totals.has(total.day) { fail RepeatedTotal { day: total.day } }
+    totals[total.day] = total.grams
+  }
+
+  totals
+}
+
+fn check_has_each_date(totals: Totals, log: [OldVisit]) {
+  claim succeeds == log.all(visit => totals.has(CowDay { cow: visit.cow, date: visit.date }))
+
+  for visit in log {
+    day = CowDay { cow: visit.cow, date: visit.date }
+    if not totals.has(day) { fail MissingTotal { day } }
+  }
+}
+
 pub fn midnight_totals(log: [Visit], barn_zone: Zone) -> Totals {
   claim if succeeds { adds_up(result, log) }
 
@@ -174,8 +213,9 @@ pub fn midnight_totals(log: [Visit], barn_zone: Zone) -> Totals {
     fail NoAnswer {}
   }
 
-  totals = Map.of(answer, total => (total.day, total.grams))
+  totals = totals_of(answer)
   check_adds_up(totals, log)
+  check_has_each_date(totals, old_visits)
   totals
 }
 

@@ -65,7 +65,7 @@ test "milk isn't lost to two midnight totals for one day" {
     ("Bella", 1, 900),
     ("Bella", 1, 700),
     ("Clover", 1, 500),
-  ]) fails WrongTotals { cow: "Bella" }
+  ]) fails RepeatedTotal { day: bella_on(1) }
 }
 
 test "midnight totals that only add up if they overflow are refused" {
