@@ -241,6 +241,10 @@ spec fn Morning.gave_nothing(self, cow: CowYield) -> Bool {
   }
 }
 
+spec fn Morning.has_recent_milk(self, cow: CowYield) -> Bool {
+  any date, each in cow.days { 1 <= @age_of(date) <= 2 and each.grams > 0 }
+}
+
 // Whether `day` is more than a fifth below `earlier`, in milk for each covered second. The fifth is
 // fixed, whatever the old module's threshold.
 fn is_much_slower(day: DayYield, earlier: DayYield) -> Bool {
@@ -304,6 +308,17 @@ proof fn reported_days_are_flagged(drop: Drop, cow: CowYield, verdicts: Verdicts
     if is_reported(day, drop, cow.name) { verdicts.is_flagged(day) }
   } by {
     prove is_flagged_before(verdicts, last, drop.date.day_number() - day.date.day_number())
+  }
+}
+
+// A day that was judged is fully covered, so she has a latest such day, and that one has milk.
+proof fn cleared_cow_has_milk(morning: Morning, herd: [CowYield], index: Int, spread: Verdict) {
+  require 0 <= index < herd.size, herd.all_distinct(cow => cow.name)
+  require every day, grams in spread.totals { is_full_day(herd, day, grams) }
+
+  spec cow = herd[index]
+  claim if morning.is_judged(cow.name, spread) and not morning.gave_nothing(cow) {
+    morning.has_recent_milk(cow)
   }
 }
 
@@ -419,9 +434,7 @@ fn Morning.entries_for(self, histories: [History]) -> List<Entry> {
   // Nor is she fine without milk on a recent day, whatever the old function takes to be usual.
   claim if succeeds {
     every index, entry in result {
-      if entry.group is :fine {
-        any date, each in cows[index].days { 1 <= @age_of(date) <= 2 and each.grams > 0 }
-      }
+      if entry.group is :fine { @has_recent_milk(cows[index]) }
     }
   }
 
@@ -442,6 +455,11 @@ fn Morning.entries_for(self, histories: [History]) -> List<Entry> {
   verdicts = @verdicts_on(herd, histories)
   var entries = List<Entry>()
   for index, history in histories {
+    invariant every done, entry in entries {
+      if entry.group is :fine { @has_recent_milk(herd[done]) }
+    }
+
+    proof cleared_cow_has_milk(self, herd, index, verdicts.spread)
     group = @group_of(history, herd[index], verdicts)
     entries.push(Entry { cow: history.cow, wait: @wait_of(history), group })
   }
