@@ -325,7 +325,6 @@ fn add_interval(edit days: Days, interval: Interval, barn_zone: Zone) {
       overlaps(interval, each.day) or ((old days).get(date) is some(was) and was.day == each.day)
     }
 
-    invariant only_gains(old days, days, interval, barn_zone)
     invariant every day: Day {
       if is_known_day(day, barn_zone) {
         gained = time_in(day, interval.start, end_of_first(index, pieces, interval))
