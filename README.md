@@ -96,8 +96,10 @@ days* are the two dates before that time's. Each cow is in the first group that 
 5. **Fine.**
 
 **Without `--at`, the list is for the log's latest visit, and not for now.** So check the time on its
-first line. If the robot or its export has stopped, nobody becomes overdue, and one mistyped year can
-make nearly everyone so. For the present, add `--at "$(date -u +%FT%TZ)"`.
+first line. If the robot or its export has stopped, nobody becomes overdue, and one stray future time can
+make nearly everyone so. That also empties Dropping. For the present, add `--at "$(date -u +%FT%TZ)"`.
+
+**Fine doesn't mean well.** A slow or lasting fall becomes her usual yield, and then isn't flagged.
 
 After an outage of the log, or when a cow has just calved, the spread totals have too few days to judge
 by. `--fallback` then gives you the old report's warning:
@@ -124,6 +126,7 @@ For every command:
 - The log is CSV, in any order, and `-` reads it from standard input. Its columns are `cow`,
   `ended_at` (with an offset, as in `2027-01-01T06:12:00+01:00`), `grams`, and `outcome` (`complete`
   or `interrupted`).
+- The log is taken at its word. A lost, doubled, cut or mistyped row can pass for real milk or a drop.
 - Each visit is on one line. A log is refused if any cell has a line break, since a stray `"` would
   otherwise swallow the visits up to the next one.
 - `Bella` and `bella` are two cows, as are two encodings of one name, such as `Zoë` with a separate
@@ -206,8 +209,8 @@ An *interval* is the time from one of a cow's complete milkings to her next.
 **Checked on every run**
 - Spread totals give no drop for a day that isn't fully covered. `compare` and `morning` fail if
   Python flags a day that it wasn't given, or flags one day twice.
-- The old module's midnight totals add up to the milk collected from each cow, and there's just one
-  for each date on which she made a visit, or `compare` and `morning --fallback` fail.
+- The old module's midnight totals add up to the milk collected from each cow, with one for each date
+  on which she made a visit and never two for a date, or `compare` and `morning --fallback` fail.
 - Each piece of an interval lies within one day.
 - No cow's name has a control character, so none reaches the output.
 

@@ -1,4 +1,6 @@
 # Reviews
+Both bugs below are fixed, and the gap in the checks is closed. The owner has answered the questions:
+1 and the first half of 5 became rules 15 and 16 in NOTES.md, and for the rest the behavior stands.
 
 ## 2027-01-08, at 876b0c7
 No wrong answer, lost milk or panic was found. There's one bug, of speed.
