@@ -4,32 +4,28 @@
 None.
 
 ## Rules that always hold
-1. Every gram collected belongs to exactly one day or to a reported unassigned remainder.
+1. Every gram collected belongs to exactly one day or to a reported unassigned remainder. In a log
+   that's accepted, every line after the header is one visit, unless it's empty or only empty cells.
 2. An interrupted milking never starts a new production interval. Its milk counts with the cow's
    next complete milking.
-3. A day that isn't fully covered by recorded intervals is never reported as a drop. Every day that
-   is fully covered is given to the old function. With `--fallback` too, a day that isn't covered is
-   never in a cow's row or counted in her `days`.
-4. A milking's milk goes to the days that produced it, in proportion to their share of its hours.
-5. Both sets of totals are judged by the same old function, and every warning that it gives for one
+3. A milking's milk goes to the days that produced it, in proportion to their share of its hours. None
+   is spread across a cow's time away, in any `--away` file and whatever their order.
+4. A cow's spread and midnight totals come from her own visits, all of them, and no midnight total is
+   ever lost, even one of 0 g. In `morning`, that's all that end by its time, and valid visits after
+   that time never change the list.
+5. A day that isn't fully covered by recorded intervals is never reported as a drop, or counted in a
+   cow's `days`, even with `--fallback`. Every day that is fully covered is given to the old function.
+6. Both sets of totals are judged by the same old function, and every warning that it gives for one
    set and not for the other is listed.
-6. A cow's totals come from her own visits, all of them (in `morning`, all that end by its time).
-   That goes for the midnight totals too, and none of those is ever lost, even one of 0 g.
 7. A vanished warning is marked "not covered" or "not judged" if, and only if, the spread totals
-   didn't judge its day.
-8. A note never adds, removes or moves a warning, or changes a total.
-9. In a log that's accepted, every line after the header that isn't empty, or only empty cells, is
-   one visit whose milk is accounted for.
-10. No milk is spread across a cow's time away, in any `--away` file and whatever their order.
-11. Each cow with a visit by the morning list's time is in exactly one of its groups. She's never
-    Fine unless the old function judged one of her recent days in the spread totals.
-12. With `--at`, valid visits after that time never change the list.
-13. Midnight totals never overrule the spread totals on a day that those judged.
-14. `--fallback` only ever moves a cow into Dropping, and without it every answer is as before.
-15. A cow is never Fine if yesterday is only partly covered, and its spread total per covered second
-    is more than a fifth below that of the day before. This only moves a cow from Fine to Not judged.
-16. A cow is never Fine if her latest fully covered recent day has a spread total of 0 g. This too
-    only moves a cow from Fine to Not judged.
+   didn't judge its day. A note never adds, removes or moves a warning, or changes a total.
+8. Each cow with a visit by the morning list's time is in exactly one of its groups.
+9. A cow is never Fine if the spread totals judged neither of her recent days, if the latest of them
+   that's fully covered has a spread total of 0 g, or if yesterday is only partly covered and its
+   spread total per covered second is more than a fifth below that of the day before. Each of these
+   only moves a cow from Fine to Not judged.
+10. Midnight totals never overrule the spread totals on a day that those judged, and `--fallback` only
+    ever moves a cow into Dropping.
 
 ## Other rules
 - A day is fully covered if intervals span it from midnight to midnight. It may be 23 or 25 hours
@@ -37,7 +33,6 @@ None.
   down is flagged on the day that the clocks go forward.
 - A partly covered day keeps its milk in `totals`, but isn't part of any usual yield for the spread
   totals. A midnight warning on such a day is listed as vanished, and marked "not covered".
-- The log's columns and the old module's thresholds are the barn's.
 - The old function only judges a day if three of the seven dates before it have a total. It rounds
   their average down to a whole gram before it compares.
 - A vanished warning gets the note `not judged` if its day is fully covered, but the old function
@@ -90,9 +85,8 @@ None.
 - A cow is only Away from the date after her `left_on`. Any visit on a later date brings her back,
   even an interrupted one.
 - A wait of exactly `--overdue` isn't overdue.
-- Rule 15 uses the whole grams that `totals` shows, and the time that really passed, with no further
-  rounding. Covered time on both sides of a hole counts. Exactly a fifth is Fine, whatever the old
-  module's threshold. The rule doesn't apply if none of yesterday is covered.
+- The fifth in rule 9 goes by the whole grams that `totals` shows, and the time that really passed,
+  with no further rounding. Covered time on both sides of a hole counts. Exactly a fifth is Fine.
 - Dropping shows her latest flagged recent day, and is sorted by `down` as shown, greatest first.
   Overdue has `never` first, and then the longest exact wait. Ties, and the other lists, go by name.
 - Dropping only has the column `note` if one of its rows has a note, and no line explains it.
