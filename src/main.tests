@@ -2,7 +2,7 @@
 import glue
 import sim
 import server/scenarios { CommandResult, run_command, start_command, write_file }
-import ./examples { complete, hour, interrupted, january, moment }
+import ./examples { complete, interrupted, january, moment }
 import ./old_report { Baseline, CowDay, Drop, OldReport, OldVisit, Total }
 
 const header = "cow,ended_at,grams,outcome\n"
@@ -132,24 +132,27 @@ test "a --max-gap that's given replaces the default, even if it's longer" with s
   })
 }
 
-// The log's rows for complete milkings that are 12 hours apart.
-fn twice_daily(cow: Str, first: Str, grams: [Int]) -> Text {
+// The log's rows for complete milkings at regular times.
+fn milkings(cow: Str, first: Str, grams: [Int], apart: Duration = 12h) -> Text {
   var rows = ""
   for index, each in grams {
-    rows.add("{cow},{moment(first) + 12h * index},{each},complete\n")
+    rows.add("{cow},{moment(first) + apart * index},{each},complete\n")
   }
 
   rows
 }
 
-fn usual(milkings: Size) -> List<Int> { List.filled(milkings, 12000) }
+// The grams of that many milkings, from a cow who makes 1,000 g an hour.
+fn usual(count: Size, apart: Duration = 12h) -> List<Int> {
+  List.filled(count, 1000 * (apart / 1h))
+}
 
 test "a real drop on a cow's fourth day isn't taken for a false alarm" with scenarios {
   log = header
-    + twice_daily("Bella", "2027-01-01T06:00:00+01:00", usual(6) + [6000, 6000] + usual(4))
-    + twice_daily("Clover", "2027-01-01T11:00:00+01:00", usual(9))
-    + twice_daily("Clover", "2027-01-06T01:00:00+01:00", [14000])
-    + twice_daily("Clover", "2027-01-06T11:00:00+01:00", [10000, 12000])
+    + milkings("Bella", "2027-01-01T06:00:00+01:00", usual(6) + [6000, 6000] + usual(4))
+    + milkings("Clover", "2027-01-01T11:00:00+01:00", usual(9))
+    + milkings("Clover", "2027-01-06T01:00:00+01:00", [14000])
+    + milkings("Clover", "2027-01-06T11:00:00+01:00", [10000, 12000])
 
   expected = """
     Warnings that appear: 0
@@ -184,12 +187,8 @@ test "a real drop on a cow's fourth day isn't taken for a false alarm" with scen
 
 test "a cow can be both flagged and not judged, and an uncovered day has no note" with scenarios {
   log = header
-    + twice_daily("Daisy", "2027-01-01T00:00:00+01:00", usual(7) + [6000, 6000])
-    + twice_daily(
-      "Fern",
-      "2027-01-01T06:00:00+01:00",
-      usual(6) + [8000, 8000, 4000, 4000] + usual(2),
-    )
+    + milkings("Daisy", "2027-01-01T00:00:00+01:00", usual(7) + [6000, 6000])
+    + milkings("Fern", "2027-01-01T06:00:00+01:00", usual(6) + [8000, 8000, 4000, 4000] + usual(2))
 
   expected = """
     Warnings that appear: 0
@@ -228,8 +227,8 @@ test "a cow can be both flagged and not judged, and an uncovered day has no note
 // Four days of records are missing, and she really drops on 12 January.
 fn log_with_hole() -> Text {
   header
-    + twice_daily("Bella", "2027-01-01T06:00:00+01:00", usual(10))
-    + twice_daily("Bella", "2027-01-09T18:00:00+01:00", usual(5) + [6000, 6000] + usual(6))
+    + milkings("Bella", "2027-01-01T06:00:00+01:00", usual(10))
+    + milkings("Bella", "2027-01-09T18:00:00+01:00", usual(5) + [6000, 6000] + usual(6))
 }
 
 test "a drop soon after a gap that isn't spread is not judged" with scenarios {
@@ -307,8 +306,8 @@ test "the warnings that come from a hole in the log name its interval" with scen
 
 test "an interval gets no note at just 24 hours, or if it only touches the day" with scenarios {
   log = header
-    + twice_daily("Exact", "2027-01-01T00:00:00Z", usual(7))
-    + twice_daily("Over", "2027-01-01T00:00:00Z", usual(7))
+    + milkings("Exact", "2027-01-01T00:00:00Z", usual(7))
+    + milkings("Over", "2027-01-01T00:00:00Z", usual(7))
     + """
       Exact,2027-01-05T00:00:00Z,12000,complete
       Over,2027-01-04T12:00:00Z,2000,interrupted
@@ -414,8 +413,8 @@ test "milk after time away is her last remainder, even if the gap is too long" w
 
 test "with --away, a dry period is no drop, and a real drop after it appears" with scenarios {
   log = header
-    + twice_daily("Bella", "2027-01-01T00:00:00+01:00", usual(12))
-    + twice_daily("Bella", "2027-01-12T12:00:00+01:00", usual(10) + [6000, 6000])
+    + milkings("Bella", "2027-01-01T00:00:00+01:00", usual(12))
+    + milkings("Bella", "2027-01-12T12:00:00+01:00", usual(10) + [6000, 6000])
 
   expected = """
     Warnings that appear: 1
@@ -605,13 +604,13 @@ test "for the other options, the last value wins" with scenarios {
 fn morning_log() -> Text {
   start = "2027-01-03T00:00:00+01:00"
   header
-    + twice_daily("Bella", start, usual(15))
-    + twice_daily("Clover", start, usual(13) + [9000, 9000])
-    + twice_daily("Daisy", start, usual(9) + [9000, 9000, 6000, 6000, 6000])
-    + twice_daily("Ella", start, usual(8))
-    + twice_daily("Fern", start, usual(14))
-    + twice_daily("Greta", "2027-01-08T12:00:00+01:00", usual(4))
-    + twice_daily("Hazel", start, usual(10))
+    + milkings("Bella", start, usual(15))
+    + milkings("Clover", start, usual(13) + [9000, 9000])
+    + milkings("Daisy", start, usual(9) + [9000, 9000, 6000, 6000, 6000])
+    + milkings("Ella", start, usual(8))
+    + milkings("Fern", start, usual(14))
+    + milkings("Greta", "2027-01-08T12:00:00+01:00", usual(4))
+    + milkings("Hazel", start, usual(10))
     + """
       Daisy,2027-01-09T22:00:00+01:00,500,interrupted
       Fern,2027-01-10T02:00:00+01:00,800,interrupted
@@ -619,10 +618,10 @@ fn morning_log() -> Text {
       """
 }
 
-fn expect_morning(log: Str, departures: Str, at: Str, expected: Str) {
+fn expect_list(log: Str, options: Str, expected: Str, departures: Str = "") {
   with_tool(() => {
     write_file("away.csv", "cow,left_on\n" + departures)
-    expect run_command("morning - --zone Europe/Amsterdam --away away.csv --at {at}", input: log)
+    expect run_command("morning - --zone Europe/Amsterdam {options}", input: log)
       == CommandResult { stdout: expected }
   })
 }
@@ -651,7 +650,8 @@ test "morning puts each cow in the first group that fits" with scenarios {
 
     """
 
-  expect_morning(morning_log(), "Ella,2027-01-06", "2027-01-10T06:00:00+01:00", expected)
+  options = "--away away.csv --at 2027-01-10T06:00:00+01:00"
+  expect_list(morning_log(), options, expected, departures: "Ella,2027-01-06")
 }
 
 test "morning leaves out later visits, and a cow isn't away on her last day" with scenarios {
@@ -671,7 +671,8 @@ test "morning leaves out later visits, and a cow isn't away on her last day" wit
 
     """
 
-  expect_morning(morning_log(), "Ella,2027-01-06", "2027-01-06T22:59:59Z", expected)
+  options = "--away away.csv --at 2027-01-06T22:59:59Z"
+  expect_list(morning_log(), options, expected, departures: "Ella,2027-01-06")
 }
 
 test "overdue cows are sorted by the exact time that really passed" with scenarios {
@@ -716,14 +717,14 @@ test "overdue cows are sorted by the exact time that really passed" with scenari
 
 test "morning notes a long interval, and lists cows who are back from time away" with scenarios {
   log = header
-    + twice_daily("Bella", "2027-01-03T00:00:00+01:00", usual(11) + [6000, 6000] + usual(2))
-    + twice_daily("Clover", "2027-01-03T00:00:00+01:00", usual(12))
-    + twice_daily("Clover", "2027-01-10T00:00:00+01:00", [17950])
-    + twice_daily("Daisy", "2027-01-01T00:00:00+01:00", usual(4))
-    + twice_daily("Daisy", "2027-01-06T12:00:00+01:00", usual(6) + [6000, 6000])
-    + twice_daily("Ella", "2027-01-01T00:00:00+01:00", usual(4))
-    + twice_daily("Fern", "2027-01-03T00:00:00+01:00", usual(9) + [6000, 6000] + usual(4))
-    + twice_daily("Greta", "2027-01-03T00:00:00+01:00", usual(9) + List.filled(5, 6000))
+    + milkings("Bella", "2027-01-03T00:00:00+01:00", usual(11) + [6000, 6000] + usual(2))
+    + milkings("Clover", "2027-01-03T00:00:00+01:00", usual(12))
+    + milkings("Clover", "2027-01-10T00:00:00+01:00", [17950])
+    + milkings("Daisy", "2027-01-01T00:00:00+01:00", usual(4))
+    + milkings("Daisy", "2027-01-06T12:00:00+01:00", usual(6) + [6000, 6000])
+    + milkings("Ella", "2027-01-01T00:00:00+01:00", usual(4))
+    + milkings("Fern", "2027-01-03T00:00:00+01:00", usual(9) + [6000, 6000] + usual(4))
+    + milkings("Greta", "2027-01-03T00:00:00+01:00", usual(9) + List.filled(5, 6000))
     + "Ella,2027-01-10T05:00:00+01:00,300,interrupted"
 
   expected = """
@@ -749,7 +750,8 @@ test "morning notes a long interval, and lists cows who are back from time away"
     """
 
   departures = "Daisy,2027-01-02\nElla,2027-01-02\nGreta,2027-01-09\n"
-  expect_morning(log, departures, "2027-01-10T06:00:00+01:00", expected)
+  options = "--away away.csv --at 2027-01-10T06:00:00+01:00"
+  expect_list(log, options, expected, departures: departures)
 }
 
 test "a log with no visits only has a morning list at a given time" with scenarios {
@@ -809,21 +811,13 @@ test "only morning takes --at and --overdue, and only with valid values" with sc
 fn log_after_outage() -> Text {
   (start, restart) = ("2027-01-01T06:00:00+01:00", "2027-01-09T06:00:00+01:00")
   header
-    + twice_daily("Bella", start, usual(8))
-    + twice_daily("Bella", restart, usual(7))
-    + twice_daily("Clover", start, usual(8))
-    + twice_daily("Clover", restart, usual(2) + List.filled(5, 6000))
-    + twice_daily("Daisy", start, usual(8))
-    + twice_daily("Daisy", restart, usual(2) + [9000, 8000] + usual(3))
+    + milkings("Bella", start, usual(8))
+    + milkings("Bella", restart, usual(7))
+    + milkings("Clover", start, usual(8))
+    + milkings("Clover", restart, usual(2) + List.filled(5, 6000))
+    + milkings("Daisy", start, usual(8))
+    + milkings("Daisy", restart, usual(2) + [9000, 8000] + usual(3))
     + "Daisy,2027-01-10T12:00:00+01:00,1000,interrupted"
-}
-
-fn expect_list(log: Str, options: Str, expected: Str, departures: Str = "") {
-  with_tool(() => {
-    write_file("away.csv", "cow,left_on\n" + departures)
-    expect run_command("morning - --zone Europe/Amsterdam {options}", input: log)
-      == CommandResult { stdout: expected }
-  })
 }
 
 test "after an outage, --fallback gives the old report's warnings" with scenarios {
@@ -896,10 +890,10 @@ test "midnight totals give her latest flagged recent day, and its run" with scen
 test "both kinds of day make one run, and a day that was judged isn't overruled" with scenarios {
   start = "2027-01-01T06:00:00+01:00"
   log = header
-    + twice_daily("Bella", start, usual(9))
-    + twice_daily("Bella", "2027-01-06T01:00:00+01:00", [19000])
-    + twice_daily("Clover", start, usual(6) + List.filled(5, 6000))
-    + twice_daily("Daisy", start, usual(6) + [9000, 9000] + usual(3))
+    + milkings("Bella", start, usual(9))
+    + milkings("Bella", "2027-01-06T01:00:00+01:00", [19000])
+    + milkings("Clover", start, usual(6) + List.filled(5, 6000))
+    + milkings("Daisy", start, usual(6) + [9000, 9000] + usual(3))
 
   expected = """
     Cows at 2027-01-06 06:00: 3
@@ -925,10 +919,10 @@ test "both kinds of day make one run, and a day that was judged isn't overruled"
 test "midnight totals that flag nothing don't clear a cow" with scenarios {
   start = "2027-01-01T06:00:00+01:00"
   log = header
-    + twice_daily("Bella", start, usual(6) + [9600, 9600, 9600])
-    + twice_daily("Clover", start, usual(6) + [9600, 9599, 9600])
-    + twice_daily("Daisy", start, usual(6))
-    + twice_daily("Daisy", "2027-01-05T06:00:00+01:00", [18000])
+    + milkings("Bella", start, usual(6) + [9600, 9600, 9600])
+    + milkings("Clover", start, usual(6) + [9600, 9599, 9600])
+    + milkings("Daisy", start, usual(6))
+    + milkings("Daisy", "2027-01-05T06:00:00+01:00", [18000])
 
   expected = """
     Cows at 2027-01-05 06:00: 3
@@ -953,13 +947,13 @@ test "midnight totals that flag nothing don't clear a cow" with scenarios {
 
 test "a midnight drop has its own note, and comes after Away and before Overdue" with scenarios {
   log = header
-    + twice_daily("Bella", "2027-01-01T06:00:00+01:00", usual(15))
-    + twice_daily("Bella", "2027-01-09T12:00:00+01:00", [15000])
-    + twice_daily("Bella", "2027-01-09T18:00:00+01:00", [6000, 12000])
-    + twice_daily("Clover", "2027-01-06T06:00:00+01:00", usual(6))
-    + twice_daily("Daisy", "2027-01-05T06:00:00+01:00", usual(6) + [6000, 6000] + usual(2))
-    + twice_daily("Ella", "2027-01-05T06:00:00+01:00", usual(6) + [6000, 6000, 12000])
-    + twice_daily("Fern", "2027-01-06T06:00:00+01:00", usual(7))
+    + milkings("Bella", "2027-01-01T06:00:00+01:00", usual(15))
+    + milkings("Bella", "2027-01-09T12:00:00+01:00", [15000])
+    + milkings("Bella", "2027-01-09T18:00:00+01:00", [6000, 12000])
+    + milkings("Clover", "2027-01-06T06:00:00+01:00", usual(6))
+    + milkings("Daisy", "2027-01-05T06:00:00+01:00", usual(6) + [6000, 6000] + usual(2))
+    + milkings("Ella", "2027-01-05T06:00:00+01:00", usual(6) + [6000, 6000, 12000])
+    + milkings("Fern", "2027-01-06T06:00:00+01:00", usual(7))
     + """
       Clover,2027-01-09T02:00:00+01:00,8000,complete
       Clover,2027-01-10T04:00:00+01:00,13000,complete
@@ -998,10 +992,10 @@ test "a midnight drop has its own note, and comes after Away and before Overdue"
 test "with --fallback, a day that isn't fully covered is still no drop" with scenarios {
   (start, restart) = ("2027-01-01T06:00:00+01:00", "2027-01-09T18:00:00+01:00")
   log = header
-    + twice_daily("Bella", start, usual(8))
-    + twice_daily("Bella", restart, usual(4))
-    + twice_daily("Clover", start, usual(8))
-    + twice_daily("Clover", restart, [12000, 6000, 6000, 6000])
+    + milkings("Bella", start, usual(8))
+    + milkings("Bella", restart, usual(4))
+    + milkings("Clover", start, usual(8))
+    + milkings("Clover", restart, [12000, 6000, 6000, 6000])
 
   expected = """
     Cows at 2027-01-11 06:00: 2
@@ -1038,16 +1032,6 @@ test "only morning takes --fallback, and with no value" with scenarios {
   })
 }
 
-// The log's rows for complete milkings at 05:00, 13:00 and 21:00 UTC, from 1 January on.
-fn thrice_daily(cow: Str, grams: [Int]) -> Text {
-  var rows = ""
-  for index, each in grams { rows.add("{cow},{hour(5 + 8 * index)},{each},complete\n") }
-
-  rows
-}
-
-fn usual_days(days: Size) -> List<Int> { List.filled(3 * days, 8000) }
-
 // The list at 06:00 on `date` in which one cow isn't judged, and any others are fine.
 fn list_of_one_not_judged(date: Str, cow: Str, fine: Int) -> CommandResult {
   stdout = """
@@ -1071,9 +1055,9 @@ fn list_of_one_not_judged(date: Str, cow: Str, fine: Int) -> CommandResult {
 
 test "a cow isn't fine after a terrible day that's only partly covered" with scenarios {
   log = header
-    + thrice_daily("Bella", usual_days(9))
+    + milkings("Bella", "2027-01-01T05:00:00Z", usual(27, 8h), 8h)
     + "Bella,2027-01-10T20:00:00Z,1000,complete\n"
-    + thrice_daily("Clover", usual_days(10))
+    + milkings("Clover", "2027-01-01T05:00:00Z", usual(30, 8h), 8h)
 
   with_tool(() => {
     for option in ["", " --fallback"] {
@@ -1086,9 +1070,9 @@ test "a cow isn't fine after a terrible day that's only partly covered" with sce
 test "just a fifth less for each second is fine, even after a day of 23 hours" with scenarios {
   var log: Text = header
   for (cow, grams) in [("Exact", 16000), ("Under", 15999)] {
-    log += twice_daily(cow, "2026-03-24T00:00:00+01:00", usual(11))
-    log += twice_daily(cow, "2026-03-29T12:00:00+02:00", [11000, 12000])
-    log += twice_daily(cow, "2026-03-30T20:00:00+02:00", [grams])
+    log += milkings(cow, "2026-03-24T00:00:00+01:00", usual(11))
+    log += milkings(cow, "2026-03-29T12:00:00+02:00", [11000, 12000])
+    log += milkings(cow, "2026-03-30T20:00:00+02:00", [grams])
   }
 
   command = "morning - --zone Europe/Amsterdam --at 2026-03-31T06:00:00+02:00"
@@ -1101,7 +1085,7 @@ test "just a fifth less for each second is fine, even after a day of 23 hours" w
 }
 
 test "a cow who gives nothing isn't fine once that's her usual yield" with scenarios {
-  log = header + thrice_daily("Bella", usual_days(7) + List.filled(28, 0))
+  log = header + milkings("Bella", "2027-01-01T05:00:00Z", usual(21, 8h) + List.filled(28, 0), 8h)
   with_tool(() => {
     expect run_command("morning - --zone UTC --at 2027-01-16T06:00:00Z", input: log).stdout
       .contains("Dropping: 1\n")
@@ -1113,7 +1097,7 @@ test "a cow who gives nothing isn't fine once that's her usual yield" with scena
 }
 
 test "a midnight total of 0 g keeps its warning" with scenarios {
-  log = header + thrice_daily("Bella", usual_days(7)) + """
+  log = header + milkings("Bella", "2027-01-01T05:00:00Z", usual(21, 8h), 8h) + """
     Bella,2027-01-08T13:00:00Z,0,interrupted
     Bella,2027-01-09T05:00:00Z,32000,complete
     """
@@ -1201,7 +1185,7 @@ test "the last days, which the proofs leave out, get their own milk" with scenar
 
 test "the last days, which the proofs leave out, get their own notes" with scenarios {
   log = header
-    + twice_daily("Bella", "9998-12-28T00:00:00+14:00", usual(7))
+    + milkings("Bella", "9998-12-28T00:00:00+14:00", usual(7))
     + "Bella,9999-01-01T06:00:00+14:00,15000,complete"
 
   with_tool(() => {
