@@ -2,12 +2,13 @@
 import glue
 import sim
 import server/scenarios { CommandResult, run_command, start_command, write_file }
+import ./commands/helpers {
+  expect_list, header, milkings, morning_log, refusal, sample_log, sample_report, usual,
+}
 import ./examples { complete, interrupted, january, moment }
 import ./old_report { Baseline, CowDay, Drop, OldReport, OldVisit, Total }
 
-const header = "cow,ended_at,grams,outcome\n"
-
-const short_log = """
+pub const short_log = """
   cow,ended_at,grams,outcome
   Bella,2027-01-01T20:00:00+01:00,9000,complete
   007,2027-01-02T03:00:00+01:00,700,interrupted
@@ -17,12 +18,8 @@ const short_log = """
   Bella,2027-01-03T09:00:00+01:00,1200,interrupted
   """
 
-fn with_tool(scene: fn()) {
+pub fn with_tool(scene: fn()) {
   scenarios.run(main, autostart: false, files: [("short.csv", short_log)], scene)
-}
-
-fn refusal(exit_code: u8, message: Str) -> CommandResult {
-  CommandResult { exit_code, stderr: "daily-milk: {message}\n" }
 }
 
 test "totals lists each day and each remainder" with scenarios {
@@ -45,315 +42,12 @@ test "totals lists each day and each remainder" with scenarios {
   })
 }
 
-const sample_log: [u8] = embed "../sample/visits.csv"
-const sample_report: [u8] = embed "../sample/report.txt"
-
-test "compare reports on the sample herd" with scenarios {
-  with_tool(() => {
-    expect run_command("compare - --zone Europe/Amsterdam", input: sample_log)
-      == CommandResult { stdout: sample_report.utf8_lossy() }
-  })
-}
-
 test "a no-break space after a name doesn't hide the cow's drop" with scenarios {
   log = sample_log.replace("Clover,2027-01-04T05", "Clover\u{a0},2027-01-04T05")
   expect log.size > sample_log.size
   with_tool(() => {
     expect run_command("compare - --zone Europe/Amsterdam", input: log)
       == CommandResult { stdout: sample_report.utf8_lossy() }
-  })
-}
-
-test "with --max-gap, a dry period is no drop" with scenarios {
-  var log: Text = header
-  for day in 1..=5 { log.add("Bella,2027-01-0{day}T00:00:00Z,20000,complete\n") }
-  log.add("Bella,2027-03-06T00:00:00Z,6000,complete\n")
-
-  with_tool(() => {
-    expect run_command("compare - --zone UTC", input: log).stdout
-      .contains("Bella  2027-01-05  20,000 g          100 g  20,000 g")
-    expect run_command("compare - --zone UTC --max-gap 72h", input: log).stdout
-      .starts_with("Warnings that appear: 0\n")
-    expect run_command("totals - --zone UTC --max-gap 72h", input: log).stdout
-      .ends_with("Bella,,6000,unassigned_long_gap\n")
-  })
-}
-
-test "without --max-gap, an interval is only spread if it's 365 days or less" with scenarios {
-  log = """
-    cow,ended_at,grams,outcome
-    Reset,1970-01-01T05:00:00Z,1000,complete
-    Reset,2027-01-01T05:00:00Z,8000,complete
-    Year,2026-01-01T00:00:00Z,2000,complete
-    Year,2027-01-01T00:00:00Z,36500,complete
-    Longer,2026-01-01T00:00:00Z,4000,complete
-    Longer,2027-01-01T00:00:01Z,50000,complete
-    """
-
-  expected = """
-    Warnings that appear: 0
-
-    Warnings that vanish: 0
-
-    Warnings that stay: 0
-
-    Cows flagged on fully covered days
-      only by spread totals    none
-      only by midnight totals  none
-      by both                  none
-
-    Milk collected                                      101,500 g
-      on fully covered days                              36,500 g
-      on partly covered days                                  0 g
-      unassigned, up to a cow's first complete milking    7,000 g
-      unassigned, with no complete milking after it           0 g
-      unassigned, after a gap longer than --max-gap      58,000 g
-
-    """
-
-  with_tool(() => {
-    expect run_command("compare - --zone UTC", input: log) == CommandResult { stdout: expected }
-  })
-}
-
-test "a --max-gap that's given replaces the default, even if it's longer" with scenarios {
-  log = """
-    cow,ended_at,grams,outcome
-    Bella,2026-01-01T00:00:00Z,4000,complete
-    Bella,2027-01-02T00:00:00Z,36600,complete
-    """
-
-  with_tool(() => {
-    expect run_command("totals - --zone UTC --max-gap 366d", input: log).stdout
-      .ends_with("Bella,2027-01-01,100,full_day\nBella,,4000,unassigned_no_start\n")
-    expect run_command("morning - --zone UTC --max-gap 366d", input: log).stdout
-      .ends_with("Fine: 1\n")
-    expect run_command("morning - --zone UTC", input: log).stdout.contains("Not judged: 1\n")
-  })
-}
-
-// The log's rows for complete milkings at regular times.
-fn milkings(cow: Str, first: Str, grams: [Int], apart: Duration = 12h) -> Text {
-  var rows = ""
-  for index, each in grams {
-    rows.add("{cow},{moment(first) + apart * index},{each},complete\n")
-  }
-
-  rows
-}
-
-// The grams of that many milkings, from a cow who makes 1,000 g an hour.
-fn usual(count: Size, apart: Duration = 12h) -> List<Int> {
-  List.filled(count, 1000 * (apart / 1h))
-}
-
-test "a real drop on a cow's fourth day isn't taken for a false alarm" with scenarios {
-  log = header
-    + milkings("Bella", "2027-01-01T06:00:00+01:00", usual(6) + [6000, 6000] + usual(4))
-    + milkings("Clover", "2027-01-01T11:00:00+01:00", usual(9))
-    + milkings("Clover", "2027-01-06T01:00:00+01:00", [14000])
-    + milkings("Clover", "2027-01-06T11:00:00+01:00", [10000, 12000])
-
-  expected = """
-    Warnings that appear: 0
-
-    Warnings that vanish: 2
-    cow     date        midnight     usual    spread  usual  note
-    Bella   2027-01-04  12,000 g  24,000 g  15,000 g         not judged
-    Clover  2027-01-05  12,000 g  24,000 g  24,000 g
-
-    Warnings that stay: 0
-
-    Cows flagged on fully covered days
-      only by spread totals        none
-      only by midnight totals      Clover
-      by both                      none
-      not judged by spread totals  Bella
-
-    Milk collected                                      276,000 g
-      on fully covered days                             180,000 g
-      on partly covered days                             72,000 g
-      unassigned, up to a cow's first complete milking   24,000 g
-      unassigned, with no complete milking after it           0 g
-      unassigned, after a gap longer than --max-gap           0 g
-
-    """
-
-  with_tool(() => {
-    expect run_command("compare - --zone Europe/Amsterdam", input: log)
-      == CommandResult { stdout: expected }
-  })
-}
-
-test "a cow can be both flagged and not judged, and an uncovered day has no note" with scenarios {
-  log = header
-    + milkings("Daisy", "2027-01-01T00:00:00+01:00", usual(7) + [6000, 6000])
-    + milkings("Fern", "2027-01-01T06:00:00+01:00", usual(6) + [8000, 8000, 4000, 4000] + usual(2))
-
-  expected = """
-    Warnings that appear: 0
-
-    Warnings that vanish: 2
-    cow    date        midnight     usual       spread  usual  note
-    Daisy  2027-01-05   6,000 g  22,500 g  not covered
-    Fern   2027-01-04  16,000 g  24,000 g     14,000 g         not judged
-
-    Warnings that stay: 2
-    cow    date        midnight     usual    spread     usual
-    Daisy  2027-01-04  18,000 g  24,000 g  12,000 g  24,000 g
-    Fern   2027-01-05   8,000 g  22,000 g  12,000 g  20,000 g
-
-    Cows flagged on fully covered days
-      only by spread totals        none
-      only by midnight totals      none
-      by both                      Daisy, Fern
-      not judged by spread totals  Fern
-
-    Milk collected                                      216,000 g
-      on fully covered days                             156,000 g
-      on partly covered days                             36,000 g
-      unassigned, up to a cow's first complete milking   24,000 g
-      unassigned, with no complete milking after it           0 g
-      unassigned, after a gap longer than --max-gap           0 g
-
-    """
-
-  with_tool(() => {
-    expect run_command("compare - --zone Europe/Amsterdam", input: log)
-      == CommandResult { stdout: expected }
-  })
-}
-
-// Four days of records are missing, and she really drops on 12 January.
-fn log_with_hole() -> Text {
-  header
-    + milkings("Bella", "2027-01-01T06:00:00+01:00", usual(10))
-    + milkings("Bella", "2027-01-09T18:00:00+01:00", usual(5) + [6000, 6000] + usual(6))
-}
-
-test "a drop soon after a gap that isn't spread is not judged" with scenarios {
-  log = log_with_hole()
-  expected = """
-    Warnings that appear: 0
-
-    Warnings that vanish: 2
-    cow    date        midnight     usual       spread  usual  note
-    Bella  2027-01-09  12,000 g  24,000 g  not covered
-    Bella  2027-01-12  12,000 g  21,000 g     15,000 g         not judged
-
-    Warnings that stay: 0
-
-    Cows flagged on fully covered days
-      only by spread totals        none
-      only by midnight totals      none
-      by both                      none
-      not judged by spread totals  Bella
-
-    Milk collected                                      264,000 g
-      on fully covered days                             180,000 g
-      on partly covered days                             60,000 g
-      unassigned, up to a cow's first complete milking   12,000 g
-      unassigned, with no complete milking after it           0 g
-      unassigned, after a gap longer than --max-gap      12,000 g
-
-    """
-
-  with_tool(() => {
-    expect run_command("compare - --zone Europe/Amsterdam --max-gap 72h", input: log)
-      == CommandResult { stdout: expected }
-  })
-}
-
-test "the warnings that come from a hole in the log name its interval" with scenarios {
-  log = log_with_hole()
-  expected = """
-    Warnings that appear: 4
-    cow    date        midnight  usual    spread     usual  note
-    Bella  2027-01-05  24,000 g         18,750 g  24,000 g  96h interval
-    Bella  2027-01-06  no visit          3,000 g  22,687 g  96h interval
-    Bella  2027-01-07  no visit          3,000 g  18,750 g  96h interval
-    Bella  2027-01-08  no visit          3,000 g  16,125 g  96h interval
-
-    Warnings that vanish: 1
-    cow    date        midnight     usual    spread  usual
-    Bella  2027-01-12  12,000 g  21,000 g  15,000 g
-
-    Warnings that stay: 1
-    cow    date        midnight     usual   spread     usual  note
-    Bella  2027-01-09  12,000 g  24,000 g  8,250 g  14,250 g  96h interval
-
-    A long interval may be a dry period or a hole in the log. See --max-gap.
-
-    Cows flagged on fully covered days
-      only by spread totals    none
-      only by midnight totals  none
-      by both                  Bella
-
-    Milk collected                                      264,000 g
-      on fully covered days                             216,000 g
-      on partly covered days                             36,000 g
-      unassigned, up to a cow's first complete milking   12,000 g
-      unassigned, with no complete milking after it           0 g
-      unassigned, after a gap longer than --max-gap           0 g
-
-    """
-
-  with_tool(() => {
-    expect run_command("compare - --zone Europe/Amsterdam", input: log)
-      == CommandResult { stdout: expected }
-  })
-}
-
-test "an interval gets no note at just 24 hours, or if it only touches the day" with scenarios {
-  log = header
-    + milkings("Exact", "2027-01-01T00:00:00Z", usual(7))
-    + milkings("Over", "2027-01-01T00:00:00Z", usual(7))
-    + """
-      Exact,2027-01-05T00:00:00Z,12000,complete
-      Over,2027-01-04T12:00:00Z,2000,interrupted
-      Over,2027-01-05T00:00:01Z,10000,complete
-      Prior,2027-01-01T00:00:00Z,12000,complete
-      Prior,2027-01-02T00:00:00Z,24000,complete
-      Prior,2027-01-04T00:00:00Z,48000,complete
-      Prior,2027-01-04T12:00:00Z,6000,complete
-      Prior,2027-01-05T00:00:00Z,6000,complete
-      Prior,2027-01-07T00:00:00Z,48000,complete
-      """
-
-  expected = """
-    Warnings that appear: 1
-    cow    date        midnight  usual    spread     usual
-    Prior  2027-01-04  54,000 g         12,000 g  24,000 g
-
-    Warnings that vanish: 3
-    cow    date        midnight     usual       spread  usual
-    Exact  2027-01-05  12,000 g  21,000 g  not covered
-    Over   2027-01-05  10,000 g  21,500 g  not covered
-    Prior  2027-01-05   6,000 g  30,000 g     24,000 g
-
-    Warnings that stay: 2
-    cow    date        midnight     usual    spread     usual  note
-    Exact  2027-01-04  12,000 g  24,000 g  12,000 g  24,000 g
-    Over   2027-01-04  14,000 g  24,000 g  11,999 g  24,000 g  24h interval
-
-    A long interval may be a dry period or a hole in the log. See --max-gap.
-
-    Cows flagged on fully covered days
-      only by spread totals    none
-      only by midnight totals  none
-      by both                  Exact, Over, Prior
-
-    Milk collected                                      336,000 g
-      on fully covered days                             299,999 g
-      on partly covered days                                  1 g
-      unassigned, up to a cow's first complete milking   36,000 g
-      unassigned, with no complete milking after it           0 g
-      unassigned, after a gap longer than --max-gap           0 g
-
-    """
-
-  with_tool(() => {
-    expect run_command("compare - --zone UTC", input: log) == CommandResult { stdout: expected }
   })
 }
 
@@ -597,32 +291,6 @@ test "for the other options, the last value wins" with scenarios {
   with_tool(() => {
     outcome = run_command("morning - {earlier} {last}", input: sample_log)
     expect outcome.exit_code == 0 and outcome == run_command("morning - {last}", input: sample_log)
-  })
-}
-
-// Clover and Daisy drop, Fern and Hazel stop coming, Greta is new, and Ella's last day is the 6th.
-fn morning_log() -> Text {
-  start = "2027-01-03T00:00:00+01:00"
-  header
-    + milkings("Bella", start, usual(15))
-    + milkings("Clover", start, usual(13) + [9000, 9000])
-    + milkings("Daisy", start, usual(9) + [9000, 9000, 6000, 6000, 6000])
-    + milkings("Ella", start, usual(8))
-    + milkings("Fern", start, usual(14))
-    + milkings("Greta", "2027-01-08T12:00:00+01:00", usual(4))
-    + milkings("Hazel", start, usual(10))
-    + """
-      Daisy,2027-01-09T22:00:00+01:00,500,interrupted
-      Fern,2027-01-10T02:00:00+01:00,800,interrupted
-      Daisy,2027-01-10T03:00:00+01:00,0,interrupted
-      """
-}
-
-fn expect_list(log: Str, options: Str, expected: Str, departures: Str = "") {
-  with_tool(() => {
-    write_file("away.csv", "cow,left_on\n" + departures)
-    expect run_command("morning - --zone Europe/Amsterdam {options}", input: log)
-      == CommandResult { stdout: expected }
   })
 }
 
@@ -1096,48 +764,6 @@ test "a cow who gives nothing isn't fine once that's her usual yield" with scena
   })
 }
 
-test "a midnight total of 0 g keeps its warning" with scenarios {
-  log = header + milkings("Bella", "2027-01-01T05:00:00Z", usual(21, 8h), 8h) + """
-    Bella,2027-01-08T13:00:00Z,0,interrupted
-    Bella,2027-01-09T05:00:00Z,32000,complete
-    """
-
-  expected = """
-    Warnings that appear: 0
-
-    Warnings that vanish: 1
-    cow    date        midnight     usual    spread  usual
-    Bella  2027-01-08       0 g  24,000 g  24,000 g
-
-    Warnings that stay: 0
-
-    Cows flagged on fully covered days
-      only by spread totals    none
-      only by midnight totals  Bella
-      by both                  none
-
-    Milk collected                                      200,000 g
-      on fully covered days                             168,000 g
-      on partly covered days                             24,000 g
-      unassigned, up to a cow's first complete milking    8,000 g
-      unassigned, with no complete milking after it           0 g
-      unassigned, after a gap longer than --max-gap           0 g
-
-    """
-
-  with_tool(() => {
-    expect run_command("compare - --zone UTC", input: log) == CommandResult { stdout: expected }
-  })
-}
-
-test "a log with no visits has no warnings" with scenarios {
-  with_tool(() => {
-    outcome = run_command("compare - --zone UTC", input: header)
-    expect outcome.exit_code == 0
-    expect outcome.stdout.starts_with("Warnings that appear: 0\n\nWarnings that vanish: 0\n")
-  })
-}
-
 test "the first and last times that are allowed work in the furthest zones" with scenarios {
   log = """
     cow,ended_at,grams,outcome
@@ -1180,17 +806,6 @@ test "the last days, which the proofs leave out, get their own milk" with scenar
   with_tool(() => {
     expect run_command("totals - --zone Etc/GMT-14", input: log)
       == CommandResult { stdout: expected }
-  })
-}
-
-test "the last days, which the proofs leave out, get their own notes" with scenarios {
-  log = header
-    + milkings("Bella", "9998-12-28T00:00:00+14:00", usual(7))
-    + "Bella,9999-01-01T06:00:00+14:00,15000,complete"
-
-  with_tool(() => {
-    expect run_command("compare - --zone Etc/GMT-14", input: log).stdout
-      .contains("Bella  9998-12-31  12,000 g  24,000 g  12,000 g  24,000 g  30h interval\n")
   })
 }
 
