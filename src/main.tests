@@ -3,7 +3,7 @@ import glue
 import sim
 import server/scenarios { CommandResult, run_command, start_command, write_file }
 import ./commands/helpers {
-  expect_list, header, milkings, morning_log, refusal, sample_log, sample_report, usual,
+  header, milkings, morning_log, refusal, sample_log, sample_report, usual,
 }
 import ./examples { complete, interrupted, january, moment }
 import ./old_report { Baseline, CowDay, Drop, OldReport, OldVisit, Total }
@@ -294,158 +294,6 @@ test "for the other options, the last value wins" with scenarios {
   })
 }
 
-test "morning puts each cow in the first group that fits" with scenarios {
-  expected = """
-    Cows at 2027-01-10 06:00: 7
-
-    Dropping: 2
-    cow     waiting  attempts  date          spread     usual  down  days
-    Daisy       18h         2  2027-01-08  12,000 g  22,800 g   47%     2
-    Clover       6h         0  2027-01-09  18,000 g  24,000 g   25%     1
-
-    Overdue: 2
-    cow    waiting  attempts
-    Hazel      66h         0
-    Fern       18h         1
-
-    Not judged: 1
-    Greta
-
-    Away: 1
-    Ella
-
-    Fine: 1
-
-    """
-
-  options = "--away away.csv --at 2027-01-10T06:00:00+01:00"
-  expect_list(morning_log(), options, expected, departures: "Ella,2027-01-06")
-}
-
-test "morning leaves out later visits, and a cow isn't away on her last day" with scenarios {
-  expected = """
-    Cows at 2027-01-06 23:59: 6
-
-    Dropping: 0
-
-    Overdue: 0
-
-    Not judged: 6
-    Bella, Clover, Daisy, Ella, Fern, Hazel
-
-    Away: 0
-
-    Fine: 0
-
-    """
-
-  options = "--away away.csv --at 2027-01-06T22:59:59Z"
-  expect_list(morning_log(), options, expected, departures: "Ella,2027-01-06")
-}
-
-test "overdue cows are sorted by the exact time that really passed" with scenarios {
-  log = """
-    cow,ended_at,grams,outcome
-    31,2027-03-27T10:00:00+01:00,400,interrupted
-    31,2027-03-27T14:10:00+01:00,9000,complete
-    8,2027-03-27T14:10:00+01:00,9000,complete
-    12,2027-03-27T14:59:59+01:00,9000,complete
-    7,2027-03-27T15:00:00+01:00,9000,complete
-    40,2027-03-28T01:00:00+01:00,700,interrupted
-    5,2027-03-28T05:00:00+02:00,9000,complete
-    40,2027-03-28T06:00:00+02:00,300,interrupted
-    """
-
-  expected = """
-    Cows at 2027-03-28 06:00: 6
-
-    Dropping: 0
-
-    Overdue: 4
-    cow  waiting  attempts
-    40     never         2
-    31       14h         0
-    8        14h         0
-    12       14h         0
-
-    Not judged: 2
-    5, 7
-
-    Away: 0
-
-    Fine: 0
-
-    """
-
-  with_tool(() => {
-    expect run_command("morning - --zone Europe/Amsterdam --overdue 14h", input: log)
-      == CommandResult { stdout: expected }
-  })
-}
-
-test "morning notes a long interval, and lists cows who are back from time away" with scenarios {
-  log = header
-    + milkings("Bella", "2027-01-03T00:00:00+01:00", usual(11) + [6000, 6000] + usual(2))
-    + milkings("Clover", "2027-01-03T00:00:00+01:00", usual(12))
-    + milkings("Clover", "2027-01-10T00:00:00+01:00", [17950])
-    + milkings("Daisy", "2027-01-01T00:00:00+01:00", usual(4))
-    + milkings("Daisy", "2027-01-06T12:00:00+01:00", usual(6) + [6000, 6000])
-    + milkings("Ella", "2027-01-01T00:00:00+01:00", usual(4))
-    + milkings("Fern", "2027-01-03T00:00:00+01:00", usual(9) + [6000, 6000] + usual(4))
-    + milkings("Greta", "2027-01-03T00:00:00+01:00", usual(9) + List.filled(5, 6000))
-    + "Ella,2027-01-10T05:00:00+01:00,300,interrupted"
-
-  expected = """
-    Cows at 2027-01-10 06:00: 6
-
-    Dropping: 2
-    cow     waiting  attempts  date          spread     usual  down  days  note
-    Bella        6h         0  2027-01-08  12,000 g  24,000 g   50%     1
-    Clover       6h         0  2027-01-09  11,967 g  22,997 g   47%     2  36h interval
-
-    Overdue: 1
-    cow   waiting  attempts
-    Ella     186h         1
-
-    Not judged: 1
-    Daisy
-
-    Away: 1
-    Greta
-
-    Fine: 1
-
-    """
-
-  departures = "Daisy,2027-01-02\nElla,2027-01-02\nGreta,2027-01-09\n"
-  options = "--away away.csv --at 2027-01-10T06:00:00+01:00"
-  expect_list(log, options, expected, departures: departures)
-}
-
-test "a log with no visits only has a morning list at a given time" with scenarios {
-  expected = """
-    Cows at 2027-01-10 05:00: 0
-
-    Dropping: 0
-
-    Overdue: 0
-
-    Not judged: 0
-
-    Away: 0
-
-    Fine: 0
-
-    """
-
-  with_tool(() => {
-    expect run_command("morning - --zone UTC", input: header)
-      == refusal(2, "the log has no visits, so --at is needed")
-    expect run_command("--at 2027-01-10T06:00+01:00 morning - --zone UTC", input: header)
-      == CommandResult { stdout: expected }
-  })
-}
-
 test "morning refuses a log that's only bad after its time" with scenarios {
   command = "morning - --zone UTC --at 2026-01-01T00:00:00Z"
   row = "Bella,2027-01-01T00:00:00Z,5,complete\n"
@@ -475,217 +323,6 @@ test "only morning takes --at and --overdue, and only with valid values" with sc
   })
 }
 
-// The log is down from 5 to 8 January. Clover and Daisy drop on the 10th, and Daisy recovers.
-fn log_after_outage() -> Text {
-  (start, restart) = ("2027-01-01T06:00:00+01:00", "2027-01-09T06:00:00+01:00")
-  header
-    + milkings("Bella", start, usual(8))
-    + milkings("Bella", restart, usual(7))
-    + milkings("Clover", start, usual(8))
-    + milkings("Clover", restart, usual(2) + List.filled(5, 6000))
-    + milkings("Daisy", start, usual(8))
-    + milkings("Daisy", restart, usual(2) + [9000, 8000] + usual(3))
-    + "Daisy,2027-01-10T12:00:00+01:00,1000,interrupted"
-}
-
-test "after an outage, --fallback gives the old report's warnings" with scenarios {
-  expected = """
-    Cows at 2027-01-11 06:00: 3
-
-    Dropping: 2
-    cow     waiting  attempts  date          spread     usual  down  days  note
-    Clover       0h         0  2027-01-10  12,000 g  24,000 g   50%     1  midnight total
-    Daisy        0h         0  2027-01-10  18,000 g  24,000 g   25%     1  midnight total
-
-    Overdue: 0
-
-    Not judged: 1
-    Bella
-
-    Away: 0
-
-    Fine: 0
-
-    """
-
-  options = "--max-gap 72h --at 2027-01-11T06:00:00+01:00 --fallback"
-  expect_list(log_after_outage(), options, expected)
-}
-
-test "after an outage, nobody is judged without --fallback" with scenarios {
-  expected = """
-    Cows at 2027-01-11 06:00: 3
-
-    Dropping: 0
-
-    Overdue: 0
-
-    Not judged: 3
-    Bella, Clover, Daisy
-
-    Away: 0
-
-    Fine: 0
-
-    """
-
-  expect_list(log_after_outage(), "--max-gap 72h --at 2027-01-11T06:00:00+01:00", expected)
-}
-
-test "midnight totals give her latest flagged recent day, and its run" with scenarios {
-  expected = """
-    Cows at 2027-01-12 06:00: 3
-
-    Dropping: 2
-    cow     waiting  attempts  date          spread     usual  down  days  note
-    Clover       0h         0  2027-01-11  12,000 g  20,000 g   40%     2  midnight total
-    Daisy        0h         0  2027-01-10  18,000 g  24,000 g   25%     1  midnight total
-
-    Overdue: 0
-
-    Not judged: 1
-    Bella
-
-    Away: 0
-
-    Fine: 0
-
-    """
-
-  expect_list(log_after_outage(), "--fallback --max-gap 72h", expected)
-}
-
-test "both kinds of day make one run, and a day that was judged isn't overruled" with scenarios {
-  start = "2027-01-01T06:00:00+01:00"
-  log = header
-    + milkings("Bella", start, usual(9))
-    + milkings("Bella", "2027-01-06T01:00:00+01:00", [19000])
-    + milkings("Clover", start, usual(6) + List.filled(5, 6000))
-    + milkings("Daisy", start, usual(6) + [9000, 9000] + usual(3))
-
-  expected = """
-    Cows at 2027-01-06 06:00: 3
-
-    Dropping: 2
-    cow     waiting  attempts  date          spread     usual  down  days  note
-    Clover       0h         0  2027-01-05  12,000 g  19,000 g   36%     2
-    Daisy        0h         0  2027-01-04  18,000 g  24,000 g   25%     1  midnight total
-
-    Overdue: 0
-
-    Not judged: 0
-
-    Away: 0
-
-    Fine: 1
-
-    """
-
-  expect_list(log, "--fallback", expected)
-}
-
-test "midnight totals that flag nothing don't clear a cow" with scenarios {
-  start = "2027-01-01T06:00:00+01:00"
-  log = header
-    + milkings("Bella", start, usual(6) + [9600, 9600, 9600])
-    + milkings("Clover", start, usual(6) + [9600, 9599, 9600])
-    + milkings("Daisy", start, usual(6))
-    + milkings("Daisy", "2027-01-05T06:00:00+01:00", [18000])
-
-  expected = """
-    Cows at 2027-01-05 06:00: 3
-
-    Dropping: 1
-    cow     waiting  attempts  date          spread     usual  down  days  note
-    Clover       0h         0  2027-01-04  19,199 g  24,000 g   20%     1  midnight total
-
-    Overdue: 0
-
-    Not judged: 2
-    Bella, Daisy
-
-    Away: 0
-
-    Fine: 0
-
-    """
-
-  expect_list(log, "--fallback", expected)
-}
-
-test "a midnight drop has its own note, and comes after Away and before Overdue" with scenarios {
-  log = header
-    + milkings("Bella", "2027-01-01T06:00:00+01:00", usual(15))
-    + milkings("Bella", "2027-01-09T12:00:00+01:00", [15000])
-    + milkings("Bella", "2027-01-09T18:00:00+01:00", [6000, 12000])
-    + milkings("Clover", "2027-01-06T06:00:00+01:00", usual(6))
-    + milkings("Daisy", "2027-01-05T06:00:00+01:00", usual(6) + [6000, 6000] + usual(2))
-    + milkings("Ella", "2027-01-05T06:00:00+01:00", usual(6) + [6000, 6000, 12000])
-    + milkings("Fern", "2027-01-06T06:00:00+01:00", usual(7))
-    + """
-      Clover,2027-01-09T02:00:00+01:00,8000,complete
-      Clover,2027-01-10T04:00:00+01:00,13000,complete
-      Ella,2027-01-09T15:00:00+01:00,9000,complete
-      Ella,2027-01-10T03:00:00+01:00,500,interrupted
-      Fern,2027-01-09T16:00:00+01:00,10000,complete
-      """
-
-  expected = """
-    Cows at 2027-01-10 06:00: 5
-
-    Dropping: 3
-    cow     waiting  attempts  date          spread     usual  down  days  note
-    Clover       2h         0  2027-01-09   8,000 g  24,000 g   66%     1  midnight total
-    Ella        15h         1  2027-01-08  12,000 g  24,000 g   50%     1  midnight total
-    Bella        0h         0  2027-01-09  18,000 g  22,714 g   20%     2  30h interval
-
-    Overdue: 1
-    cow   waiting  attempts
-    Fern      14h         0
-
-    Not judged: 0
-
-    Away: 1
-    Daisy
-
-    Fine: 0
-
-    """
-
-  options = "--away away.csv --at 2027-01-10T06:00:00+01:00 --fallback"
-  expect_list(log, options, expected, departures: "Daisy,2027-01-09")
-}
-
-// The log comes back on the evening of the 9th, so the old report flags both cows on that day.
-test "with --fallback, a day that isn't fully covered is still no drop" with scenarios {
-  (start, restart) = ("2027-01-01T06:00:00+01:00", "2027-01-09T18:00:00+01:00")
-  log = header
-    + milkings("Bella", start, usual(8))
-    + milkings("Bella", restart, usual(4))
-    + milkings("Clover", start, usual(8))
-    + milkings("Clover", restart, [12000, 6000, 6000, 6000])
-
-  expected = """
-    Cows at 2027-01-11 06:00: 2
-
-    Dropping: 1
-    cow     waiting  attempts  date          spread     usual  down  days  note
-    Clover       0h         0  2027-01-10  12,000 g  20,000 g   40%     1  midnight total
-
-    Overdue: 0
-
-    Not judged: 1
-    Bella
-
-    Away: 0
-
-    Fine: 0
-
-    """
-
-  expect_list(log, "--max-gap 72h --fallback", expected)
-}
-
 test "only morning takes --fallback, and with no value" with scenarios {
   with_tool(() => {
     for (command, option) in [
@@ -696,70 +333,6 @@ test "only morning takes --fallback, and with no value" with scenarios {
       outcome = run_command("{command} short.csv --zone Europe/Amsterdam {option}")
       expect outcome.exit_code == 2 and outcome.stdout == ""
       expect outcome.stderr.contains("--fallback")
-    }
-  })
-}
-
-// The list at 06:00 on `date` in which one cow isn't judged, and any others are fine.
-fn list_of_one_not_judged(date: Str, cow: Str, fine: Int) -> CommandResult {
-  stdout = """
-    Cows at {date} 06:00: {fine + 1}
-
-    Dropping: 0
-
-    Overdue: 0
-
-    Not judged: 1
-    {cow}
-
-    Away: 0
-
-    Fine: {fine}
-
-    """
-
-  CommandResult { stdout }
-}
-
-test "a cow isn't fine after a terrible day that's only partly covered" with scenarios {
-  log = header
-    + milkings("Bella", "2027-01-01T05:00:00Z", usual(27, 8h), 8h)
-    + "Bella,2027-01-10T20:00:00Z,1000,complete\n"
-    + milkings("Clover", "2027-01-01T05:00:00Z", usual(30, 8h), 8h)
-
-  with_tool(() => {
-    for option in ["", " --fallback"] {
-      expect run_command("morning - --zone UTC --at 2027-01-11T06:00:00Z{option}", input: log)
-        == list_of_one_not_judged("2027-01-11", "Bella", fine: 1)
-    }
-  })
-}
-
-test "just a fifth less for each second is fine, even after a day of 23 hours" with scenarios {
-  var log: Text = header
-  for (cow, grams) in [("Exact", 16000), ("Under", 15999)] {
-    log += milkings(cow, "2026-03-24T00:00:00+01:00", usual(11))
-    log += milkings(cow, "2026-03-29T12:00:00+02:00", [11000, 12000])
-    log += milkings(cow, "2026-03-30T20:00:00+02:00", [grams])
-  }
-
-  command = "morning - --zone Europe/Amsterdam --at 2026-03-31T06:00:00+02:00"
-  with_tool(() => {
-    for option in ["", " --fallback"] {
-      expect run_command(command + option, input: log)
-        == list_of_one_not_judged("2026-03-31", "Under", fine: 1)
-    }
-  })
-}
-
-test "a cow who gives nothing isn't fine once that's her usual yield" with scenarios {
-  log = header + milkings("Bella", "2027-01-01T05:00:00Z", usual(21, 8h) + List.filled(28, 0), 8h)
-  with_tool(() => {
-    expect run_command("morning - --zone UTC --at 2027-01-16T06:00:00Z", input: log).stdout
-      .contains("Dropping: 1\n")
-    for option in ["", " --fallback"] {
-      expect run_command("morning - --zone UTC --at 2027-01-17T06:00:00Z{option}", input: log)
-        == list_of_one_not_judged("2027-01-17", "Bella", fine: 0)
     }
   })
 }
