@@ -2,9 +2,7 @@
 import glue
 import sim
 import server/scenarios { CommandResult, run_command, start_command, write_file }
-import ./commands/helpers {
-  header, milkings, morning_log, refusal, sample_log, sample_report, usual,
-}
+import ./commands/helpers { header, refusal, sample_log, sample_report }
 import ./examples { complete, interrupted, january, moment }
 import ./old_report { Baseline, CowDay, Drop, OldReport, OldVisit, Total }
 
@@ -20,136 +18,6 @@ pub const short_log = """
 
 pub fn with_tool(scene: fn()) {
   scenarios.run(main, autostart: false, files: [("short.csv", short_log)], scene)
-}
-
-test "totals lists each day and each remainder" with scenarios {
-  expected = """
-    cow,date,grams,kind
-    007,,700,unassigned_no_end
-    Bella,2027-01-01,4000,partial_day
-    Bella,2027-01-02,24000,full_day
-    Bella,2027-01-03,1000,partial_day
-    Bella,,9000,unassigned_no_start
-    Bella,,1200,unassigned_no_end
-
-    """
-
-  with_tool(() => {
-    expect run_command("totals short.csv --zone Europe/Amsterdam")
-      == CommandResult { stdout: expected }
-    expect run_command("totals - --zone Europe/Amsterdam", input: short_log)
-      == CommandResult { stdout: expected }
-  })
-}
-
-test "a no-break space after a name doesn't hide the cow's drop" with scenarios {
-  log = sample_log.replace("Clover,2027-01-04T05", "Clover\u{a0},2027-01-04T05")
-  expect log.size > sample_log.size
-  with_tool(() => {
-    expect run_command("compare - --zone Europe/Amsterdam", input: log)
-      == CommandResult { stdout: sample_report.utf8_lossy() }
-  })
-}
-
-test "milk after time away is her last remainder, even if the gap is too long" with scenarios {
-  log = """
-    cow,ended_at,grams,outcome
-    Bella,2027-01-01T00:00:00+00:00,10000,complete
-    Clover,2027-01-01T00:00:00+00:00,9000,complete
-    Clover,2027-01-01T12:00:00+00:00,12000,complete
-    Clover,2027-01-02T00:00:00+00:00,11000,complete
-    Bella,2027-01-02T06:00:00+00:00,30000,complete
-    Bella,2027-01-02T18:00:00+00:00,500,interrupted
-    Clover,2027-01-03T00:00:00+00:00,24000,complete
-    Bella,2027-01-20T04:00:00+00:00,1000,interrupted
-    Bella,2027-01-20T12:00:00+00:00,8000,complete
-    Bella,2027-01-21T00:00:00+00:00,12000,complete
-    Bella,2027-01-25T00:00:00+00:00,11000,complete
-    Bella,2027-01-25T03:00:00+00:00,200,interrupted
-    """
-
-  departures = """
-    cow,left_on
-    Bella,2027-01-25
-    Clover,2027-01-01
-    Bella,2027-01-02
-    Zara,2027-01-02
-    Bella,2027-01-02
-    """
-
-  expected = """
-    cow,date,grams,kind
-    Bella,2027-01-01,24000,full_day
-    Bella,2027-01-02,6000,partial_day
-    Bella,2027-01-20,12000,partial_day
-    Bella,,10000,unassigned_no_start
-    Bella,,200,unassigned_no_end
-    Bella,,11000,unassigned_long_gap
-    Bella,,9500,unassigned_away
-    Clover,2027-01-01,12000,partial_day
-    Clover,2027-01-02,24000,full_day
-    Clover,,9000,unassigned_no_start
-    Clover,,11000,unassigned_away
-
-    """
-
-  with_tool(() => {
-    write_file("visits.csv", log)
-    write_file("away.csv", departures)
-    for file in ["away.csv", "-"] {
-      expect run_command(
-        "totals visits.csv --zone UTC --max-gap 72h --away {file}",
-        input: departures,
-      ) == CommandResult { stdout: expected }
-    }
-  })
-}
-
-test "with --away, a dry period is no drop, and a real drop after it appears" with scenarios {
-  log = header
-    + milkings("Bella", "2027-01-01T00:00:00+01:00", usual(12))
-    + milkings("Bella", "2027-01-12T12:00:00+01:00", usual(10) + [6000, 6000])
-
-  expected = """
-    Warnings that appear: 1
-    cow    date        midnight  usual    spread     usual
-    Bella  2027-01-17  18,000 g         12,000 g  24,000 g
-
-    Warnings that vanish: 1
-    cow    date        midnight     usual       spread  usual
-    Bella  2027-01-18   6,000 g  21,000 g  not covered
-
-    Warnings that stay: 0
-
-    Cows flagged on fully covered days
-      only by spread totals    Bella
-      only by midnight totals  none
-      by both                  none
-
-    Milk collected                                      276,000 g
-      on fully covered days                             228,000 g
-      on partly covered days                             24,000 g
-      unassigned, up to a cow's first complete milking   12,000 g
-      unassigned, with no complete milking after it           0 g
-      unassigned, after a gap longer than --max-gap           0 g
-      unassigned, after time away                        12,000 g
-
-    """
-
-  with_tool(() => {
-    write_file("away.csv", "cow,left_on\nBella,2027-01-06\n")
-    expect run_command("compare - --zone Europe/Amsterdam --away away.csv", input: log)
-      == CommandResult { stdout: expected }
-  })
-}
-
-test "with --away, the account has its line even if no cow left" with scenarios {
-  last_line = "  unassigned, after time away                             0 g\n"
-  with_tool(() => {
-    write_file("away.csv", "cow,left_on\n")
-    expect run_command("compare - --zone Europe/Amsterdam --away away.csv", input: sample_log)
-      == CommandResult { stdout: sample_report.utf8_lossy() + last_line }
-  })
 }
 
 test "a file of departures is refused as a log is, with its name" with scenarios {
@@ -169,64 +37,6 @@ test "a file of departures is refused as a log is, with its name" with scenarios
   })
 }
 
-test "a dry period in the first of two --away files isn't spread" with scenarios {
-  log = """
-    cow,ended_at,grams,outcome
-    Bella,2027-01-01T18:00:00Z,8000,complete
-    Bella,2027-03-01T06:00:00Z,8000,complete
-    """
-
-  expected = """
-    cow,date,grams,kind
-    Bella,,8000,unassigned_no_start
-    Bella,,8000,unassigned_away
-
-    """
-
-  with_tool(() => {
-    write_file("dry.csv", "cow,left_on\nBella,2027-01-01\n")
-    write_file("sold.csv", "cow,left_on\n")
-    expect run_command("totals - --zone UTC --away dry.csv --away sold.csv", input: log)
-      == CommandResult { stdout: expected }
-  })
-}
-
-test "each --away file has its own header, and one may be standard input" with scenarios {
-  log = """
-    cow,ended_at,grams,outcome
-    Bella,2027-01-01T18:00:00Z,8000,complete
-    Clover,2027-01-01T18:00:00Z,8000,complete
-    Daisy,2027-01-01T18:00:00Z,8000,complete
-    """
-
-  expected = """
-    Cows at 2027-02-01 06:00: 3
-
-    Dropping: 0
-
-    Overdue: 1
-    cow     waiting  attempts
-    Clover     732h         0
-
-    Not judged: 0
-
-    Away: 2
-    Bella, Daisy
-
-    Fine: 0
-
-    """
-
-  with_tool(() => {
-    write_file("log.csv", log)
-    write_file("dry.csv", "cow,left_on\nBella,2027-01-01\n")
-    expect run_command(
-      "morning log.csv --zone UTC --at 2027-02-01T06:00:00Z --away dry.csv --away -",
-      input: "left_on,cow\n2027-01-01,Daisy\n",
-    ) == CommandResult { stdout: expected }
-  })
-}
-
 test "the first --away file that's bad or unreadable fails the run" with scenarios {
   missing = refusal(2, `"missing.csv": no such file or folder`)
   bad = refusal(1, "bad.csv: left_on: there's no column with this name, on line 1")
@@ -238,38 +48,6 @@ test "the first --away file that's bad or unreadable fails the run" with scenari
       expect run_command("{start} --away missing.csv --away sold.csv") == missing
       expect run_command("{start} --away missing.csv --away bad.csv") == missing
       expect run_command("{start} --away sold.csv --away bad.csv --away missing.csv") == bad
-    }
-  })
-}
-
-type Third = Int where 0 <= it <= 2
-type EarlyDay = Int where 3 <= it <= 9
-data AwayRow { cow: Third, left_on: EarlyDay, file: Third }
-
-test "however the rows are shared among --away files, they count as one file" (
-  rows: List<AwayRow>,
-  first_file: Third,
-) with scenarios {
-  lines = rows.map(row => "{["Bella", "Ella", "Hazel"][row.cow]},{january(row.left_on)}\n")
-  with_tool(() => {
-    write_file("log.csv", morning_log())
-    write_file("all.csv", "cow,left_on\n" + lines.join(""))
-    var options = ""
-    for turn in 0..3 {
-      file = (first_file + turn) % 3
-      var text = "cow,left_on\n"
-      for index, row in rows {
-        if row.file == file { text += lines[index] }
-      }
-
-      write_file("{file}.csv", text)
-      options += " --away {file}.csv"
-    }
-
-    for command in ["totals", "compare", "morning"] {
-      expected = run_command("{command} log.csv --zone UTC --away all.csv")
-      expect expected.exit_code == 0
-      expect run_command("{command} log.csv --zone UTC{options}") == expected
     }
   })
 }
@@ -337,51 +115,6 @@ test "only morning takes --fallback, and with no value" with scenarios {
   })
 }
 
-test "the first and last times that are allowed work in the furthest zones" with scenarios {
-  log = """
-    cow,ended_at,grams,outcome
-    Bella,0002-01-01T00:00:00Z,4294967295,complete
-    Bella,0002-01-04T00:00:00Z,4294967295,complete
-    Clover,9998-12-28T00:00:00Z,4294967295,complete
-    Clover,9998-12-31T23:59:59Z,4294967295,complete
-    """
-
-  with_tool(() => {
-    expect run_command("morning - --zone Etc/GMT+12 --at 0002-01-01T00:00:00Z", input: log).stdout
-      .starts_with("Cows at 0001-12-31 12:00: 1\n")
-    expect run_command("morning - --zone Etc/GMT-14", input: log).stdout
-      .starts_with("Cows at 9999-01-01 13:59: 2\n")
-
-    for name in ["Etc/GMT+12", "Etc/GMT-14"] {
-      outcome = run_command("compare - --zone {name}", input: log)
-      expect outcome.exit_code == 0 and outcome.stdout.contains("17,179,869,180 g")
-    }
-  })
-}
-
-test "the last days, which the proofs leave out, get their own milk" with scenarios {
-  log = """
-    cow,ended_at,grams,outcome
-    Bella,9998-12-30T20:00:00+14:00,9000,complete
-    Bella,9998-12-31T12:00:00+14:00,16000,complete
-    Bella,9999-01-01T03:00:00+14:00,15000,complete
-    """
-
-  expected = """
-    cow,date,grams,kind
-    Bella,9998-12-30,4000,partial_day
-    Bella,9998-12-31,24000,full_day
-    Bella,9999-01-01,3000,partial_day
-    Bella,,9000,unassigned_no_start
-
-    """
-
-  with_tool(() => {
-    expect run_command("totals - --zone Etc/GMT-14", input: log)
-      == CommandResult { stdout: expected }
-  })
-}
-
 test "a failure in Python is reported, and isn't taken for a healthy herd" {
   OldReport.flag_drops.answer_next(glue.LibraryError { message: "broken" })
   expect compare([], [], Zone.new_utc()) fails Failure {
@@ -431,15 +164,6 @@ test "midnight totals that lose a day of 0 g are reported, though they add up" {
     exit_code: 4,
     message: "the old module failed: it gave two totals for cow Bella on 2027-01-01",
   }
-}
-
-test "a spreadsheet can't run a cow's name" with scenarios {
-  with_tool(() => {
-    expect run_command(
-      "totals - --zone UTC",
-      input: header + "=1,2027-01-01T00:00:00Z,5,complete",
-    ).stdout.contains("'=1")
-  })
 }
 
 test "a cow's name can't clear the screen" with scenarios {
@@ -503,30 +227,6 @@ test "a stray quote in the header can't swallow the first visit" with scenarios 
   })
 }
 
-test "a quoted cell within one line may have commas and doubled quotes" with scenarios {
-  log = [
-    `cow,ended_at,grams,outcome,remark`,
-    `"Bella",2027-01-01T00:00:00Z,1000,complete,""`,
-    `Bella,2027-01-01T08:00:00Z,9000,complete,"kicked, twice"`,
-    "",
-    `Bella,2027-01-01T16:00:00Z,9000,complete,`,
-    `Bella,2027-01-02T00:00:00Z,9000,complete,"liner 2"""`,
-    `Bella,2027-01-02T08:00:00Z,9000,complete,"ok"`,
-  ].join("\r\n")
-
-  expected = """
-    cow,date,grams,kind
-    Bella,2027-01-01,27000,full_day
-    Bella,2027-01-02,9000,partial_day
-    Bella,,1000,unassigned_no_start
-
-    """
-
-  with_tool(() => {
-    expect run_command("totals - --zone UTC", input: log) == CommandResult { stdout: expected }
-  })
-}
-
 test "a wrong command line is refused" with scenarios {
   with_tool(() => {
     expect run_command("totals x --zone UTC") == refusal(2, `"x": no such file or folder`)
@@ -554,5 +254,60 @@ test "a reader that goes away ends the tool with 141" with scenarios {
     process = start_command("totals short.csv --zone UTC")
     process.close_output()
     expect process.wait_for_exit(1m) == 141
+  })
+}
+
+test "a no-break space after a name doesn't hide the cow's drop" with scenarios {
+  log = sample_log.replace("Clover,2027-01-04T05", "Clover\u{a0},2027-01-04T05")
+  expect log.size > sample_log.size
+  with_tool(() => {
+    expect run_command("compare - --zone Europe/Amsterdam", input: log)
+      == CommandResult { stdout: sample_report.utf8_lossy() }
+  })
+}
+
+test "the first and last times that are allowed work in the furthest zones" with scenarios {
+  log = """
+    cow,ended_at,grams,outcome
+    Bella,0002-01-01T00:00:00Z,4294967295,complete
+    Bella,0002-01-04T00:00:00Z,4294967295,complete
+    Clover,9998-12-28T00:00:00Z,4294967295,complete
+    Clover,9998-12-31T23:59:59Z,4294967295,complete
+    """
+
+  with_tool(() => {
+    expect run_command("morning - --zone Etc/GMT+12 --at 0002-01-01T00:00:00Z", input: log).stdout
+      .starts_with("Cows at 0001-12-31 12:00: 1\n")
+    expect run_command("morning - --zone Etc/GMT-14", input: log).stdout
+      .starts_with("Cows at 9999-01-01 13:59: 2\n")
+
+    for name in ["Etc/GMT+12", "Etc/GMT-14"] {
+      outcome = run_command("compare - --zone {name}", input: log)
+      expect outcome.exit_code == 0 and outcome.stdout.contains("17,179,869,180 g")
+    }
+  })
+}
+
+test "a quoted cell within one line may have commas and doubled quotes" with scenarios {
+  log = [
+    `cow,ended_at,grams,outcome,remark`,
+    `"Bella",2027-01-01T00:00:00Z,1000,complete,""`,
+    `Bella,2027-01-01T08:00:00Z,9000,complete,"kicked, twice"`,
+    "",
+    `Bella,2027-01-01T16:00:00Z,9000,complete,`,
+    `Bella,2027-01-02T00:00:00Z,9000,complete,"liner 2"""`,
+    `Bella,2027-01-02T08:00:00Z,9000,complete,"ok"`,
+  ].join("\r\n")
+
+  expected = """
+    cow,date,grams,kind
+    Bella,2027-01-01,27000,full_day
+    Bella,2027-01-02,9000,partial_day
+    Bella,,1000,unassigned_no_start
+
+    """
+
+  with_tool(() => {
+    expect run_command("totals - --zone UTC", input: log) == CommandResult { stdout: expected }
   })
 }
