@@ -52,3 +52,24 @@ pub fn expect_list(log: Str, options: Str, expected: Str, departures: Str = "") 
       == CommandResult { stdout: expected }
   })
 }
+
+// The morning list in which one cow isn't judged, and any others are fine.
+pub fn list_of_one_not_judged(at: Str, cow: Str, fine: Int) -> CommandResult {
+  stdout = """
+    Cows at {at}: {fine + 1}
+
+    Dropping: 0
+
+    Overdue: 0
+
+    Not judged: 1
+    {cow}
+
+    Away: 0
+
+    Fine: {fine}
+
+    """
+
+  CommandResult { stdout }
+}

@@ -130,6 +130,20 @@ test "morning refuses a log that's only bad after its time" with scenarios {
   })
 }
 
+test "morning refuses a later visit that's repeated with another offset" with scenarios {
+  log = """
+    cow,ended_at,grams,outcome
+    Bella,2027-01-01T05:00:00Z,8000,complete
+    Bella,2027-01-02T05:00:00Z,8000,complete
+    Bella,2027-01-02T06:00:00+01:00,300,interrupted
+    """
+
+  with_tool(() => {
+    expect run_command("morning - --zone UTC --at 2027-01-01T12:00:00Z", input: log)
+      == refusal(1, "cow Bella has two visits that end at 2027-01-02T05:00:00Z")
+  })
+}
+
 // Changes one byte of a valid log, or truncates the log there.
 test "a damaged log is either totaled or refused" (position: u16, new_byte: u8?) with scenarios {
   var input = copy short_log.bytes

@@ -1,7 +1,7 @@
 // Tests of --max-gap and its default.
 import server/scenarios { CommandResult, run_command }
 import ../main { with_tool }
-import ./helpers { header }
+import ./helpers { header, list_of_one_not_judged }
 
 test "with --max-gap, a dry period is no drop" with scenarios {
   var log: Text = header
@@ -68,5 +68,45 @@ test "a --max-gap that's given replaces the default, even if it's longer" with s
     expect run_command("morning - --zone UTC --max-gap 366d", input: log).stdout
       .ends_with("Fine: 1\n")
     expect run_command("morning - --zone UTC", input: log).stdout.contains("Not judged: 1\n")
+  })
+}
+
+test "an interval of just --max-gap is spread, and one a second longer isn't" with scenarios {
+  log = """
+    cow,ended_at,grams,outcome
+    Bella,2026-10-24T22:00:00+02:00,9000,complete
+    Bella,2026-10-25T02:30:00+01:00,1000,interrupted
+    Bella,2026-10-26T03:00:00+01:00,29001,complete
+    Bella,2026-10-27T09:00:01+01:00,28000,complete
+    """
+
+  expected = """
+    cow,date,grams,kind
+    Bella,2026-10-24,2000,partial_day
+    Bella,2026-10-25,25000,full_day
+    Bella,2026-10-26,3001,partial_day
+    Bella,,9000,unassigned_no_start
+    Bella,,28000,unassigned_long_gap
+
+    """
+
+  with_tool(() => {
+    expect run_command("totals - --zone Europe/Amsterdam --max-gap 30h", input: log)
+      == CommandResult { stdout: expected }
+  })
+}
+
+test "morning goes by the last --max-gap, to the second" with scenarios {
+  log = """
+    cow,ended_at,grams,outcome
+    Bella,2026-01-01T00:00:00Z,4000,complete
+    Bella,2027-01-02T00:00:00Z,36600,complete
+    Clover,2025-12-31T23:59:59Z,4000,complete
+    Clover,2027-01-02T00:00:00Z,36600,complete
+    """
+
+  with_tool(() => {
+    expect run_command("morning - --zone UTC --max-gap 72h --max-gap 366d", input: log)
+      == list_of_one_not_judged("2027-01-02 00:00", "Clover", fine: 1)
   })
 }

@@ -1,27 +1,8 @@
 // Tests of `morning`: its groups, its time, and who may be Fine.
 import server/scenarios { CommandResult, run_command }
 import ../main { with_tool }
-import ./helpers { expect_list, header, milkings, morning_log, refusal, usual }
-
-// The list at 06:00 on `date` in which one cow isn't judged, and any others are fine.
-fn list_of_one_not_judged(date: Str, cow: Str, fine: Int) -> CommandResult {
-  stdout = """
-    Cows at {date} 06:00: {fine + 1}
-
-    Dropping: 0
-
-    Overdue: 0
-
-    Not judged: 1
-    {cow}
-
-    Away: 0
-
-    Fine: {fine}
-
-    """
-
-  CommandResult { stdout }
+import ./helpers {
+  expect_list, header, list_of_one_not_judged, milkings, morning_log, refusal, usual,
 }
 
 test "morning puts each cow in the first group that fits" with scenarios {
@@ -185,7 +166,7 @@ test "a cow isn't fine after a terrible day that's only partly covered" with sce
   with_tool(() => {
     for option in ["", " --fallback"] {
       expect run_command("morning - --zone UTC --at 2027-01-11T06:00:00Z{option}", input: log)
-        == list_of_one_not_judged("2027-01-11", "Bella", fine: 1)
+        == list_of_one_not_judged("2027-01-11 06:00", "Bella", fine: 1)
     }
   })
 }
@@ -202,8 +183,22 @@ test "just a fifth less for each second is fine, even after a day of 23 hours" w
   with_tool(() => {
     for option in ["", " --fallback"] {
       expect run_command(command + option, input: log)
-        == list_of_one_not_judged("2026-03-31", "Under", fine: 1)
+        == list_of_one_not_judged("2026-03-31 06:00", "Under", fine: 1)
     }
+  })
+}
+
+test "the fifth goes by the covered time on both sides of a hole in yesterday" with scenarios {
+  var log: Text = header
+  for (cow, grams) in [("Exact", 4800), ("Under", 4799)] {
+    log += milkings(cow, "2027-01-01T00:00:00Z", usual(16, 8h), 8h)
+    log += milkings(cow, "2027-01-06T04:00:00Z", [4000])
+    log += milkings(cow, "2027-01-06T20:00:00Z", [16000, grams], 8h)
+  }
+
+  with_tool(() => {
+    expect run_command("morning - --zone UTC --max-gap 8h --at 2027-01-07T06:00:00Z", input: log)
+      == list_of_one_not_judged("2027-01-07 06:00", "Under", fine: 1)
   })
 }
 
@@ -214,7 +209,7 @@ test "a cow who gives nothing isn't fine once that's her usual yield" with scena
       .contains("Dropping: 1\n")
     for option in ["", " --fallback"] {
       expect run_command("morning - --zone UTC --at 2027-01-17T06:00:00Z{option}", input: log)
-        == list_of_one_not_judged("2027-01-17", "Bella", fine: 0)
+        == list_of_one_not_judged("2027-01-17 06:00", "Bella", fine: 0)
     }
   })
 }

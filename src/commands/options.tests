@@ -58,6 +58,8 @@ test "only morning takes --fallback, and with no value" with scenarios {
 test "standard input can only be named once, counting the log" with scenarios {
   with_tool(() => {
     for command in ["totals", "compare", "morning"] {
+      expect run_command("{command} short.csv --zone UTC --away - --away -", input: "cow,left_on\n")
+        == refusal(2, "only one --away file can be standard input")
       expect run_command("{command} short.csv --zone UTC --away - --away x --away -")
         == refusal(2, "only one --away file can be standard input")
       expect run_command("{command} - --zone UTC --away - --away x", input: short_log)

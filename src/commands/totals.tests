@@ -23,6 +23,33 @@ test "totals lists each day and each remainder" with scenarios {
   })
 }
 
+test "names are trimmed, compared exactly and sorted as text" with scenarios {
+  log = """
+    cow,ended_at,grams,outcome
+    bella,2027-01-01T06:00:00Z,400,interrupted
+    Bella,2027-01-01T18:00:00Z,9000,complete
+    ,,,
+    Bella\u{a0},2027-01-02T02:00:00Z, 8000 ,complete
+    9,2027-01-01T06:00:00Z,900,complete
+    010,2027-01-01T06:00:00Z,1000,complete
+    """
+
+  expected = """
+    cow,date,grams,kind
+    010,,1000,unassigned_no_start
+    9,,900,unassigned_no_start
+    Bella,2027-01-01,6000,partial_day
+    Bella,2027-01-02,2000,partial_day
+    Bella,,9000,unassigned_no_start
+    bella,,400,unassigned_no_end
+
+    """
+
+  with_tool(() => {
+    expect run_command("totals - --zone UTC", input: log) == CommandResult { stdout: expected }
+  })
+}
+
 test "a spreadsheet can't run a cow's name" with scenarios {
   with_tool(() => {
     expect run_command(
