@@ -1,4 +1,6 @@
-import ./examples { complete, interrupted, january, moment, zone_named }
+import ./examples {
+  complete, complete_at, interrupted, interrupted_at, january, moment, zone_named,
+}
 import ./old_report { Drop, OldReport, StrayWarning }
 
 // Bella makes 1,000 g an hour, and is milked at 6, 14 and 22 o'clock on 1 to 5 January. Hour 120 is
@@ -67,9 +69,8 @@ test "Python can't report a partial day as a drop" {
 // The note on the day when Bella's next milking has no milk, after four regular days up to `start`.
 fn note_after(start: Str, end: Str) -> Note? {
   barn_zone = zone_named("Europe/Amsterdam")
-  var log =
-    List.filled_by(13, index => Visit { ..complete(0, 8000), ended_at: moment(start) - 8h * index })
-  log.push(Visit { ..complete(0, 0), ended_at: moment(end) })
+  var log = List.filled_by(13, index => complete_at(moment(start) - 8h * index, 8000))
+  log.push(complete_at(moment(end), 0))
   comparison = Comparison.of(log, yields.of_herd(log, barn_zone), barn_zone)
   [day] = comparison.spread.warnings.keys() else panic("just one day is flagged")
   comparison.note_for(day)
@@ -84,7 +85,7 @@ test "a long interval is measured in hours that really passed" {
 }
 
 type MinutesLater = Int where 1 <= it <= 1800
-data Step { minutes_later: MinutesLater, is_complete: Bool }
+data SteadyStep { minutes_later: MinutesLater, is_complete: Bool }
 
 // Each of these is a few days before something odd happens to the zone's clocks.
 const odd_weeks: List<(Text, Text)> = [
@@ -96,22 +97,30 @@ const odd_weeks: List<(Text, Text)> = [
 ]
 
 // She makes 20 g a minute, and an interrupted attempt gets a third of what she holds.
-fn steady_cow(start: Moment, steps: [Step]) -> List<Visit> {
+fn steady_cow(start: Moment, steps: [SteadyStep]) -> List<Visit> {
   var log = List<Visit>(), now = start, held = 0
   for step in steps {
     now += 1m * step.minutes_later
     held += 20 * step.minutes_later
-    visit = if step.is_complete { complete(0, u32(held)) } else { interrupted(0, u32(held / 3)) }
+    visit = if step.is_complete {
+      complete_at(now, u32(held))
+    } else {
+      interrupted_at(now, u32(held / 3))
+    }
+
     held -= visit.grams
-    log.push(Visit { ..visit, ended_at: now })
+    log.push(visit)
   }
 
   log
 }
 
-test "a steady cow is never flagged, however she visits" (steps: List<Step>, limit: MinutesLater?) {
+test "a steady cow is never flagged, however she visits" (
+  steps: List<SteadyStep>,
+  limit: MinutesLater?,
+) {
   // Four regular days give her a usual yield, and two more take the log past the odd day.
-  regular = Step { minutes_later: 480, is_complete: true }
+  regular = SteadyStep { minutes_later: 480, is_complete: true }
   all_steps = List.filled(12, regular) + steps + List.filled(6, regular)
   for (name, start) in odd_weeks {
     barn_zone = zone_named(name)
@@ -131,8 +140,8 @@ test "a steady cow is never flagged, however she visits" (steps: List<Step>, lim
   }
 }
 
-type HoursLater = Int where 1 <= it <= 16
-type Rhythm = List<HoursLater> where it.size > 0
+type HoursApart = Int where 1 <= it <= 16
+type Rhythm = List<HoursApart> where it.size > 0
 
 // She makes 1,000 g an hour, but only half of that on 7 January, from hour 144 to hour 168.
 fn made_by_sick_cow(hours: Int) -> Int { 1000 * hours - 500 * (hours.clamp(144, 168) - 144) }

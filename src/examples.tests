@@ -15,12 +15,34 @@ pub fn january(day: time.Day) -> time.Date { time.Date { year: 2027, month: 1, d
 
 pub fn hour(hours: Int) -> Moment { january(1).start_of_day() + 1h * hours }
 
-pub fn complete(hours: Int, grams: u32) -> Visit {
-  Visit { cow: "Bella", ended_at: hour(hours), grams, outcome: :complete }
+pub fn complete_at(ended_at: Moment, grams: u32) -> Visit {
+  Visit { cow: "Bella", ended_at, grams, outcome: :complete }
 }
 
-pub fn interrupted(hours: Int, grams: u32) -> Visit {
-  Visit { ..complete(hours, grams), outcome: :interrupted }
+pub fn interrupted_at(ended_at: Moment, grams: u32) -> Visit {
+  Visit { cow: "Bella", ended_at, grams, outcome: :interrupted }
+}
+
+pub fn complete(hours: Int, grams: u32) -> Visit { complete_at(hour(hours), grams) }
+
+pub fn interrupted(hours: Int, grams: u32) -> Visit { interrupted_at(hour(hours), grams) }
+
+pub type HoursLater = Int where 1 <= it <= 40
+
+// A generated visit, some hours after the one before it.
+pub data Step { hours_later: HoursLater, grams: u16, is_complete: Bool }
+
+// Bella's visits, with one for each step after the hour `start`.
+pub fn visits_after(start: Int, steps: [Step]) -> List<Visit> {
+  var log = List<Visit>(), now = start
+  for step in steps {
+    now += step.hours_later
+    log.push(
+      if step.is_complete { complete(now, step.grams) } else { interrupted(now, step.grams) }
+    )
+  }
+
+  log
 }
 
 pub fn bella(visits: [Visit]) -> History { History.of("Bella", visits) }

@@ -1,5 +1,7 @@
 // These tests run the real Python, unless they set its answer.
-import ./examples { bella_left_on, complete, hour, interrupted, january }
+import ./examples {
+  Step, bella_left_on, complete, complete_at, hour, interrupted, january, visits_after,
+}
 import ./old_report { Baseline, OldReport }
 import ./visits { RepeatedVisit }
 
@@ -137,20 +139,17 @@ test "a midnight drop from a usual yield of nothing is refused" {
   }
 }
 
-type HoursLater = Int where 1 <= it <= 30
-data Step { hours_later: HoursLater, grams: u16, is_complete: Bool, is_bella: Bool }
+data CowStep { step: Step, is_bella: Bool }
 
 test "visits after the list's time never change it" (
-  steps: List<Step>,
+  steps: List<CowStep>,
   at: u8,
   left_on: time.Day?,
   fallback: Bool,
 ) {
-  var log = daily([9000, 9000, 9000, 9000]), now = 96
-  for step in steps {
-    now += step.hours_later
-    visit = if step.is_complete { complete(now, step.grams) } else { interrupted(now, step.grams) }
-    log.push(Visit { ..visit, cow: if step.is_bella { "Bella" } else { "Clover" } })
+  var log = daily([9000, 9000, 9000, 9000])
+  for index, visit in visits_after(96, steps.map(each => each.step)) {
+    log.push(Visit { ..visit, cow: if steps[index].is_bella { "Bella" } else { "Clover" } })
   }
 
   morning = Morning { ..morning_at(at, [left_on].filter_map(day => day)), fallback }
@@ -195,10 +194,9 @@ test "yesterday's covered time is all that her intervals have, on either side of
 
 test "the fifth is exact, for the most grams and for part of a second" {
   log = daily(List.filled(5, u32(4_294_967_280)))
-  exact = complete(140, 2_863_311_520)
-  expect morning_at(150).group_for(log + [exact]) is :fine
-  expect morning_at(150).group_for(log + [Visit { ..exact, ended_at: hour(140) + 1us }])
-    is :not_judged
+  grams: u32 = 2_863_311_520
+  expect morning_at(150).group_for(log + [complete(140, grams)]) is :fine
+  expect morning_at(150).group_for(log + [complete_at(hour(140) + 1us, grams)]) is :not_judged
 }
 
 test "a cow who slowed yesterday stays in any group but fine" {

@@ -1,4 +1,7 @@
-import ./examples { bella, bella_left_on, complete, hour, interrupted, january, moment, zone_named }
+import ./examples {
+  HoursLater, Step, bella, bella_left_on, complete, complete_at, hour, interrupted, january, moment,
+  visits_after, zone_named,
+}
 
 // Each day of January, with its grams and whether it's fully covered.
 fn days_of(log: [Visit]) -> List<(Int, Int, Bool)> {
@@ -20,10 +23,10 @@ test "a steady cow has steady days, however her visits fall" {
 test "milkings at both midnights just cover a day" {
   expect days_of([complete(24, 900), complete(48, 2400)]) == [(2, 2400, true)]
 
-  too_early = Visit { ..complete(48, 2400), ended_at: hour(48) - 1us }
+  too_early = complete_at(hour(48) - 1us, 2400)
   expect days_of([complete(24, 900), too_early]) == [(2, 2400, false)]
 
-  too_late = Visit { ..complete(24, 900), ended_at: hour(24) + 1us }
+  too_late = complete_at(hour(24) + 1us, 900)
   expect days_of([too_late, complete(48, 2400)]) == [(2, 2400, false)]
 }
 
@@ -64,7 +67,7 @@ test "time away begins at the barn's midnight, and takes an interval that ends j
   expect cow.days.keys() == [january(2)] and cow.days[january(2)].is_fully_covered()
   expect cow.unassigned == Unassigned { no_start: 900, away: 1200 }
 
-  just_before = Visit { ..log[1], ended_at: hour(23) - 1us }
+  just_before = complete_at(hour(23) - 1us, 1200)
   expect CowYield.of(
     bella([log[0], just_before, log[2]]),
     barn_zone,
@@ -74,18 +77,15 @@ test "time away begins at the barn's midnight, and takes an interval that ends j
 
 test "in an hour that's repeated across midnight, time away goes by the date on the clock" {
   log = [
-    Visit { ..complete(0, 900), ended_at: moment("2006-10-28T12:00:00-02:30") },
-    Visit { ..complete(0, 1200), ended_at: moment("2006-10-28T23:30:00-03:30") },
-    Visit { ..complete(0, 700), ended_at: moment("2006-11-20T12:00:00-03:30") },
+    complete_at(moment("2006-10-28T12:00:00-02:30"), 900),
+    complete_at(moment("2006-10-28T23:30:00-03:30"), 1200),
+    complete_at(moment("2006-11-20T12:00:00-03:30"), 700),
   ]
 
   time_away = TimeAway.of(away.parse("cow,left_on\nBella,2006-10-28"))
   expect CowYield.of(bella(log), zone_named("America/St_Johns"), time_away: time_away).unassigned
     == Unassigned { no_start: 900, away: 700 }
 }
-
-type HoursLater = Int where 1 <= it <= 40
-data Step { hours_later: HoursLater, grams: u16, is_complete: Bool }
 
 data ModelHour { grams: F64, interval_length: Duration }
 
@@ -110,17 +110,10 @@ test "days agree with a model that goes hour by hour" (
 ) {
   departures = [left_on, left_again_on].filter_map(day => day)
   max_gap = max_hours.map(hours => 1h * hours) else default_max_gap
-  var log = List<Visit>(), now = 0
-  for step in steps {
-    now += step.hours_later
-    log.push(
-      if step.is_complete { complete(now, step.grams) } else { interrupted(now, step.grams) }
-    )
-  }
-
+  log = visits_after(0, steps)
   days = CowYield.of(bella(log.reversed()), Zone.new_utc(), max_gap, bella_left_on(departures)).days
   var dates = List<time.Date>()
-  for index in 0..=now / 24 {
+  for index in 0..=steps.sum(step => step.hours_later) / 24 {
     hourly = List
       .filled_by(24, hours => made_in_hour(log, index * 24 + hours, max_gap, departures))
       .filter_map(each => each)
