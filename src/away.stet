@@ -1,7 +1,7 @@
 // Reads the file that says when cows were dried off or sold.
 import csv
 import time
-import ./visits { CowName }
+import ./csv_rules { CowName }
 
 // `left_on` is her last day in milk. She's back with any visit on a later date.
 pub data Departure { cow: CowName, left_on: time.Date }
@@ -22,8 +22,8 @@ spec fn are_sorted(departures: [Departure]) -> Bool {
 }
 
 pub fn parse(text: Str) -> List<Departure> {
-  var departures = visits.read_rows<Departure>(text)
-  for edit departure in departures { departure.cow = visits.trim_name(departure.cow) }
+  var departures = csv_rules.read_rows<Departure>(text)
+  for edit departure in departures { departure.cow = csv_rules.trim_name(departure.cow) }
 
   departures
 }

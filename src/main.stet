@@ -9,11 +9,12 @@ import tzdata
 import zone { Zone }
 import ./away { Departure, TimeAway }
 import ./comparison { Comparison }
+import ./given_time { GivenTime }
 import ./ledger
 import ./morning { Morning }
 import ./morning_report
 import ./report
-import ./visits { GivenTime, RepeatedVisit, Visit }
+import ./visits { RepeatedVisit, Visit }
 import ./yields { CowYield }
 
 // Spreads each milking over the hours that produced it.
