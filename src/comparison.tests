@@ -1,6 +1,4 @@
-import ./examples {
-  complete, complete_at, interrupted, interrupted_at, january, moment, zone_named,
-}
+import ./examples { barn_in, complete, complete_at, interrupted, interrupted_at, january, moment }
 import ./old_report { Drop, OldReport, StrayWarning }
 
 // Bella makes 1,000 g an hour, and is milked at 6, 14 and 22 o'clock on 1 to 5 January. Hour 120 is
@@ -9,7 +7,7 @@ fn steady_start() -> List<Visit> { List.filled_by(15, index => complete(6 + 8 * 
 
 fn compare_after_steady_start(later: [Visit]) -> Comparison {
   log = steady_start() + later
-  Comparison.of(log, yields.of_herd(log, Zone.new_utc()), Zone.new_utc())
+  Comparison.of(log, yields.of_herd(log, barn_in("UTC")), Zone.new_utc())
 }
 
 // The days of January on which a warning appeared, vanished and stayed.
@@ -68,10 +66,10 @@ test "Python can't report a partial day as a drop" {
 
 // The note on the day when Bella's next milking has no milk, after four regular days up to `start`.
 fn note_after(start: Str, end: Str) -> Note? {
-  barn_zone = zone_named("Europe/Amsterdam")
+  barn = barn_in("Europe/Amsterdam")
   var log = List.filled_by(13, index => complete_at(moment(start) - 8h * index, 8000))
   log.push(complete_at(moment(end), 0))
-  comparison = Comparison.of(log, yields.of_herd(log, barn_zone), barn_zone)
+  comparison = Comparison.of(log, yields.of_herd(log, barn), barn.zone)
   [day] = comparison.spread.warnings.keys() else panic("just one day is flagged")
   comparison.note_for(day)
 }
@@ -123,19 +121,17 @@ test "a steady cow is never flagged, however she visits" (
   regular = SteadyStep { minutes_later: 480, is_complete: true }
   all_steps = List.filled(12, regular) + steps + List.filled(6, regular)
   for (name, start) in odd_weeks {
-    barn_zone = zone_named(name)
+    var barn = barn_in(name)
+    if limit is some(minutes) { barn.max_gap = 8h + 1m * minutes }
+
     log = steady_cow(moment(start), all_steps)
-    herd = yields.of_herd(
-      log,
-      barn_zone,
-      limit.map(minutes => 8h + 1m * minutes) else yields.default_max_gap,
-    )
-    spread = Comparison.of(log, herd, barn_zone).spread
+    herd = yields.of_herd(log, barn)
+    spread = Comparison.of(log, herd, barn.zone).spread
     expect spread.totals.size >= 3 and spread.warnings.is_empty()
 
     for day, grams in spread.totals {
       next = day.date.plus_days(1) else panic("the log is short")
-      expect grams == 20 * ((barn_zone.start_of_day(next) - barn_zone.start_of_day(day.date)) / 1m)
+      expect grams == 20 * ((barn.zone.start_of_day(next) - barn.zone.start_of_day(day.date)) / 1m)
     }
   }
 }
@@ -154,6 +150,6 @@ test "a day of half her yield is flagged, if she's milked every 16 hours or less
     now = next
   }
 
-  spread = Comparison.of(log, yields.of_herd(log, Zone.new_utc()), Zone.new_utc()).spread
+  spread = Comparison.of(log, yields.of_herd(log, barn_in("UTC")), Zone.new_utc()).spread
   expect in_january(spread.warnings.keys()) == [7]
 }

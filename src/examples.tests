@@ -4,6 +4,7 @@ import tzdata
 import zone { Zone }
 import ./away { Departure, TimeAway }
 import ./visits { History, Visit }
+import ./yields { Barn }
 
 pub fn zone_named(name: Str) -> Zone { tzdata.load(name) else panic("a test names a real zone") }
 
@@ -49,4 +50,9 @@ pub fn bella(visits: [Visit]) -> History { History.of("Bella", visits) }
 
 pub fn bella_left_on(days: [time.Day]) -> TimeAway {
   TimeAway.of(days.map(day => Departure { cow: "Bella", left_on: january(day) }))
+}
+
+// A barn as the command line gives it, with no --max-gap or --away.
+pub fn barn_in(zone_name: Str) -> Barn {
+  Barn { zone: zone_named(zone_name), max_gap: 365 * 24h, time_away: TimeAway.of([]) }
 }

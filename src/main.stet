@@ -15,7 +15,7 @@ import ./morning { Morning }
 import ./morning_report
 import ./report
 import ./visits { RepeatedVisit, Visit }
-import ./yields { CowYield }
+import ./yields { Barn, CowYield }
 
 // Spreads each milking over the hours that produced it.
 data Options {
@@ -30,6 +30,10 @@ data Options {
   where command is :morning(_) or at is none, "--at is only for morning",
     command is :morning(_) or overdue is none, "--overdue is only for morning",
     command is :morning(_) or not fallback, "--fallback is only for morning"
+
+// No cow makes one milking over years, and spreading one takes time and memory for each of its
+// days.
+const default_max_gap = 365 * 24h
 
 const default_overdue = 12h
 
@@ -112,16 +116,49 @@ fn check_stdin_is_read_once(options: Options) {
   }
 }
 
-fn herd_of(
-  log: [Visit],
-  barn_zone: Zone,
-  max_gap: Duration,
-  time_away: TimeAway,
-) -> List<CowYield> {
-  yields.of_herd(log, barn_zone, max_gap, time_away) catch e { fail invalid_log("{e}") }
+data Inputs { log: List<Visit>, barn: Barn }
+
+fn read_inputs(options: Options) -> Inputs {
+  // The log is the whole of what was read.
+  claim if succeeds {
+    any visits.parse(_) returned whole_log { result.log == whole_log }
+  }
+
+  // The zone is the one that was given, and the limit is the one that was given or its default.
+  claim if succeeds {
+    result.barn.max_gap == (options.max_gap else (365 * 24h))
+      and any tzdata.load(name) returned loaded {
+        name == options.zone and loaded is some(named) and identical(result.barn.zone, named)
+      }
+  }
+
+  // Every --away file is read, and the time away has all of their departures and no others.
+  claim if succeeds {
+    (every file in options.away { read_departures(file) returned _ })
+      and away.parse.calls.size == options.away.size
+      and every each: Departure {
+        result.barn.time_away.departures.has(each)
+          == any away.parse(_) returned listed { listed.has(each) }
+      }
+  }
+
+  barn_zone = tzdata.load(options.zone) else fail Failure {
+    exit_code: cannot_start,
+    message: "there's no time zone named {options.zone}",
+  }
+
+  check_stdin_is_read_once(options)
+  log = read_log(options.command.log())
+  time_away = read_time_away(options.away)
+  max_gap = options.max_gap else default_max_gap
+  Inputs { log, barn: Barn { zone: barn_zone, max_gap, time_away } }
 }
 
-fn compare(log: [Visit], herd: [CowYield], barn_zone: Zone, has_away_file: Bool = false) -> Text {
+fn herd_of(log: [Visit], barn: Barn) -> List<CowYield> {
+  yields.of_herd(log, barn) catch e { fail invalid_log("{e}") }
+}
+
+fn compare(log: [Visit], herd: [CowYield], barn_zone: Zone, has_away_file: Bool) -> Text {
   proved require herd.all_distinct(cow => cow.name)
 
   comparison = Comparison.of(log, herd, barn_zone) catch e { fail module_failure("{e}") }
@@ -153,83 +190,49 @@ fn list_cows(settings: Morning, log: [Visit]) -> Text {
 }
 
 fn run(options: Options) {
-  // The herd's yields come from the log that was read, with the zone that was given, and the
-  // limit that was given or its default.
-  claim before yields.of_herd(given, in_zone, limit, _) {
-    limit == (options.max_gap else (365 * 24h))
-      and (any visits.parse(_) returned whole_log { given == whole_log })
-      and any tzdata.load(name) returned loaded {
-        name == options.zone and loaded is some(named) and identical(in_zone, named)
-      }
+  // Every command goes by the log and the barn that were read for these options.
+  claim before read_inputs(given) { identical(given, options) }
+  claim before yields.of_herd(log, barn) {
+    any read_inputs(_) returned inputs { log == inputs.log and identical(barn, inputs.barn) }
   }
 
-  // Every --away file is read, and the yields go by all of their departures and no others.
-  claim before yields.of_herd(_, _, _, given) {
-    (every file in options.away { read_departures(file) returned _ })
-      and away.parse.calls.size == options.away.size
-      and every each: Departure {
-        given.departures.has(each) == any away.parse(_) returned listed { listed.has(each) }
-      }
-  }
-
-  // The morning list goes by all of those too, and by its own options as they were given.
-  claim before Morning.list(settings, given) {
-    settings.max_gap == (options.max_gap else (365 * 24h))
-      and settings.overdue == (options.overdue else 12h)
+  // The morning list also goes by its own options, as they were given.
+  claim before Morning.list(settings, log) {
+    settings.overdue == (options.overdue else 12h)
       and settings.fallback == options.fallback
-      and is_list_time(settings.at, options, given)
-      and (any visits.parse(_) returned whole_log { given == whole_log })
-      and any tzdata.load(name) returned loaded {
-        name == options.zone and loaded is some(named) and identical(settings.barn_zone, named)
-      }
-  }
-
-  claim before Morning.list(settings, _) {
-    (every file in options.away { read_departures(file) returned _ })
-      and away.parse.calls.size == options.away.size
-      and every each: Departure {
-        settings.time_away.departures.has(each)
-          == any away.parse(_) returned listed { listed.has(each) }
+      and is_list_time(settings.at, options, log)
+      and any read_inputs(_) returned inputs {
+        log == inputs.log and identical(settings.barn, inputs.barn)
       }
   }
 
   // Both sides of a comparison are of that log, in that zone.
   claim before Comparison.of(compared, compared_herd, compared_zone) {
-    any yields.of_herd(given, in_zone, _, _) returned whole_herd {
-      compared == given
-        and identical(compared_zone, in_zone)
+    any yields.of_herd(log, barn) returned whole_herd {
+      compared == log
+        and identical(compared_zone, barn.zone)
         and identical(compared_herd, whole_herd)
     }
   }
 
   // The account of the milk is for all of that herd.
   claim before ledger.rows(listed) {
-    any yields.of_herd(_, _, _, _) returned whole_herd { identical(listed, whole_herd) }
+    any yields.of_herd(_, _) returned whole_herd { identical(listed, whole_herd) }
   }
 
-  barn_zone = tzdata.load(options.zone) else fail Failure {
-    exit_code: cannot_start,
-    message: "there's no time zone named {options.zone}",
-  }
-
-  check_stdin_is_read_once(options)
-  log = read_log(options.command.log())
-  time_away = read_time_away(options.away)
-  max_gap = options.max_gap else yields.default_max_gap
+  Inputs { log, barn } = read_inputs(options)
   output = match options.command {
     :compare(_) => {
-      herd = herd_of(log, barn_zone, max_gap, time_away)
-      compare(log, herd, barn_zone, has_away_file: not options.away.is_empty())
+      herd = herd_of(log, barn)
+      compare(log, herd, barn.zone, has_away_file: not options.away.is_empty())
     }
-    :totals(_) => ledger.to_csv(herd_of(log, barn_zone, max_gap, time_away))
+    :totals(_) => ledger.to_csv(herd_of(log, barn))
     :morning(_) => {
       settings = Morning {
         at: list_time(options, log),
         overdue: options.overdue else default_overdue,
         fallback: options.fallback,
-        barn_zone,
-        max_gap,
-        time_away,
+        barn,
       }
 
       list_cows(settings, log)

@@ -3,7 +3,7 @@
 import glue
 import sim
 import server/scenarios { start_command }
-import ./examples { complete, interrupted, january }
+import ./examples { barn_in, complete, interrupted, january }
 import ./old_report { Baseline, CowDay, Drop, OldReport, OldVisit, Total }
 
 pub const short_log = """
@@ -40,7 +40,7 @@ test "a reader that goes away ends the tool with 141" with scenarios {
 
 test "a failure in Python is reported, and isn't taken for a healthy herd" {
   OldReport.flag_drops.answer_next(glue.LibraryError { message: "broken" })
-  expect compare([], [], Zone.new_utc()) fails Failure {
+  expect compare([], [], Zone.new_utc(), has_away_file: false) fails Failure {
     exit_code: 4,
     message: "the old module failed: broken",
   }
@@ -48,7 +48,7 @@ test "a failure in Python is reported, and isn't taken for a healthy herd" {
 
 test "a crash in Python is the old module's failure" with OldReport = CrashingReport {} {
   sim.allow_panics(1)
-  expect compare([], [], Zone.new_utc()) fails Failure {
+  expect compare([], [], Zone.new_utc(), has_away_file: false) fails Failure {
     exit_code: 4,
     message: "the old module failed: it crashed, or gave an answer that can't be read",
   }
@@ -57,7 +57,12 @@ test "a crash in Python is the old module's failure" with OldReport = CrashingRe
 test "midnight totals that lose a cow's milk are reported" {
   OldReport.daily_totals.answer_next([])
   log = [complete(5, 900)]
-  expect compare(log, yields.of_herd(log, Zone.new_utc()), Zone.new_utc()) fails Failure {
+  expect compare(
+    log,
+    yields.of_herd(log, barn_in("UTC")),
+    Zone.new_utc(),
+    has_away_file: false,
+  ) fails Failure {
     exit_code: 4,
     message: "the old module failed: its totals for cow Bella don't add up to the milk collected",
   }
@@ -65,16 +70,16 @@ test "midnight totals that lose a cow's milk are reported" {
 
 test "midnight totals that lose a day of 0 g are reported, though they add up" {
   log = [complete(5, 900), interrupted(30, 0)]
-  herd = yields.of_herd(log, Zone.new_utc())
+  herd = yields.of_herd(log, barn_in("UTC"))
   first = Total { day: CowDay { cow: "Bella", date: january(1) }, grams: 900 }
   OldReport.daily_totals.answer_next([first])
-  expect compare(log, herd, Zone.new_utc()) fails Failure {
+  expect compare(log, herd, Zone.new_utc(), has_away_file: false) fails Failure {
     exit_code: 4,
     message: "the old module failed: it gave no total for cow Bella on 2027-01-02, despite a visit",
   }
 
   OldReport.daily_totals.answer_next([Total { ..first, grams: 0 }, first])
-  expect compare(log[..1], herd, Zone.new_utc()) fails Failure {
+  expect compare(log[..1], herd, Zone.new_utc(), has_away_file: false) fails Failure {
     exit_code: 4,
     message: "the old module failed: it gave two totals for cow Bella on 2027-01-01",
   }

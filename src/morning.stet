@@ -1,22 +1,13 @@
 // Sorts the cows into the groups of the morning list.
 import time
-import zone { Zone }
-import ./away { TimeAway }
 import ./comparison { Note, has_full_days_of, is_full_day }
 import ./intervals { Grams }
 import ./old_report { CowDay, Verdict, earlier_totals }
 import ./visits { History, Visit, VisitTime, has_repeat }
-import ./yields { CowYield, DayYield }
+import ./yields { Barn, CowYield, DayYield }
 
 // The time that the list is for, and all else that it goes by besides the log.
-pub data Morning {
-  at: VisitTime,
-  overdue: Duration,
-  fallback: Bool,
-  barn_zone: Zone,
-  max_gap: Duration,
-  time_away: TimeAway,
-}
+pub data Morning { at: VisitTime, overdue: Duration, fallback: Bool, barn: Barn }
 
 // `length` is the time since her last complete milking, or none if she has never had one.
 pub data Wait { length: Duration?, attempts: Int }
@@ -44,7 +35,7 @@ NoPercentage is Shown {
   }
 }
 
-fn Morning.date_of(self, moment: Moment) -> time.Date { @barn_zone.to_local(moment).date }
+fn Morning.date_of(self, moment: Moment) -> time.Date { @barn.zone.to_local(moment).date }
 
 fn Morning.days_ago(self, cow: Str, days: Int) -> CowDay {
   date = @date_of(@at).plus_days(-days) else panic("no list is that close to the year 0")
@@ -53,7 +44,7 @@ fn Morning.days_ago(self, cow: Str, days: Int) -> CowDay {
 
 // Yesterday's age is 1.
 spec fn Morning.age_of(self, date: time.Date) -> Int {
-  @barn_zone.to_local(@at).date.day_number() - date.day_number()
+  @barn.zone.to_local(@at).date.day_number() - date.day_number()
 }
 
 // Whether the day is one of the cow's two dates before the list's.
@@ -98,10 +89,10 @@ fn Morning.wait_of(self, history: History) -> Wait {
 
 // Whether she left before the list's date, and has no visit on a later date than that.
 spec fn Morning.has_not_returned(self, history: History) -> Bool {
-  any each in @time_away.departures {
+  any each in @barn.time_away.departures {
     each.cow == history.cow
-      and each.left_on < @barn_zone.to_local(@at).date
-      and every visit in history.visits { @barn_zone.to_local(visit.ended_at).date <= each.left_on }
+      and each.left_on < @barn.zone.to_local(@at).date
+      and every visit in history.visits { @barn.zone.to_local(visit.ended_at).date <= each.left_on }
   }
 }
 
@@ -110,7 +101,7 @@ fn Morning.is_away(self, history: History) -> Bool {
 
   last_seen = history.visits.map(visit => @date_of(visit.ended_at)).max()
     else panic("a listed cow has a visit")
-  @time_away.has_left(history.cow, last_seen, @date_of(@at))
+  @barn.time_away.has_left(history.cow, last_seen, @date_of(@at))
 }
 
 // What the old function said about the herd. There's only a midnight verdict with --fallback.
@@ -380,7 +371,7 @@ fn Morning.verdicts_on(self, herd: [CowYield], histories: [History]) -> Verdicts
     (any old_report.judge(_) returned verdict { identical(verdict, midnight) })
       and any old_report.midnight_totals(given, in_zone) returned totals {
         given == histories.flat_map(history => history.visits)
-          and identical(in_zone, @barn_zone)
+          and identical(in_zone, @barn.zone)
           and identical(totals, midnight.totals)
       }
   }
@@ -389,12 +380,12 @@ fn Morning.verdicts_on(self, herd: [CowYield], histories: [History]) -> Verdicts
   if not @fallback { return Verdicts { spread, midnight: none } }
 
   seen = histories.flat_map(history => history.visits)
-  Verdicts { spread, midnight: old_report.judge(old_report.midnight_totals(seen, @barn_zone)) }
+  Verdicts { spread, midnight: old_report.judge(old_report.midnight_totals(seen, @barn.zone)) }
 }
 
 fn Morning.entries_for(self, histories: [History]) -> List<Entry> {
   proved require histories.all_distinct(history => history.cow)
-  spec cows = histories.map(history => CowYield.of(history, @barn_zone, @max_gap, @time_away))
+  spec cows = histories.map(history => CowYield.of(history, @barn))
 
   claim if succeeds {
     result.map(entry => entry.cow) == histories.map(history => history.cow)
@@ -451,7 +442,7 @@ fn Morning.entries_for(self, histories: [History]) -> List<Entry> {
     }
   }
 
-  herd = histories.map(history => CowYield.of(history, @barn_zone, @max_gap, @time_away))
+  herd = histories.map(history => CowYield.of(history, @barn))
   verdicts = @verdicts_on(herd, histories)
   var entries = List<Entry>()
   for index, history in histories {

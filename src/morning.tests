@@ -1,6 +1,6 @@
 // These tests run the real Python, unless they set its answer.
 import ./examples {
-  Step, bella_left_on, complete, complete_at, hour, interrupted, january, visits_after,
+  Step, barn_in, bella_left_on, complete, complete_at, hour, interrupted, january, visits_after,
 }
 import ./old_report { Baseline, OldReport }
 import ./visits { RepeatedVisit }
@@ -10,9 +10,7 @@ fn morning_at(hours: Int, left_on: [time.Day] = []) -> Morning {
     at: hour(hours),
     overdue: 12h,
     fallback: false,
-    barn_zone: Zone.new_utc(),
-    max_gap: yields.default_max_gap,
-    time_away: bella_left_on(left_on),
+    barn: Barn { ..barn_in("UTC"), time_away: bella_left_on(left_on) },
   }
 }
 
@@ -180,7 +178,7 @@ test "however yesterday's milkings fall, she's only fine if her milk kept up" (
 }
 
 test "yesterday's covered time is all that her intervals have, on either side of a hole" {
-  morning = Morning { ..morning_at(150), max_gap: 8h }
+  morning = Morning { ..morning_at(150), barn: Barn { ..barn_in("UTC"), max_gap: 8h } }
   start = List.filled_by(16, index => complete(8 * index, 8000))
   hole = [complete(124, 4000), complete(140, 16000)]
   expect morning.group_for(start + hole + [complete(148, 4800)]) is :fine

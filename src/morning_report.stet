@@ -67,7 +67,7 @@ fn in_group(entries: [Entry], group: Group) -> List<Entry> {
 
 pub fn text(morning: Morning, entries: [Entry]) -> Text {
   [
-    heading(morning.barn_zone.format("Cows at %Y-%m-%d %H:%M", morning.at), entries.size),
+    heading(morning.barn.zone.format("Cows at %Y-%m-%d %H:%M", morning.at), entries.size),
     dropping_section(entries),
     overdue_section(in_group(entries, :overdue)),
     names_section("Not judged", in_group(entries, :not_judged)),

@@ -11,9 +11,8 @@ import ./intervals {
 import ./spreading { Piece, end_of_first, is_in_one_day, milk_dated, share_of }
 import ./visits { History, Visit, collected, has_repeat, visits_of }
 
-// No cow makes one milking over years, and spreading one takes time and memory for each of its
-// days.
-pub const default_max_gap = 365 * 24h
+// All that the yields go by besides the log. An interval that's longer than `max_gap` isn't spread.
+pub data Barn { zone: Zone, max_gap: Duration, time_away: TimeAway }
 
 // Intervals cover the day without a break from its start to `covered_until`. `covered_time` is all
 // the time that they have in the day, including any after a break. `longest_interval` is the whole
@@ -424,44 +423,39 @@ fn spread(intervals: [Interval], barn_zone: Zone) -> Days {
   days
 }
 
-pub fn CowYield.of(
-  history: History,
-  barn_zone: Zone,
-  max_gap: Duration = default_max_gap,
-  time_away: TimeAway = TimeAway.of([]),
-) -> CowYield {
+pub fn CowYield.of(history: History, barn: Barn) -> CowYield {
   spec whole = Production.of(history)
-  spec in_milk = whole.without_time_away(history.cow, time_away, barn_zone)
-  spec recorded = in_milk.without_gaps(max_gap).intervals
+  spec in_milk = whole.without_time_away(history.cow, barn.time_away, barn.zone)
+  spec recorded = in_milk.without_gaps(barn.max_gap).intervals
 
   // Every gram is on a day or in the remainder.
   claim result.name == history.cow and milk_of(result) == collected(history.visits)
 
   // Each day has the milk that was made on it, and each remainder the milk that has its reason.
-  claim are_filed_by_date(result.days, barn_zone)
+  claim are_filed_by_date(result.days, barn.zone)
   claim every day: Day {
-    if is_known_day(day, barn_zone) { total_for(result.days, day.date) == made_on(recorded, day) }
+    if is_known_day(day, barn.zone) { total_for(result.days, day.date) == made_on(recorded, day) }
   }
 
   claim result.unassigned.no_start == milk_with_no_start(history.visits)
   claim result.unassigned.no_end == milk_with_no_end(history.visits)
-  claim result.unassigned.long_gap == milk_in_gaps(in_milk.intervals, max_gap)
+  claim result.unassigned.long_gap == milk_in_gaps(in_milk.intervals, barn.max_gap)
   claim result.unassigned.away
-    == milk_after_time_away(whole.intervals, history.cow, time_away, barn_zone)
+    == milk_after_time_away(whole.intervals, history.cow, barn.time_away, barn.zone)
 
   // No day is listed unless one of her intervals reaches it.
   claim are_reached(result.days, recorded)
 
   // Each day knows the longest of the spread intervals that overlap it.
   claim every day: Day {
-    if is_known_day(day, barn_zone) {
+    if is_known_day(day, barn.zone) {
       is_longest_on(day, longest_for(result.days, day.date), recorded)
     }
   }
 
   // Each day knows how much of its time they cover, wherever in the day that is.
   claim every day: Day {
-    if is_known_day(day, barn_zone) {
+    if is_known_day(day, barn.zone) {
       covered_time_for(result.days, day.date).micros() == micros_covered(recorded, day)
     }
   }
@@ -473,7 +467,7 @@ pub fn CowYield.of(
 
   // Every day that those intervals span does count as covered.
   claim every day: Day {
-    if is_known_day(day, barn_zone) and covers(recorded, day.start, day.end) {
+    if is_known_day(day, barn.zone) and covers(recorded, day.start, day.end) {
       counts_as_covered(result.days, day.date)
     }
   }
@@ -481,16 +475,16 @@ pub fn CowYield.of(
   // Unless a gap overlaps it or she has been away, no pattern of visits hides a day between two
   // complete milkings.
   claim every day: Day {
-    if whole.intervals.all(each => is_trusted(each, max_gap) or not overlaps(each, day))
-        and time_away.departures.all(each => each.cow != history.cow)
-        and is_known_day(day, barn_zone)
+    if whole.intervals.all(each => is_trusted(each, barn.max_gap) or not overlaps(each, day))
+        and barn.time_away.departures.all(each => each.cow != history.cow)
+        and is_known_day(day, barn.zone)
         and is_milked_on_both_sides(history.visits, day) {
       counts_as_covered(result.days, day.date)
     }
   }
 
   // No day after she left has any of her milk, until the date on which she's milked again.
-  claim has_no_day_away(history, result.days, time_away, barn_zone)
+  claim has_no_day_away(history, result.days, barn.time_away, barn.zone)
 
   // No day counts as covered while some of its milk may be missing from either end of the log.
   claim every _, each in result.days {
@@ -499,11 +493,11 @@ pub fn CowYield.of(
 
   // Time away comes first, since it gets the milk of an interval that's also too long.
   production = Production.of(history)
-    .without_time_away(history.cow, time_away, barn_zone)
-    .without_gaps(max_gap)
-  days = spread(production.intervals, barn_zone)
-  proof days_away_are_empty(history, production.intervals, days, time_away, barn_zone)
-  prove if time_away.departures.all(each => each.cow != history.cow) {
+    .without_time_away(history.cow, barn.time_away, barn.zone)
+    .without_gaps(barn.max_gap)
+  days = spread(production.intervals, barn.zone)
+  proof days_away_are_empty(history, production.intervals, days, barn.time_away, barn.zone)
+  prove if barn.time_away.departures.all(each => each.cow != history.cow) {
     in_milk.intervals == whole.intervals
   }
 
@@ -516,12 +510,7 @@ pub fn CowYield.of(
   CowYield { name: history.cow, days, unassigned: production.unassigned }
 }
 
-pub fn of_herd(
-  log: [Visit],
-  barn_zone: Zone,
-  max_gap: Duration = default_max_gap,
-  time_away: TimeAway = TimeAway.of([]),
-) -> List<CowYield> {
+pub fn of_herd(log: [Visit], barn: Barn) -> List<CowYield> {
   claim if succeeds { result.sum(each => milk_of(each)) == collected(log) }
   claim fails == has_repeat(log)
 
@@ -530,7 +519,7 @@ pub fn of_herd(
   claim if succeeds { result.size == visits.by_cow(log).size }
   claim if succeeds {
     every index, history in visits.by_cow(log) {
-      identical(result[index], CowYield.of(history, barn_zone, max_gap, time_away))
+      identical(result[index], CowYield.of(history, barn))
     }
   }
 
@@ -541,9 +530,7 @@ pub fn of_herd(
 
   histories = visits.by_cow(log)
   var herd = List<CowYield>()
-  for history in histories {
-    herd.push(CowYield.of(history, barn_zone, max_gap, time_away))
-  }
+  for history in histories { herd.push(CowYield.of(history, barn)) }
 
   herd
 }

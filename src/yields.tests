@@ -1,11 +1,11 @@
 import ./examples {
-  HoursLater, Step, bella, bella_left_on, complete, complete_at, hour, interrupted, january, moment,
-  visits_after, zone_named,
+  HoursLater, Step, barn_in, bella, bella_left_on, complete, complete_at, hour, interrupted,
+  january, moment, visits_after,
 }
 
 // Each day of January, with its grams and whether it's fully covered.
 fn days_of(log: [Visit]) -> List<(Int, Int, Bool)> {
-  CowYield.of(bella(log), Zone.new_utc()).days
+  CowYield.of(bella(log), barn_in("UTC")).days
     .map((date, each) => (Int(date.day), Int(each.grams), each.is_fully_covered()))
 }
 
@@ -37,7 +37,7 @@ test "an interrupted attempt doesn't cover the end of a day" {
 
 test "a gap in the middle of a day leaves it partly covered" {
   log = [complete(22, 900), complete(26, 400), complete(44, 1800), complete(50, 600)]
-  days = CowYield.of(bella(log), Zone.new_utc(), max_gap: 12h).days
+  days = CowYield.of(bella(log), Barn { ..barn_in("UTC"), max_gap: 12h }).days
   expect days[january(2)].grams == 600 and not days[january(2)].is_fully_covered()
   expect days[january(2)].covered_time == 6h
 }
@@ -51,28 +51,24 @@ test "a day knows the longest interval that overlaps it, and not one that only t
     complete(102, 1),
     complete(150, 1),
   ]
-  days = CowYield.of(bella(log), Zone.new_utc(), max_gap: 48h).days
+  days = CowYield.of(bella(log), Barn { ..barn_in("UTC"), max_gap: 48h }).days
   expect days.values().map(each => each.longest_interval) == [48h, 48h, 14h, 30h, 48h, 48h, 48h]
 
   // An interval that isn't spread doesn't count.
-  spread_days = CowYield.of(bella(log), Zone.new_utc(), max_gap: 47h).days
+  spread_days = CowYield.of(bella(log), Barn { ..barn_in("UTC"), max_gap: 47h }).days
   expect spread_days.values().map(each => each.longest_interval) == [14h, 30h, 30h]
 }
 
 test "time away begins at the barn's midnight, and takes an interval that ends just then" {
-  time_away = bella_left_on([1])
-  barn_zone = zone_named("Europe/Amsterdam")
+  barn = Barn { ..barn_in("Europe/Amsterdam"), time_away: bella_left_on([1]) }
   log = [complete(11, 900), complete(23, 1200), complete(47, 2400)]
-  cow = CowYield.of(bella(log), barn_zone, time_away: time_away)
+  cow = CowYield.of(bella(log), barn)
   expect cow.days.keys() == [january(2)] and cow.days[january(2)].is_fully_covered()
   expect cow.unassigned == Unassigned { no_start: 900, away: 1200 }
 
   just_before = complete_at(hour(23) - 1us, 1200)
-  expect CowYield.of(
-    bella([log[0], just_before, log[2]]),
-    barn_zone,
-    time_away: time_away,
-  ).unassigned == Unassigned { no_start: 900, away: 2400 }
+  expect CowYield.of(bella([log[0], just_before, log[2]]), barn).unassigned
+    == Unassigned { no_start: 900, away: 2400 }
 }
 
 test "in an hour that's repeated across midnight, time away goes by the date on the clock" {
@@ -83,8 +79,8 @@ test "in an hour that's repeated across midnight, time away goes by the date on 
   ]
 
   time_away = TimeAway.of(away.parse("cow,left_on\nBella,2006-10-28"))
-  expect CowYield.of(bella(log), zone_named("America/St_Johns"), time_away: time_away).unassigned
-    == Unassigned { no_start: 900, away: 700 }
+  barn = Barn { ..barn_in("America/St_Johns"), time_away }
+  expect CowYield.of(bella(log), barn).unassigned == Unassigned { no_start: 900, away: 700 }
 }
 
 data ModelHour { grams: F64, interval_length: Duration }
@@ -109,13 +105,15 @@ test "days agree with a model that goes hour by hour" (
   left_again_on: time.Day?,
 ) {
   departures = [left_on, left_again_on].filter_map(day => day)
-  max_gap = max_hours.map(hours => 1h * hours) else default_max_gap
+  var barn = Barn { ..barn_in("UTC"), time_away: bella_left_on(departures) }
+  if max_hours is some(hours) { barn.max_gap = 1h * hours }
+
   log = visits_after(0, steps)
-  days = CowYield.of(bella(log.reversed()), Zone.new_utc(), max_gap, bella_left_on(departures)).days
+  days = CowYield.of(bella(log.reversed()), barn).days
   var dates = List<time.Date>()
   for index in 0..=steps.sum(step => step.hours_later) / 24 {
     hourly = List
-      .filled_by(24, hours => made_in_hour(log, index * 24 + hours, max_gap, departures))
+      .filled_by(24, hours => made_in_hour(log, index * 24 + hours, barn.max_gap, departures))
       .filter_map(each => each)
     if hourly.is_empty() { continue }
 
