@@ -1,6 +1,6 @@
 // Has the old function judge both sets of totals, and sorts its warnings by which set gave them.
 import zone { Zone }
-import ./old_report { CowDay, Totals, Verdict, earlier_totals }
+import ./old_report { CowDay, Totals, Verdict, is_judged_day }
 import ./visits { Visit }
 import ./yields { CowYield }
 
@@ -162,9 +162,7 @@ pub fn Comparison.stayed(self) -> List<CowDay> {
 pub fn Comparison.note_for(self, day: CowDay) -> Note? {
   // A warning is marked if it vanished from a covered day that the old function skipped.
   claim (result is some(:not_judged))
-    == (@vanished().has(day)
-      and @spread.totals.has(day)
-      and earlier_totals(@spread.totals, day, @spread.baseline.days) < @spread.baseline.min_totals)
+    == (@vanished().has(day) and @spread.totals.has(day) and not is_judged_day(@spread, day))
 
   // A warning that appears or stays names its longest interval, if that's over 24 hours.
   claim (result is some(:long_interval(_)))
@@ -178,5 +176,5 @@ pub fn Comparison.note_for(self, day: CowDay) -> Note? {
 
   if @spread.warnings.has(day) { return interval_note(@longest_intervals[day]) }
   if not @midnight.warnings.has(day) { return none }
-  if @spread.totals.has(day) and not @spread.has_baseline_for(day) { :not_judged } else { none }
+  if @spread.status_of(day) == :skipped { :not_judged } else { none }
 }

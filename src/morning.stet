@@ -2,7 +2,7 @@
 import time
 import ./comparison { Note, has_full_days_of, is_full_day }
 import ./intervals { Grams }
-import ./old_report { CowDay, Verdict, earlier_totals }
+import ./old_report { CowDay, Verdict, is_judged_day }
 import ./visits { History, Visit, VisitTime, has_repeat }
 import ./yields { Barn, CowYield, DayYield }
 
@@ -107,12 +107,6 @@ fn Morning.is_away(self, history: History) -> Bool {
 // What the old function said about the herd. There's only a midnight verdict with --fallback.
 data Verdicts { spread: Verdict, midnight: Verdict? }
 
-// Whether the old function judged the day in the spread totals.
-spec fn is_judged_day(spread: Verdict, day: CowDay) -> Bool {
-  spread.totals.has(day)
-    and earlier_totals(spread.totals, day, spread.baseline.days) >= spread.baseline.min_totals
-}
-
 spec fn Verdicts.is_flagged(self, day: CowDay) -> Bool {
   @spread.warnings.has(day)
     or (@spread.totals.has(day)
@@ -128,7 +122,7 @@ fn Verdicts.flags(self, day: CowDay) -> Bool {
   midnight = @midnight else return false
 
   // The spread totals didn't judge a day that isn't fully covered either, but that's never a drop.
-  midnight.warnings.has(day) and @spread.totals.has(day) and not @spread.has_baseline_for(day)
+  midnight.warnings.has(day) and @spread.status_of(day) == :skipped
 }
 
 spec fn is_flagged_before(verdicts: Verdicts, last: CowDay, back: Int) -> Bool {
@@ -346,8 +340,7 @@ fn Morning.group_of(self, history: History, cow: CowYield, verdicts: Verdicts) -
   waited = @wait_of(history).length else return :overdue
   if waited > @overdue { return :overdue }
 
-  spread = verdicts.spread
-  is_judged = recent.any(day => spread.totals.has(day) and spread.has_baseline_for(day))
+  is_judged = recent.any(day => verdicts.spread.status_of(day) == :judged)
   if is_judged and not @is_in_doubt(cow) { :fine } else { :not_judged }
 }
 

@@ -35,14 +35,14 @@ pub type Verdict {
   claim every day, _ in @warnings { @totals.has(day) }
 
 // How many totals the same cow has on the `days` dates before `day`.
-pub spec fn earlier_totals(totals: Totals, day: CowDay, days: Int) -> Int {
+spec fn earlier_totals(totals: Totals, day: CowDay, days: Int) -> Int {
   totals.keys().count(each => {
     each.cow == day.cow and 1 <= day.date.day_number() - each.date.day_number() <= days
   })
 }
 
 // Whether the old function had enough earlier totals to judge the day.
-pub fn Verdict.has_baseline_for(self, day: CowDay) -> Bool {
+fn Verdict.has_baseline_for(self, day: CowDay) -> Bool {
   claim result == (earlier_totals(@totals, day, @baseline.days) >= @baseline.min_totals)
 
   var found = 0
@@ -55,6 +55,23 @@ pub fn Verdict.has_baseline_for(self, day: CowDay) -> Bool {
   }
 
   found >= @baseline.min_totals
+}
+
+// Whether the old function judged the day in the verdict's totals.
+pub spec fn is_judged_day(verdict: Verdict, day: CowDay) -> Bool {
+  verdict.totals.has(day)
+    and earlier_totals(verdict.totals, day, verdict.baseline.days) >= verdict.baseline.min_totals
+}
+
+// What the old function did with a day. It skips one that has a total, but too few earlier ones.
+pub type DayStatus = no_total | skipped | judged
+
+pub fn Verdict.status_of(self, day: CowDay) -> DayStatus {
+  claim (result == :no_total) == not @totals.has(day)
+  claim (result == :judged) == is_judged_day(self, day)
+
+  if not @totals.has(day) { return :no_total }
+  if @has_baseline_for(day) { :judged } else { :skipped }
 }
 
 pub data StrayWarning { day: CowDay }

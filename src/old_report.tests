@@ -84,6 +84,15 @@ test "a drop comes back with the cow's usual yield" {
   expect judge(totals).warnings == Map.of_pairs([(bella_on(4), 100)])
 }
 
+test "a day is only judged if it has a total, and so do three of the seven before it" {
+  days: List<time.Day> = [1, 2, 3, 8, 10]
+  verdict = judge(Map.of(days, day => (bella_on(day), Grams(100))))
+  expect verdict.status_of(bella_on(3)) == :skipped
+  expect verdict.status_of(bella_on(4)) == :no_total
+  expect verdict.status_of(bella_on(8)) == :judged
+  expect verdict.status_of(bella_on(10)) == :skipped
+}
+
 test "a warning about a day that wasn't given is refused" {
   OldReport.flag_drops.answer_next([Drop { day: bella_on(2), usual_grams: 100 }])
   expect judge(Map.of_pairs([(bella_on(1), 90)])) fails StrayWarning { day: bella_on(2) }
