@@ -1,6 +1,7 @@
 // Has the old function judge both sets of totals, and sorts its warnings by which set gave them.
 import zone { Zone }
-import ./old_report { CowDay, Totals, Verdict, is_judged_day }
+import ./old_report { CowDay, Verdict, is_judged_day }
+import ./spread_totals { has_full_days_of, is_full_day }
 import ./visits { Visit }
 import ./yields { CowYield }
 
@@ -21,40 +22,6 @@ pub fn interval_note(longest: Duration) -> Note? {
   }
 
   if longest > 24h { :long_interval(longest / 1h) } else { none }
-}
-
-// Whether `day` is a fully covered one, on which the cow made `grams`.
-pub spec fn is_full_day(herd: [CowYield], day: CowDay, grams: Int) -> Bool {
-  any cow in herd {
-    cow.name == day.cow
-      and cow.days.get(day.date) is some(each)
-      and each.is_fully_covered()
-      and each.grams == grams
-  }
-}
-
-// Whether `totals` has each of the cow's fully covered days, with its milk.
-pub spec fn has_full_days_of(cow: CowYield, totals: Totals) -> Bool {
-  every date, each in cow.days {
-    if each.is_fully_covered() { totals.get(CowDay { cow: cow.name, date }) == each.grams }
-  }
-}
-
-// A partial day is left out altogether. If its warning were only hidden, its low total would still
-// pull down the cow's usual yield, and could mask a real drop on the days after it.
-pub fn full_days(herd: [CowYield]) -> Totals {
-  proved require herd.all_distinct(cow => cow.name)
-  claim every day, grams in result { is_full_day(herd, day, grams) }
-  claim every cow in herd { has_full_days_of(cow, result) }
-
-  var totals: Totals = Map()
-  for cow in herd {
-    for date, each in cow.days {
-      if each.is_fully_covered() { totals[CowDay { cow: cow.name, date }] = each.grams }
-    }
-  }
-
-  totals
 }
 
 // Whether `longest` has the longest interval of each of the cow's days that's flagged.
@@ -128,7 +95,7 @@ pub fn Comparison.of(log: [Visit], herd: [CowYield], barn_zone: Zone) -> Compari
   }
 
   midnight = old_report.judge(old_report.midnight_totals(log, barn_zone))
-  spread = old_report.judge(full_days(herd))
+  spread = old_report.judge(spread_totals.full_days(herd))
   Comparison { longest_intervals: longest_intervals(herd, spread), midnight, spread }
 }
 

@@ -9,11 +9,11 @@ import tzdata
 import zone { Zone }
 import ./away { Departure, TimeAway }
 import ./comparison { Comparison }
+import ./comparison_report
 import ./given_time { GivenTime }
 import ./ledger
 import ./morning { Morning }
 import ./morning_report
-import ./report
 import ./visits { RepeatedVisit, Visit }
 import ./yields { Barn, CowYield }
 
@@ -163,7 +163,7 @@ fn compare(log: [Visit], herd: [CowYield], barn_zone: Zone, has_away_file: Bool)
 
   comparison = Comparison.of(log, herd, barn_zone) catch e { fail module_failure("{e}") }
 
-  report.text(comparison, log, ledger.rows(herd), has_away_file)
+  comparison_report.text(comparison, log, ledger.rows(herd), has_away_file)
 }
 
 spec fn is_list_time(at: Moment, options: Options, log: [Visit]) -> Bool {

@@ -1,8 +1,9 @@
 // Sorts the cows into the groups of the morning list.
 import time
-import ./comparison { Note, has_full_days_of, is_full_day }
+import ./comparison { Note }
 import ./intervals { Grams }
 import ./old_report { CowDay, Verdict, is_judged_day }
+import ./spread_totals { has_full_days_of, is_full_day }
 import ./visits { History, Visit, VisitTime, has_repeat }
 import ./yields { Barn, CowYield, DayYield }
 
@@ -369,7 +370,7 @@ fn Morning.verdicts_on(self, herd: [CowYield], histories: [History]) -> Verdicts
       }
   }
 
-  spread = old_report.judge(comparison.full_days(herd))
+  spread = old_report.judge(spread_totals.full_days(herd))
   if not @fallback { return Verdicts { spread, midnight: none } }
 
   seen = histories.flat_map(history => history.visits)

@@ -1,7 +1,8 @@
 // Writes the morning list out for the herdsman.
 import unicode { Align }
+import ./comparison_report { note_text }
+import ./formatting { grams }
 import ./morning { Entry, Group, Morning }
-import ./report { grams, note_text }
 
 const wait_columns: List<Align> = [:left, :right, :right]
 const drop_columns: List<Align> = [:left, :right, :right, :right, :right, :left]

@@ -1,11 +1,10 @@
 // Writes a comparison out for the herd's manager.
 import unicode
 import ./comparison { Comparison, Note }
+import ./formatting { grams }
 import ./ledger { Kind, Row }
 import ./old_report { CowDay, Verdict }
 import ./visits { Visit }
-
-pub fn grams(amount: Int) -> Text { "{amount.with_commas()} g" }
 
 // A day's total in one set, followed by the usual yield if the day was flagged there.
 fn verdict_cells(verdict: Verdict, day: CowDay, if_missing: Str) -> List<Text> {

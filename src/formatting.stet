@@ -1,0 +1,3 @@
+// The ways of writing an amount that the comparison and the morning list share.
+
+pub fn grams(amount: Int) -> Text { "{amount.with_commas()} g" }
