@@ -1,5 +1,6 @@
 // Has the old function judge both sets of totals, and sorts its warnings by which set gave them.
 import zone { Zone }
+import ./intervals
 import ./old_report { CowDay, Verdict, is_judged_day }
 import ./spread_totals { has_full_days_of, is_full_day }
 import ./visits { Visit }
@@ -12,17 +13,7 @@ pub data Comparison {
 }
 
 // Why a warning may not mean what it seems to.
-pub type Note = not_judged | long_interval(hours: Int) | midnight_total
-
-// The note for a flagged day, from the longest spread interval that overlaps it.
-pub fn interval_note(longest: Duration) -> Note? {
-  claim (result is none) == (longest <= 24h)
-  claim if result is some(note) {
-    note is :long_interval(hours) and hours * 3600 <= longest.seconds() < (hours + 1) * 3600
-  }
-
-  if longest > 24h { :long_interval(longest / 1h) } else { none }
-}
+pub type WarningNote = not_judged | long_interval(hours: Int)
 
 // Whether `longest` has the longest interval of each of the cow's days that's flagged.
 spec fn has_longest_of(cow: CowYield, verdict: Verdict, longest: Map<CowDay, Duration>) -> Bool {
@@ -126,7 +117,7 @@ pub fn Comparison.stayed(self) -> List<CowDay> {
   @spread.warnings.keys().filter(day => @midnight.warnings.has(day))
 }
 
-pub fn Comparison.note_for(self, day: CowDay) -> Note? {
+pub fn Comparison.note_for(self, day: CowDay) -> WarningNote? {
   // A warning is marked if it vanished from a covered day that the old function skipped.
   claim (result is some(:not_judged))
     == (@vanished().has(day) and @spread.totals.has(day) and not is_judged_day(@spread, day))
@@ -138,10 +129,10 @@ pub fn Comparison.note_for(self, day: CowDay) -> Note? {
     hours * 3600 <= @longest_intervals[day].seconds() < (hours + 1) * 3600
   }
 
-  // Only the morning list falls back on a midnight total.
-  claim result is not some(:midnight_total)
+  if @spread.warnings.has(day) {
+    return :long_interval(try intervals.hours_if_long(@longest_intervals[day]))
+  }
 
-  if @spread.warnings.has(day) { return interval_note(@longest_intervals[day]) }
   if not @midnight.warnings.has(day) { return none }
   if @spread.status_of(day) == :skipped { :not_judged } else { none }
 }

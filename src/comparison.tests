@@ -65,7 +65,7 @@ test "Python can't report a partial day as a drop" {
 }
 
 // The note on the day when Bella's next milking has no milk, after four regular days up to `start`.
-fn note_after(start: Str, end: Str) -> Note? {
+fn note_after(start: Str, end: Str) -> WarningNote? {
   barn = barn_in("Europe/Amsterdam")
   var log = List.filled_by(13, index => complete_at(moment(start) - 8h * index, 8000))
   log.push(complete_at(moment(end), 0))

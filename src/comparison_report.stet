@@ -1,6 +1,6 @@
 // Writes a comparison out for the herd's manager.
 import unicode
-import ./comparison { Comparison, Note }
+import ./comparison { Comparison, WarningNote }
 import ./formatting { grams }
 import ./ledger { Kind, Row }
 import ./old_report { CowDay, Verdict }
@@ -12,11 +12,10 @@ fn verdict_cells(verdict: Verdict, day: CowDay, if_missing: Str) -> List<Text> {
   [grams(total), verdict.warnings.get(day).map(usual => grams(usual)) else ""]
 }
 
-pub fn note_text(note: Note) -> Text {
+fn note_text(note: WarningNote) -> Text {
   match note {
     :not_judged => "not judged"
-    :long_interval(hours) => "{hours}h interval"
-    :midnight_total => "midnight total"
+    :long_interval(hours) => formatting.long_interval(hours)
   }
 }
 

@@ -246,3 +246,11 @@ pub fn Production.without_gaps(self, max_gap: Duration) -> Production {
 
   Production { intervals: kept, unassigned }
 }
+
+// The whole hours of an interval that's long enough for a warning's note to give them.
+pub fn hours_if_long(duration: Duration) -> Int? {
+  claim (result is none) == (duration <= 24h)
+  claim if result is some(hours) { hours * 3600 <= duration.seconds() < (hours + 1) * 3600 }
+
+  if duration > 24h { duration / 1h } else { none }
+}

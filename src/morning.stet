@@ -1,6 +1,5 @@
 // Sorts the cows into the groups of the morning list.
 import time
-import ./comparison { Note }
 import ./intervals { Grams }
 import ./old_report { CowDay, Verdict, is_judged_day }
 import ./spread_totals { has_full_days_of, is_full_day }
@@ -13,6 +12,9 @@ pub data Morning { at: VisitTime, overdue: Duration, fallback: Bool, barn: Barn 
 // `length` is the time since her last complete milking, or none if she has never had one.
 pub data Wait { length: Duration?, attempts: Int }
 
+// Why a drop may not mean what it seems to.
+pub type DropNote = long_interval(hours: Int) | midnight_total
+
 // Her latest flagged recent day. `days` counts her flagged dates in a row, ending with that one.
 pub data Drop {
   date: time.Date,
@@ -20,7 +22,7 @@ pub data Drop {
   usual_grams: Grams,
   percent_down: Int,
   days: Int,
-  note: Note?,
+  note: DropNote?,
 }
 
 pub type Group = away | dropping(Drop) | overdue | not_judged | fine
@@ -163,7 +165,10 @@ spec fn is_drop_of(drop: Drop, cow: CowYield, verdicts: Verdicts) -> Bool {
     and if verdicts.spread.warnings.has(day) {
       has_numbers_of(drop, verdicts.spread, day)
         and cow.days.get(drop.date) is some(each)
-        and drop.note == comparison.interval_note(each.longest_interval)
+        and match intervals.hours_if_long(each.longest_interval) {
+          some(hours) => drop.note is some(:long_interval(noted)) and noted == hours
+          none => drop.note is none
+        }
     } else {
       verdicts.midnight is some(midnight)
         and has_numbers_of(drop, midnight, day)
@@ -178,11 +183,15 @@ fn Drop.of(date: time.Date, cow: CowYield, verdicts: Verdicts) -> Drop {
   day = CowDay { cow: cow.name, date }
   spread = verdicts.spread
   (grams, usual_grams, note) = if spread.warnings.has(day) {
-    longest = cow.days[date].longest_interval
-    (spread.totals[day], spread.warnings[day], comparison.interval_note(longest))
+    long_hours = intervals.hours_if_long(cow.days[date].longest_interval)
+    (
+      spread.totals[day],
+      spread.warnings[day],
+      long_hours.map(hours => DropNote.long_interval(hours)),
+    )
   } else {
     midnight = verdicts.midnight else panic("one set of totals flagged the day")
-    (midnight.totals[day], midnight.warnings[day], some(Note.midnight_total))
+    (midnight.totals[day], midnight.warnings[day], some(DropNote.midnight_total))
   }
 
   Drop {

@@ -1,8 +1,7 @@
 // Writes the morning list out for the herdsman.
 import unicode { Align }
-import ./comparison_report { note_text }
 import ./formatting { grams }
-import ./morning { Entry, Group, Morning }
+import ./morning { DropNote, Entry, Group, Morning }
 
 const wait_columns: List<Align> = [:left, :right, :right]
 const drop_columns: List<Align> = [:left, :right, :right, :right, :right, :left]
@@ -12,6 +11,13 @@ fn heading(title: Str, count: Int) -> Text { "{title}: {count}\n" }
 fn wait_cells(entry: Entry) -> List<Text> {
   waiting = entry.wait.length.map(length => "{length / 1h}h") else "never"
   [entry.cow, waiting, "{entry.wait.attempts}"]
+}
+
+fn note_text(note: DropNote) -> Text {
+  match note {
+    :long_interval(hours) => formatting.long_interval(hours)
+    :midnight_total => "midnight total"
+  }
 }
 
 fn dropping_section(entries: [Entry]) -> Text {
