@@ -2,7 +2,8 @@
 import time
 import ./intervals { Grams }
 import ./old_report { CowDay, Verdict, is_judged_day }
-import ./spread_totals { has_full_days_of, is_full_day }
+import ./spread_totals { is_full_day }
+import ./verdicts { Verdicts, is_flagged_before, is_run }
 import ./visits { History, Visit, VisitTime, has_repeat }
 import ./yields { Barn, CowYield, DayYield }
 
@@ -107,49 +108,6 @@ fn Morning.is_away(self, history: History) -> Bool {
   @barn.time_away.has_left(history.cow, last_seen, @date_of(@at))
 }
 
-// What the old function said about the herd. There's only a midnight verdict with --fallback.
-data Verdicts { spread: Verdict, midnight: Verdict? }
-
-spec fn Verdicts.is_flagged(self, day: CowDay) -> Bool {
-  @spread.warnings.has(day)
-    or (@spread.totals.has(day)
-      and not is_judged_day(@spread, day)
-      and @midnight is some(midnight)
-      and midnight.warnings.has(day))
-}
-
-fn Verdicts.flags(self, day: CowDay) -> Bool {
-  claim result == @is_flagged(day)
-
-  if @spread.warnings.has(day) { return true }
-  midnight = @midnight else return false
-
-  // The spread totals didn't judge a day that isn't fully covered either, but that's never a drop.
-  midnight.warnings.has(day) and @spread.status_of(day) == :skipped
-}
-
-spec fn is_flagged_before(verdicts: Verdicts, last: CowDay, back: Int) -> Bool {
-  last.date.plus_days(-back) is some(date) and verdicts.is_flagged(CowDay { ..last, date })
-}
-
-// Whether the cow is flagged on just `days` dates in a row, ending with `last`.
-spec fn is_run(verdicts: Verdicts, last: CowDay, days: Int) -> Bool {
-  days >= 0
-    and (every back in 0..days { is_flagged_before(verdicts, last, back) })
-    and not is_flagged_before(verdicts, last, days)
-}
-
-fn flagged_in_a_row(verdicts: Verdicts, last: CowDay) -> Int {
-  claim is_run(verdicts, last, result)
-
-  var days = 0
-  while last.date.plus_days(-days) is some(date) and verdicts.flags(CowDay { ..last, date }) {
-    days += 1
-  }
-
-  days
-}
-
 spec fn has_numbers_of(drop: Drop, verdict: Verdict, day: CowDay) -> Bool {
   verdict.warnings.get(day) == drop.usual_grams and verdict.totals.get(day) == drop.grams
 }
@@ -200,7 +158,7 @@ fn Drop.of(date: time.Date, cow: CowYield, verdicts: Verdicts) -> Drop {
     usual_grams,
     percent_down: (usual_grams - grams).mul_div(100, usual_grams, :floor)
       else fail NoPercentage { day, usual_grams },
-    days: flagged_in_a_row(verdicts, day),
+    days: verdicts.flagged_in_a_row(day),
     note,
   }
 }
@@ -354,38 +312,6 @@ fn Morning.group_of(self, history: History, cow: CowYield, verdicts: Verdicts) -
   if is_judged and not @is_in_doubt(cow) { :fine } else { :not_judged }
 }
 
-fn Morning.verdicts_on(self, herd: [CowYield], histories: [History]) -> Verdicts {
-  proved require herd.all_distinct(cow => cow.name)
-
-  // The spread totals are those of every fully covered day, and of no other.
-  claim if succeeds {
-    (every cow in herd { has_full_days_of(cow, result.spread.totals) })
-      and every day, grams in result.spread.totals { is_full_day(herd, day, grams) }
-  }
-
-  claim if succeeds {
-    any old_report.judge(_) returned verdict { identical(verdict, result.spread) }
-  }
-
-  // With --fallback, the same function judges the old module's own totals for all of their visits.
-  claim if not @fallback { old_report.midnight_totals never called }
-  claim if succeeds { (result.midnight is not none) == @fallback }
-  claim if succeeds and result.midnight is some(midnight) {
-    (any old_report.judge(_) returned verdict { identical(verdict, midnight) })
-      and any old_report.midnight_totals(given, in_zone) returned totals {
-        given == histories.flat_map(history => history.visits)
-          and identical(in_zone, @barn.zone)
-          and identical(totals, midnight.totals)
-      }
-  }
-
-  spread = old_report.judge(spread_totals.full_days(herd))
-  if not @fallback { return Verdicts { spread, midnight: none } }
-
-  seen = histories.flat_map(history => history.visits)
-  Verdicts { spread, midnight: old_report.judge(old_report.midnight_totals(seen, @barn.zone)) }
-}
-
 fn Morning.entries_for(self, histories: [History]) -> List<Entry> {
   proved require histories.all_distinct(history => history.cow)
   spec cows = histories.map(history => CowYield.of(history, @barn))
@@ -399,13 +325,16 @@ fn Morning.entries_for(self, histories: [History]) -> List<Entry> {
   }
 
   // The old function judges these cows' yields, and their visits.
-  claim before Morning.verdicts_on(morning, judged, given) {
-    identical(morning, self) and identical(judged, cows) and identical(given, histories)
+  claim before Verdicts.of(judged, given, in_zone, fallback) {
+    identical(judged, cows)
+      and identical(given, histories)
+      and identical(in_zone, @barn.zone)
+      and fallback == @fallback
   }
 
   // Each cow's group goes by its answer.
   claim if succeeds {
-    any Morning.verdicts_on(_, _, _) returned verdicts {
+    any Verdicts.of(_, _, _, _) returned verdicts {
       every index, entry in result {
         @is_group_of(entry.group, histories[index], cows[index], verdicts)
       }
@@ -414,7 +343,7 @@ fn Morning.entries_for(self, histories: [History]) -> List<Entry> {
 
   // A cow is never called fine unless she was judged, and has been milked in time.
   claim if succeeds {
-    any Morning.verdicts_on(_, _, _) returned verdicts {
+    any Verdicts.of(_, _, _, _) returned verdicts {
       every entry in result {
         if entry.group is :fine {
           @is_judged(entry.cow, verdicts.spread)
@@ -446,7 +375,7 @@ fn Morning.entries_for(self, histories: [History]) -> List<Entry> {
   }
 
   herd = histories.map(history => CowYield.of(history, @barn))
-  verdicts = @verdicts_on(herd, histories)
+  verdicts = Verdicts.of(herd, histories, @barn.zone, @fallback)
   var entries = List<Entry>()
   for index, history in histories {
     invariant every done, entry in entries {
