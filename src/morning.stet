@@ -1,9 +1,9 @@
 // Sorts the cows into the groups of the morning list.
 import time
-import ./intervals { Grams }
+import ./drop_row { DropRow, is_drop_of, is_reported, reported_days_are_flagged }
 import ./old_report { CowDay, Verdict, is_judged_day }
 import ./spread_totals { is_full_day }
-import ./verdicts { Verdicts, is_flagged_before, is_run }
+import ./verdicts { Verdicts }
 import ./visits { History, Visit, VisitTime, has_repeat }
 import ./yields { Barn, CowYield, DayYield }
 
@@ -13,31 +13,9 @@ pub data Morning { at: VisitTime, overdue: Duration, fallback: Bool, barn: Barn 
 // `length` is the time since her last complete milking, or none if she has never had one.
 pub data Wait { length: Duration?, attempts: Int }
 
-// Why a drop may not mean what it seems to.
-pub type DropNote = long_interval(hours: Int) | midnight_total
-
-// Her latest flagged recent day. `days` counts her flagged dates in a row, ending with that one.
-pub data Drop {
-  date: time.Date,
-  grams: Grams,
-  usual_grams: Grams,
-  percent_down: Int,
-  days: Int,
-  note: DropNote?,
-}
-
-pub type Group = away | dropping(Drop) | overdue | not_judged | fine
+pub type Group = away | dropping(DropRow) | overdue | not_judged | fine
 
 pub data Entry { cow: Text, wait: Wait, group: Group }
-
-// Today's module never flags a day with a usual yield of 0 g, but a changed one might.
-pub data NoPercentage { day: CowDay, usual_grams: Grams }
-
-NoPercentage is Shown {
-  fn text(self) -> Text {
-    "it flagged cow {@day.cow} on {@day.date}, with a usual yield of {@usual_grams} g"
-  }
-}
 
 fn Morning.date_of(self, moment: Moment) -> time.Date { @barn.zone.to_local(moment).date }
 
@@ -106,61 +84,6 @@ fn Morning.is_away(self, history: History) -> Bool {
   last_seen = history.visits.map(visit => @date_of(visit.ended_at)).max()
     else panic("a listed cow has a visit")
   @barn.time_away.has_left(history.cow, last_seen, @date_of(@at))
-}
-
-spec fn has_numbers_of(drop: Drop, verdict: Verdict, day: CowDay) -> Bool {
-  verdict.warnings.get(day) == drop.usual_grams and verdict.totals.get(day) == drop.grams
-}
-
-// Whether the drop has the numbers and the note of one of the cow's flagged days.
-spec fn is_drop_of(drop: Drop, cow: CowYield, verdicts: Verdicts) -> Bool {
-  day = CowDay { cow: cow.name, date: drop.date }
-  verdicts.is_flagged(day)
-    and drop.percent_down * drop.usual_grams
-      <= 100 * (drop.usual_grams - drop.grams)
-      < (drop.percent_down + 1) * drop.usual_grams
-    and is_run(verdicts, day, drop.days)
-    and if verdicts.spread.warnings.has(day) {
-      has_numbers_of(drop, verdicts.spread, day)
-        and cow.days.get(drop.date) is some(each)
-        and match intervals.hours_if_long(each.longest_interval) {
-          some(hours) => drop.note is some(:long_interval(noted)) and noted == hours
-          none => drop.note is none
-        }
-    } else {
-      verdicts.midnight is some(midnight)
-        and has_numbers_of(drop, midnight, day)
-        and drop.note is some(:midnight_total)
-    }
-}
-
-fn Drop.of(date: time.Date, cow: CowYield, verdicts: Verdicts) -> Drop {
-  proved require verdicts.is_flagged(CowDay { cow: cow.name, date })
-  claim if succeeds { result.date == date and is_drop_of(result, cow, verdicts) }
-
-  day = CowDay { cow: cow.name, date }
-  spread = verdicts.spread
-  (grams, usual_grams, note) = if spread.warnings.has(day) {
-    long_hours = intervals.hours_if_long(cow.days[date].longest_interval)
-    (
-      spread.totals[day],
-      spread.warnings[day],
-      long_hours.map(hours => DropNote.long_interval(hours)),
-    )
-  } else {
-    midnight = verdicts.midnight else panic("one set of totals flagged the day")
-    (midnight.totals[day], midnight.warnings[day], some(DropNote.midnight_total))
-  }
-
-  Drop {
-    date,
-    grams,
-    usual_grams,
-    percent_down: (usual_grams - grams).mul_div(100, usual_grams, :floor)
-      else fail NoPercentage { day, usual_grams },
-    days: verdicts.flagged_in_a_row(day),
-    note,
-  }
 }
 
 // Whether the old function judged one of the cow's recent days in the spread totals.
@@ -247,23 +170,6 @@ spec fn Morning.is_group_of(
   if is_cleared { group is :fine } else { group is :not_judged }
 }
 
-// Whether the day is the one in the cow's row, or another that its `days` counts.
-spec fn is_reported(day: CowDay, drop: Drop, cow: Str) -> Bool {
-  day.cow == cow and 0 <= drop.date.day_number() - day.date.day_number() < max(drop.days, 1)
-}
-
-proof fn reported_days_are_flagged(drop: Drop, cow: CowYield, verdicts: Verdicts) {
-  require is_drop_of(drop, cow, verdicts)
-
-  spec last = CowDay { cow: cow.name, date: drop.date }
-
-  claim every day: CowDay {
-    if is_reported(day, drop, cow.name) { verdicts.is_flagged(day) }
-  } by {
-    prove is_flagged_before(verdicts, last, drop.date.day_number() - day.date.day_number())
-  }
-}
-
 // A day that was judged is fully covered, so she has a latest such day, and that one has milk.
 proof fn cleared_cow_has_milk(morning: Morning, herd: [CowYield], index: Int, spread: Verdict) {
   require 0 <= index < herd.size, herd.all_distinct(cow => cow.name)
@@ -300,7 +206,7 @@ fn Morning.group_of(self, history: History, cow: CowYield, verdicts: Verdicts) -
 
   recent = @recent_days(cow.name)
   if recent.first_where(day => verdicts.flags(day)) is some(flagged) {
-    drop = Drop.of(flagged.date, cow, verdicts)
+    drop = DropRow.of(flagged.date, cow, verdicts)
     proof reported_days_are_flagged(drop, cow, verdicts)
     return :dropping(drop)
   }

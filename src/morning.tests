@@ -1,4 +1,5 @@
 // These tests run the real Python, unless they set its answer.
+import ./drop_row { NoPercentage }
 import ./examples {
   Step, barn_in, bella_left_on, complete, complete_at, hour, interrupted, january, visits_after,
 }
@@ -52,7 +53,7 @@ test "a cow is overdue just after the limit, and an attempt doesn't end her wait
 
 test "a drop is her latest flagged recent day, with the run that ends there" {
   log = daily([100, 100, 100, 50, 100, 50, 40, 30, 100, 100])
-  drop = Drop {
+  drop = DropRow {
     date: january(8),
     grams: 30,
     usual_grams: 77,
@@ -96,7 +97,7 @@ test "midnight totals don't flag yesterday until a milking has covered the end o
     complete(102, 90),
   ]
   expect morning_at(101).with_fallback().group_for(log) is :overdue
-  expect morning_at(102).with_fallback().group_for(log) == :dropping(Drop {
+  expect morning_at(102).with_fallback().group_for(log) == :dropping(DropRow {
     date: january(4),
     grams: 50,
     usual_grams: 100,
@@ -115,7 +116,7 @@ test "a midnight total of 0 g flags a day that wasn't judged" {
     complete(102, 90),
   ]
   expect morning_at(102).with_fallback().group_for(log)
-    is :dropping(Drop { grams: 0, percent_down: 100, note: some(:midnight_total), .. })
+    is :dropping(DropRow { grams: 0, percent_down: 100, note: some(:midnight_total), .. })
 }
 
 test "midnight totals are only asked for with --fallback, and are checked as in compare" {
@@ -203,7 +204,7 @@ test "a cow who slowed yesterday stays in any group but fine" {
   expect morning_at(129).group_for(log) is :overdue
   expect morning_at(128, left_on: [5]).group_for(log) is :away
   expect morning_at(128).group_for(daily([100, 100, 100, 50]) + [complete(116, 1)])
-    is :dropping(Drop { grams: 50, days: 1, .. })
+    is :dropping(DropRow { grams: 50, days: 1, .. })
 }
 
 test "only the old function judges a yesterday that's fully covered" {

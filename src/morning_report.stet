@@ -1,7 +1,8 @@
 // Writes the morning list out for the herdsman.
 import unicode { Align }
+import ./drop_row { DropNote }
 import ./formatting { grams }
-import ./morning { DropNote, Entry, Group, Morning }
+import ./morning { Entry, Group, Morning }
 
 const wait_columns: List<Align> = [:left, :right, :right]
 const drop_columns: List<Align> = [:left, :right, :right, :right, :right, :left]
