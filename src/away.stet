@@ -1,7 +1,9 @@
-// Reads the file that says when cows were dried off or sold.
+// Reads the files that say when cows were dried off or sold, and says who is away.
 import csv
 import time
+import zone { Zone }
 import ./csv_rules { CowName }
+import ./visits { History }
 
 // `left_on` is her last day in milk. She's back with any visit on a later date.
 pub data Departure { cow: CowName, left_on: time.Date }
@@ -40,4 +42,26 @@ pub fn TimeAway.has_left(self, cow: Str, first: time.Date, until: time.Date) -> 
 
   next = @departures.partition_point(each => each.is_before(cow, first))
   @departures.get(next) is some(each) and each.is_before(cow, until)
+}
+
+// Whether she left before `today`, and has no visit on a later date than the one that she left on.
+pub spec fn has_not_returned(
+  history: History,
+  time_away: TimeAway,
+  today: time.Date,
+  barn_zone: Zone,
+) -> Bool {
+  any each in time_away.departures {
+    each.cow == history.cow
+      and each.left_on < today
+      and every visit in history.visits { barn_zone.to_local(visit.ended_at).date <= each.left_on }
+  }
+}
+
+pub fn TimeAway.is_away(self, history: History, today: time.Date, barn_zone: Zone) -> Bool {
+  claim result == has_not_returned(history, self, today, barn_zone)
+
+  last_seen = history.visits.map(visit => barn_zone.to_local(visit.ended_at).date).max()
+    else panic("a listed cow has a visit")
+  @has_left(history.cow, last_seen, today)
 }

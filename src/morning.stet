@@ -1,26 +1,25 @@
 // Sorts the cows into the groups of the morning list.
 import time
+import ./away { has_not_returned }
 import ./drop_row { DropRow, is_drop_of, is_reported, reported_days_are_flagged }
 import ./old_report { CowDay, Verdict, is_judged_day }
 import ./spread_totals { is_full_day }
 import ./verdicts { Verdicts }
 import ./visits { History, Visit, VisitTime, has_repeat }
+import ./waits { Wait, is_wait_of }
 import ./yields { Barn, CowYield, DayYield }
 
 // The time that the list is for, and all else that it goes by besides the log.
 pub data Morning { at: VisitTime, overdue: Duration, fallback: Bool, barn: Barn }
 
-// `length` is the time since her last complete milking, or none if she has never had one.
-pub data Wait { length: Duration?, attempts: Int }
-
 pub type Group = away | dropping(DropRow) | overdue | not_judged | fine
 
 pub data Entry { cow: Text, wait: Wait, group: Group }
 
-fn Morning.date_of(self, moment: Moment) -> time.Date { @barn.zone.to_local(moment).date }
+fn Morning.today(self) -> time.Date { @barn.zone.to_local(@at).date }
 
 fn Morning.days_ago(self, cow: Str, days: Int) -> CowDay {
-  date = @date_of(@at).plus_days(-days) else panic("no list is that close to the year 0")
+  date = @today().plus_days(-days) else panic("no list is that close to the year 0")
   CowDay { cow, date }
 }
 
@@ -43,47 +42,6 @@ fn Morning.recent_days(self, cow: Str) -> [CowDay; 2] {
   claim result[0].date > result[1].date
 
   [@days_ago(cow, 1), @days_ago(cow, 2)]
-}
-
-// Whether the wait runs from her last complete milking, and counts just the attempts since then.
-spec fn Morning.is_wait_of(self, wait: Wait, history: History) -> Bool {
-  length = wait.length
-    else return history.visits.all(visit => visit.outcome == :interrupted)
-      and wait.attempts == history.visits.size
-
-  any last in history.visits {
-    last.outcome == :complete
-      and length == @at - last.ended_at
-      and (every visit in history.visits {
-        visit.ended_at <= last.ended_at or visit.outcome == :interrupted
-      })
-      and wait.attempts == history.visits.count(visit => visit.ended_at > last.ended_at)
-  }
-}
-
-fn Morning.wait_of(self, history: History) -> Wait {
-  claim @is_wait_of(result, history)
-
-  last = history.visits.find_last_where(visit => visit.outcome == :complete)
-    else return Wait { length: none, attempts: history.visits.size }
-  Wait { length: @at - history.visits[last].ended_at, attempts: history.visits.size - 1 - last }
-}
-
-// Whether she left before the list's date, and has no visit on a later date than that.
-spec fn Morning.has_not_returned(self, history: History) -> Bool {
-  any each in @barn.time_away.departures {
-    each.cow == history.cow
-      and each.left_on < @barn.zone.to_local(@at).date
-      and every visit in history.visits { @barn.zone.to_local(visit.ended_at).date <= each.left_on }
-  }
-}
-
-fn Morning.is_away(self, history: History) -> Bool {
-  claim result == @has_not_returned(history)
-
-  last_seen = history.visits.map(visit => @date_of(visit.ended_at)).max()
-    else panic("a listed cow has a visit")
-  @barn.time_away.has_left(history.cow, last_seen, @date_of(@at))
 }
 
 // Whether the old function judged one of the cow's recent days in the spread totals.
@@ -149,7 +107,8 @@ spec fn Morning.is_group_of(
   cow: CowYield,
   verdicts: Verdicts,
 ) -> Bool {
-  if @has_not_returned(history) { return group is :away }
+  today = @barn.zone.to_local(@at).date
+  if has_not_returned(history, @barn.time_away, today, @barn.zone) { return group is :away }
   if any day: CowDay { verdicts.is_flagged(day) and @is_recent(day, cow.name) } {
     return group is :dropping(drop)
       and is_drop_of(drop, cow, verdicts)
@@ -182,12 +141,15 @@ proof fn cleared_cow_has_milk(morning: Morning, herd: [CowYield], index: Int, sp
 }
 
 fn Morning.group_of(self, history: History, cow: CowYield, verdicts: Verdicts) -> Group {
+  spec today = @barn.zone.to_local(@at).date
   spec spread_alone = Verdicts { spread: verdicts.spread, midnight: none }
 
   claim if succeeds { @is_group_of(result, history, cow, verdicts) }
 
   // Midnight totals only ever move a cow into Dropping, and never out of Away.
-  claim if succeeds and (result is not :dropping(_) or @has_not_returned(history)) {
+  claim if succeeds
+      and (result is not :dropping(_)
+        or has_not_returned(history, @barn.time_away, today, @barn.zone)) {
     @is_group_of(result, history, cow, spread_alone)
   }
 
@@ -202,7 +164,7 @@ fn Morning.group_of(self, history: History, cow: CowYield, verdicts: Verdicts) -
     }
   }
 
-  if @is_away(history) { return :away }
+  if @barn.time_away.is_away(history, @today(), @barn.zone) { return :away }
 
   recent = @recent_days(cow.name)
   if recent.first_where(day => verdicts.flags(day)) is some(flagged) {
@@ -211,7 +173,7 @@ fn Morning.group_of(self, history: History, cow: CowYield, verdicts: Verdicts) -
     return :dropping(drop)
   }
 
-  waited = @wait_of(history).length else return :overdue
+  waited = Wait.of(history, @at).length else return :overdue
   if waited > @overdue { return :overdue }
 
   is_judged = recent.any(day => verdicts.spread.status_of(day) == :judged)
@@ -227,7 +189,7 @@ fn Morning.entries_for(self, histories: [History]) -> List<Entry> {
   }
 
   claim if succeeds {
-    every index, entry in result { @is_wait_of(entry.wait, histories[index]) }
+    every index, entry in result { is_wait_of(entry.wait, histories[index], @at) }
   }
 
   // The old function judges these cows' yields, and their visits.
@@ -290,7 +252,7 @@ fn Morning.entries_for(self, histories: [History]) -> List<Entry> {
 
     proof cleared_cow_has_milk(self, herd, index, verdicts.spread)
     group = @group_of(history, herd[index], verdicts)
-    entries.push(Entry { cow: history.cow, wait: @wait_of(history), group })
+    entries.push(Entry { cow: history.cow, wait: Wait.of(history, @at), group })
   }
 
   entries
