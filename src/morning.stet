@@ -2,12 +2,14 @@
 import time
 import ./away { has_not_returned }
 import ./drop_row { DropRow, is_drop_of, is_reported, reported_days_are_flagged }
-import ./old_report { CowDay, Verdict, is_judged_day }
-import ./spread_totals { is_full_day }
+import ./old_report { CowDay, is_judged_day }
+import ./recent_days {
+  cleared_cow_has_milk, gave_nothing, has_recent_milk, has_slowed, is_judged, is_recent,
+}
 import ./verdicts { Verdicts }
 import ./visits { History, Visit, VisitTime, has_repeat }
 import ./waits { Wait, is_wait_of }
-import ./yields { Barn, CowYield, DayYield }
+import ./yields { Barn, CowYield }
 
 // The time that the list is for, and all else that it goes by besides the log.
 pub data Morning { at: VisitTime, overdue: Duration, fallback: Bool, barn: Barn }
@@ -16,88 +18,8 @@ pub type Group = away | dropping(DropRow) | overdue | not_judged | fine
 
 pub data Entry { cow: Text, wait: Wait, group: Group }
 
-fn Morning.today(self) -> time.Date { @barn.zone.to_local(@at).date }
-
-fn Morning.days_ago(self, cow: Str, days: Int) -> CowDay {
-  date = @today().plus_days(-days) else panic("no list is that close to the year 0")
-  CowDay { cow, date }
-}
-
-// Yesterday's age is 1.
-spec fn Morning.age_of(self, date: time.Date) -> Int {
-  @barn.zone.to_local(@at).date.day_number() - date.day_number()
-}
-
-// Whether the day is one of the cow's two dates before the list's.
-spec fn Morning.is_recent(self, day: CowDay, cow: Str) -> Bool {
-  day.cow == cow and 1 <= @age_of(day.date) <= 2
-}
-
-// The latest comes first.
-fn Morning.recent_days(self, cow: Str) -> [CowDay; 2] {
-  claim every day: CowDay {
-    (day == result[0] or day == result[1]) == @is_recent(day, cow)
-  }
-
-  claim result[0].date > result[1].date
-
-  [@days_ago(cow, 1), @days_ago(cow, 2)]
-}
-
-// Whether the old function judged one of the cow's recent days in the spread totals.
-spec fn Morning.is_judged(self, cow: Str, spread: Verdict) -> Bool {
-  any day, _ in spread.totals { @is_recent(day, cow) and is_judged_day(spread, day) }
-}
-
-// Whether yesterday is only partly covered, and its milk for each covered second is more than a
-// fifth below that of the day before.
-spec fn Morning.has_slowed(self, cow: CowYield) -> Bool {
-  any date, last in cow.days {
-    any earlier_date, earlier in cow.days {
-      @age_of(date) == 1
-        and @age_of(earlier_date) == 2
-        and not last.is_fully_covered()
-        and 5 * last.grams * earlier.covered_time.micros()
-          < 4 * earlier.grams * last.covered_time.micros()
-    }
-  }
-}
-
-// Whether her latest fully covered recent day has a spread total of 0 g.
-spec fn Morning.gave_nothing(self, cow: CowYield) -> Bool {
-  any date, each in cow.days {
-    1 <= @age_of(date) <= 2
-      and each.is_fully_covered()
-      and each.grams == 0
-      and every later_date, later in cow.days {
-        if 1 <= @age_of(later_date) < @age_of(date) { not later.is_fully_covered() }
-      }
-  }
-}
-
-spec fn Morning.has_recent_milk(self, cow: CowYield) -> Bool {
-  any date, each in cow.days { 1 <= @age_of(date) <= 2 and each.grams > 0 }
-}
-
-// Whether `day` is more than a fifth below `earlier`, in milk for each covered second. The fifth is
-// fixed, whatever the old module's threshold.
-fn is_much_slower(day: DayYield, earlier: DayYield) -> Bool {
-  5 * i128(day.grams) * earlier.covered_time.micros()
-    < 4 * i128(earlier.grams) * day.covered_time.micros()
-}
-
-// Whether her recent days give a reason to look at her that the old function can't see.
-fn Morning.is_in_doubt(self, cow: CowYield) -> Bool {
-  claim result == (@has_slowed(cow) or @gave_nothing(cow))
-
-  recent = @recent_days(cow.name)
-  yesterday = cow.days.get(recent[0].date)
-  if yesterday is some(day) and day.is_fully_covered() { return day.grams == 0 }
-
-  day_before = cow.days.get(recent[1].date) else return false
-  if day_before.is_fully_covered() and day_before.grams == 0 { return true }
-  yesterday is some(day) and is_much_slower(day, day_before)
-}
+// The list's date, as the claims know it.
+spec fn Morning.date(self) -> time.Date { @barn.zone.to_local(@at).date }
 
 // Whether `group` is the first one that fits the cow.
 spec fn Morning.is_group_of(
@@ -107,14 +29,14 @@ spec fn Morning.is_group_of(
   cow: CowYield,
   verdicts: Verdicts,
 ) -> Bool {
-  today = @barn.zone.to_local(@at).date
+  today = @date()
   if has_not_returned(history, @barn.time_away, today, @barn.zone) { return group is :away }
-  if any day: CowDay { verdicts.is_flagged(day) and @is_recent(day, cow.name) } {
+  if any day: CowDay { verdicts.is_flagged(day) and is_recent(day, cow.name, today) } {
     return group is :dropping(drop)
       and is_drop_of(drop, cow, verdicts)
-      and @is_recent(CowDay { cow: cow.name, date: drop.date }, cow.name)
+      and is_recent(CowDay { cow: cow.name, date: drop.date }, cow.name, today)
       and every day: CowDay {
-        if verdicts.is_flagged(day) and @is_recent(day, cow.name) { day.date <= drop.date }
+        if verdicts.is_flagged(day) and is_recent(day, cow.name, today) { day.date <= drop.date }
       }
   }
 
@@ -124,32 +46,20 @@ spec fn Morning.is_group_of(
     return group is :overdue
   }
 
-  is_cleared =
-    @is_judged(cow.name, verdicts.spread) and not @has_slowed(cow) and not @gave_nothing(cow)
+  is_cleared = is_judged(cow.name, verdicts.spread, today)
+    and not has_slowed(cow, today)
+    and not gave_nothing(cow, today)
   if is_cleared { group is :fine } else { group is :not_judged }
 }
 
-// A day that was judged is fully covered, so she has a latest such day, and that one has milk.
-proof fn cleared_cow_has_milk(morning: Morning, herd: [CowYield], index: Int, spread: Verdict) {
-  require 0 <= index < herd.size, herd.all_distinct(cow => cow.name)
-  require every day, grams in spread.totals { is_full_day(herd, day, grams) }
-
-  spec cow = herd[index]
-  claim if morning.is_judged(cow.name, spread) and not morning.gave_nothing(cow) {
-    morning.has_recent_milk(cow)
-  }
-}
-
 fn Morning.group_of(self, history: History, cow: CowYield, verdicts: Verdicts) -> Group {
-  spec today = @barn.zone.to_local(@at).date
+  spec has_left = has_not_returned(history, @barn.time_away, @date(), @barn.zone)
   spec spread_alone = Verdicts { spread: verdicts.spread, midnight: none }
 
   claim if succeeds { @is_group_of(result, history, cow, verdicts) }
 
   // Midnight totals only ever move a cow into Dropping, and never out of Away.
-  claim if succeeds
-      and (result is not :dropping(_)
-        or has_not_returned(history, @barn.time_away, today, @barn.zone)) {
+  claim if succeeds and (result is not :dropping(_) or has_left) {
     @is_group_of(result, history, cow, spread_alone)
   }
 
@@ -164,9 +74,10 @@ fn Morning.group_of(self, history: History, cow: CowYield, verdicts: Verdicts) -
     }
   }
 
-  if @barn.time_away.is_away(history, @today(), @barn.zone) { return :away }
+  today = @barn.zone.to_local(@at).date
+  if @barn.time_away.is_away(history, today, @barn.zone) { return :away }
 
-  recent = @recent_days(cow.name)
+  recent = recent_days.of(cow.name, today)
   if recent.first_where(day => verdicts.flags(day)) is some(flagged) {
     drop = DropRow.of(flagged.date, cow, verdicts)
     proof reported_days_are_flagged(drop, cow, verdicts)
@@ -176,8 +87,10 @@ fn Morning.group_of(self, history: History, cow: CowYield, verdicts: Verdicts) -
   waited = Wait.of(history, @at).length else return :overdue
   if waited > @overdue { return :overdue }
 
-  is_judged = recent.any(day => verdicts.spread.status_of(day) == :judged)
-  if is_judged and not @is_in_doubt(cow) { :fine } else { :not_judged }
+  if not recent.any(day => verdicts.spread.status_of(day) == :judged) { return :not_judged }
+  if recent_days.is_latest_full_day_empty(cow, today) { return :not_judged }
+  if recent_days.is_yesterday_much_slower(cow, today) { return :not_judged }
+  :fine
 }
 
 fn Morning.entries_for(self, histories: [History]) -> List<Entry> {
@@ -214,7 +127,7 @@ fn Morning.entries_for(self, histories: [History]) -> List<Entry> {
     any Verdicts.of(_, _, _, _) returned verdicts {
       every entry in result {
         if entry.group is :fine {
-          @is_judged(entry.cow, verdicts.spread)
+          is_judged(entry.cow, verdicts.spread, @date())
             and entry.wait.length is some(length)
             and length <= @overdue
         }
@@ -225,7 +138,7 @@ fn Morning.entries_for(self, histories: [History]) -> List<Entry> {
   // Nor is she fine without milk on a recent day, whatever the old function takes to be usual.
   claim if succeeds {
     every index, entry in result {
-      if entry.group is :fine { @has_recent_milk(cows[index]) }
+      if entry.group is :fine { has_recent_milk(cows[index], @date()) }
     }
   }
 
@@ -247,10 +160,10 @@ fn Morning.entries_for(self, histories: [History]) -> List<Entry> {
   var entries = List<Entry>()
   for index, history in histories {
     invariant every done, entry in entries {
-      if entry.group is :fine { @has_recent_milk(herd[done]) }
+      if entry.group is :fine { has_recent_milk(herd[done], @date()) }
     }
 
-    proof cleared_cow_has_milk(self, herd, index, verdicts.spread)
+    proof cleared_cow_has_milk(herd, index, verdicts.spread, @date())
     group = @group_of(history, herd[index], verdicts)
     entries.push(Entry { cow: history.cow, wait: Wait.of(history, @at), group })
   }
