@@ -2,21 +2,15 @@
 import time
 import zone { Zone }
 import ./calendar { Day, is_barn_day, is_known_day }
-import ./intervals { Grams, Interval, are_in_order, is_recorded }
+import ./intervals { Grams, Interval, are_in_order, is_recorded, length }
 import ./spreading { Piece, end_of_first, is_in_one_day, milk_dated, share_of }
 
-// Intervals cover the day without a break from its start to `covered_until`. `covered_time` is all
-// the time that they have in the day, including any after a break. `longest_interval` is the whole
-// length of the longest one that overlaps the day.
-pub data DayYield {
-  day: Day,
-  grams: Grams,
-  covered_until: Moment,
-  covered_time: Duration,
-  longest_interval: Duration,
-}
+// `covered_time` is all the time that intervals have in the day, on both sides of any break.
+// `longest_interval` is the whole length of the longest one that overlaps the day.
+pub data DayYield { day: Day, grams: Grams, covered_time: Duration, longest_interval: Duration }
 
-pub fn DayYield.is_fully_covered(self) -> Bool { @covered_until == @day.end }
+// A cow's intervals never overlap, so they only have all of a day's time if they leave no hole.
+pub fn DayYield.is_fully_covered(self) -> Bool { @covered_time == @day.end - @day.start }
 
 // The days are in order of date. One that no interval reaches isn't there.
 pub type Days = Map<time.Date, DayYield>
@@ -79,7 +73,6 @@ fn DayYield.add(edit self, piece: Piece, interval_length: Duration) {
   @grams += piece.grams
   @covered_time += piece.end - piece.start
   @longest_interval = max(@longest_interval, interval_length)
-  if piece.start == @covered_until { @covered_until = piece.end }
 }
 
 // Whether each day is one of the barn's, and is filed under its own date.
@@ -87,37 +80,38 @@ pub spec fn are_filed_by_date(days: Days, barn_zone: Zone) -> Bool {
   every date, each in days { each.day.date == date and is_barn_day(each.day, barn_zone) }
 }
 
-spec fn cover_of(days: Days, day: Day) -> Moment {
-  if days.get(day.date) is some(each) { each.covered_until } else { day.start }
-}
-
-// Whether what's known to be covered of `day` reaches `moment`, or the day's end if that's sooner.
-spec fn is_caught_up(days: Days, day: Day, moment: Moment) -> Bool {
-  cover_of(days, day) == max(day.start, min(moment, day.end))
-}
-
 pub spec fn counts_as_covered(days: Days, date: time.Date) -> Bool {
   days.get(date) is some(each) and each.is_fully_covered()
 }
 
-// Whether all the time that's newly covered in `days` lies in the interval.
-spec fn only_gains(earlier: Days, days: Days, interval: Interval, barn_zone: Zone) -> Bool {
-  every day: Day {
-    (was, now) = (cover_of(earlier, day), cover_of(days, day))
-    if is_barn_day(day, barn_zone) and now != was { interval.start <= was and now <= interval.end }
+// Whether the `counted` microseconds are the day's `exact` covered time. From 31 December 9998 on,
+// days aren't known not to overlap, so they may be fewer.
+spec fn is_cover_of(day: Day, counted: Int, exact: Int, barn_zone: Zone) -> Bool {
+  if is_known_day(day, barn_zone) { counted == exact } else { counted <= exact }
+}
+
+// Intervals in order have all of a day's time up to the end of the last, unless they leave a hole.
+proof fn time_so_far_shows_holes(intervals: [Interval], day: Day) {
+  require are_in_order(intervals)
+
+  spec reached = if intervals.last() is some(last) { min(last.end, day.end) } else { day.start }
+  spec whole = time_in(day, day.start, reached).micros()
+  claim 0 <= micros_covered(intervals, day) <= whole
+  claim (micros_covered(intervals, day) == whole) == covers(intervals, day.start, reached)
+
+  if intervals.size > 0 {
+    time_so_far_shows_holes(intervals[..intervals.size - 1], day)
   }
 }
 
-// A covered day has no time before the first interval, between two of them or after the last.
-proof fn covered_day_has_no_hole(intervals: [Interval], index: Int, day: Day) {
-  require are_in_order(intervals), 0 <= index <= intervals.size
-  require covers(intervals, day.start, day.end)
+proof fn full_time_covers_day(intervals: [Interval], day: Day) {
+  require are_in_order(intervals)
+  claim micros_covered(intervals, day) <= length(day.start, day.end)
+  claim (micros_covered(intervals, day) == length(day.start, day.end))
+    == covers(intervals, day.start, day.end)
 
-  spec start = if index > 0 { max(intervals[index - 1].end, day.start) } else { day.start }
-  claim day.end <= start or (index < intervals.size and intervals[index].start <= start)
-
-  // Some interval holds this moment, and all of those before `index` have ended by then.
-  if start < day.end { prove is_recorded(intervals, start) }
+  time_so_far_shows_holes(intervals, day)
+  if covers(intervals, day.start, day.end) { prove is_recorded(intervals, day.end - 1us) }
 }
 
 fn add_piece(edit days: Days, piece: Piece, interval_length: Duration) {
@@ -139,20 +133,7 @@ fn add_piece(edit days: Days, piece: Piece, interval_length: Duration) {
       == if date == piece.day.date { before + (piece.end - piece.start) } else { before }
   }
 
-  spec was = cover_of(old days, piece.day)
-  claim cover_of(days, piece.day) == if was == piece.start { piece.end } else { was }
-  claim every other: Day {
-    if other.date != piece.day.date { cover_of(days, other) == cover_of(old days, other) }
-  }
-
-  empty = DayYield {
-    day: piece.day,
-    grams: 0,
-    covered_until: piece.day.start,
-    covered_time: 0s,
-    longest_interval: 0s,
-  }
-
+  empty = DayYield { day: piece.day, grams: 0, covered_time: 0s, longest_interval: 0s }
   days.get_or_insert(piece.day.date, empty).add(piece, interval_length)
 }
 
@@ -179,17 +160,10 @@ fn add_interval(edit days: Days, interval: Interval, barn_zone: Zone) {
   }
 
   // A day's cover grows by the interval's time, and by no other.
-  claim only_gains(old days, days, interval, barn_zone)
   claim every day: Day {
-    if is_known_day(day, barn_zone) {
-      covered_time_for(days, day.date)
-        == covered_time_for(old days, day.date) + time_in(day, interval.start, interval.end)
-    }
-  }
-
-  claim every day: Day {
-    if is_known_day(day, barn_zone) and is_caught_up(old days, day, interval.start) {
-      is_caught_up(days, day, interval.end)
+    if is_barn_day(day, barn_zone) {
+      exact = covered_time_for(old days, day.date) + time_in(day, interval.start, interval.end)
+      is_cover_of(day, covered_time_for(days, day.date).micros(), exact.micros(), barn_zone)
     }
   }
 
@@ -217,15 +191,10 @@ fn add_interval(edit days: Days, interval: Interval, barn_zone: Zone) {
     }
 
     invariant every day: Day {
-      if is_known_day(day, barn_zone) {
+      if is_barn_day(day, barn_zone) {
         gained = time_in(day, interval.start, end_of_first(index, pieces, interval))
-        covered_time_for(days, day.date) == covered_time_for(old days, day.date) + gained
-      }
-    }
-
-    invariant every day: Day {
-      if is_known_day(day, barn_zone) and is_caught_up(old days, day, interval.start) {
-        is_caught_up(days, day, end_of_first(index, pieces, interval))
+        exact = covered_time_for(old days, day.date) + gained
+        is_cover_of(day, covered_time_for(days, day.date).micros(), exact.micros(), barn_zone)
       }
     }
 
@@ -243,7 +212,6 @@ pub fn spread(intervals: [Interval], barn_zone: Zone) -> Days {
   claim milk_on(result) == intervals.sum(interval => interval.grams)
   claim are_filed_by_date(result, barn_zone)
   claim are_reached(result, intervals)
-  claim every _, each in result { covers(intervals, each.day.start, each.covered_until) }
 
   // A day's total is the sum of its shares of all the intervals.
   claim every day: Day {
@@ -260,19 +228,25 @@ pub fn spread(intervals: [Interval], barn_zone: Zone) -> Days {
     if is_known_day(day, barn_zone) { is_longest_on(day, longest_for(result, day.date), intervals) }
   }
 
+  // A day is fully covered just if the intervals leave no hole in it.
+  claim every _, each in result {
+    if each.is_fully_covered() { covers(intervals, each.day.start, each.day.end) }
+  } by {
+    full_time_covers_day(intervals, each.day)
+  }
+
   claim every day: Day {
     if is_known_day(day, barn_zone) and covers(intervals, day.start, day.end) {
       counts_as_covered(result, day.date)
     }
   } by {
-    covered_day_has_no_hole(intervals, intervals.size, day)
+    full_time_covers_day(intervals, day)
   }
 
   var days: Days = Map()
   for index, interval in intervals {
     invariant milk_on(days) == intervals[..index].sum(each => each.grams)
     invariant are_filed_by_date(days, barn_zone)
-    invariant every _, each in days { covers(intervals, each.day.start, each.covered_until) }
     invariant every day: Day {
       if is_known_day(day, barn_zone) {
         total_for(days, day.date) == made_on(intervals[..index], day)
@@ -281,11 +255,11 @@ pub fn spread(intervals: [Interval], barn_zone: Zone) -> Days {
 
     // The bound shows that the sum stays within a Duration's range.
     invariant every day: Day {
-      if is_known_day(day, barn_zone) {
+      if is_barn_day(day, barn_zone) {
         covered = covered_time_for(days, day.date)
         reached = if index > 0 { intervals[index - 1].end } else { day.start }
-        covered.micros() == micros_covered(intervals[..index], day)
-          and 0s <= covered <= time_in(day, day.start, reached)
+        is_cover_of(day, covered.micros(), micros_covered(intervals[..index], day), barn_zone)
+          and covered <= time_in(day, day.start, reached)
       }
     }
 
@@ -293,20 +267,6 @@ pub fn spread(intervals: [Interval], barn_zone: Zone) -> Days {
       if is_known_day(day, barn_zone) {
         is_longest_on(day, longest_for(days, day.date), intervals[..index])
       }
-    }
-
-    invariant every day: Day {
-      if is_known_day(day, barn_zone) and covers(intervals, day.start, day.end) {
-        is_caught_up(days, day, if index > 0 { intervals[index - 1].end } else { day.start })
-      }
-    }
-
-    prove every day: Day {
-      if is_known_day(day, barn_zone) and covers(intervals, day.start, day.end) {
-        is_caught_up(days, day, interval.start)
-      }
-    } by {
-      covered_day_has_no_hole(intervals, index, day)
     }
 
     add_interval(edit days, interval, barn_zone)
