@@ -10,7 +10,7 @@ import os
 import random
 import subprocess
 import sys
-from collections import Counter
+from collections import Counter, namedtuple
 from datetime import date, datetime, time, timedelta
 from fractions import Fraction
 from itertools import count
@@ -36,6 +36,9 @@ KINDS = {
     "unassigned_long_gap": "unassigned, after a gap longer than --max-gap",
     "unassigned_away": "unassigned, after time away",
 }
+
+Interval = namedtuple("Interval", "start end grams")
+Production = namedtuple("Production", "intervals remainders")
 
 
 def midnight(day):
@@ -81,9 +84,9 @@ def spans_time_away(start, end, left_on):
     return any(first <= day < last for day in left_on)
 
 
-def model(visits, left_on):
-    """Returns each day's exact grams and covered seconds, the days that are fully covered, and the remainders."""
-    grams, seconds = Counter(), Counter()
+def production_of(visits, left_on):
+    """Parts her milk into the intervals that are spread, and the remainders."""
+    intervals = []
     milkings = [index for index, (_, _, outcome) in enumerate(visits) if outcome == "complete"]
     remainders = {
         "unassigned_no_start": collected(visits[: milkings[0] + 1] if milkings else []),
@@ -96,44 +99,61 @@ def model(visits, left_on):
         pooled = collected(visits[first + 1 : last + 1])
         if spans_time_away(start, end, left_on):
             remainders["unassigned_away"] += pooled
-            continue
-        if end - start > MAX_GAP_HOURS * HOUR:
+        elif end - start > MAX_GAP_HOURS * HOUR:
             remainders["unassigned_long_gap"] += pooled
-            continue
-        day = local(start).date()
-        while midnight(day) < end:
-            overlap = min(end, midnight(day + DAY)) - max(start, midnight(day))
-            grams[day] += Fraction(pooled * overlap, end - start)
-            seconds[day] += overlap
-            day += DAY
-    covered = {day for day in seconds if seconds[day] == midnight(day + DAY) - midnight(day)}
-    return grams, seconds, covered, remainders
+        else:
+            intervals.append(Interval(start, end, pooled))
+    return Production(intervals, remainders)
 
 
-def whole_gram_days(visits, left_on):
-    """Her days, with each spread interval's running total rounded down at each midnight."""
+def spread_intervals(herd, away):
+    return {cow: production_of(visits, away.get(cow, [])).intervals for cow, visits in herd.items()}
+
+
+def overlaps(start, end):
+    """Each day that has some of that time, with how many seconds of it."""
+    day = local(start).date()
+    while midnight(day) < end:
+        yield day, min(end, midnight(day + DAY)) - max(start, midnight(day))
+        day += DAY
+
+
+def exact_days(intervals):
     totals = Counter()
-    milkings = [index for index, (_, _, outcome) in enumerate(visits) if outcome == "complete"]
-    for first, last in zip(milkings, milkings[1:]):
-        start, end = visits[first][0], visits[last][0]
-        pooled = collected(visits[first + 1 : last + 1])
-        if spans_time_away(start, end, left_on) or end - start > MAX_GAP_HOURS * HOUR:
-            continue
-        day, made = local(start).date(), 0
-        while midnight(day) < end:
-            before, made = made, pooled * (min(end, midnight(day + DAY)) - start) // (end - start)
-            totals[day] += made - before
-            day += DAY
+    for start, end, grams in intervals:
+        for day, seconds in overlaps(start, end):
+            totals[day] += Fraction(grams * seconds, end - start)
     return totals
 
 
-def long_interval_note(visits, left_on, day):
-    milkings = [at for at, _, outcome in visits if outcome == "complete"]
+def whole_gram_days(intervals):
+    """Her days, with each interval's running total rounded down at each midnight."""
+    totals = Counter()
+    for start, end, grams in intervals:
+        elapsed, made = 0, 0
+        for day, seconds in overlaps(start, end):
+            elapsed += seconds
+            before, made = made, grams * elapsed // (end - start)
+            totals[day] += made - before
+    return totals
+
+
+def covered_seconds(intervals):
+    totals = Counter()
+    for start, end, _ in intervals:
+        for day, seconds in overlaps(start, end):
+            totals[day] += seconds
+    return totals
+
+
+def fully_covered(seconds):
+    return {day for day in seconds if seconds[day] == midnight(day + DAY) - midnight(day)}
+
+
+def long_interval_note(intervals, day):
     day_start, day_end = midnight(day), midnight(day + DAY)
-    overlapping = [(start, end) for start, end in zip(milkings, milkings[1:]) if start < day_end and day_start < end]
-    lengths = [end - start for start, end in overlapping if not spans_time_away(start, end, left_on)]
-    long_ones = [length for length in lengths if 24 * HOUR < length <= MAX_GAP_HOURS * HOUR]
-    return f"{max(long_ones) // HOUR}h interval" if long_ones else ""
+    longest = max(end - start for start, end, _ in intervals if start < day_end and day_start < end)
+    return f"{longest // HOUR}h interval" if longest > 24 * HOUR else ""
 
 
 def run(command, away, *options):
@@ -155,7 +175,8 @@ def check_totals(herd, away):
     full_days = {}
     for cow, visits in herd.items():
         assert sum(int(row["grams"]) for row in rows[cow]) == collected(visits), cow
-        exact, _, covered, remainders = model(visits, away.get(cow, []))
+        intervals, remainders = production_of(visits, away.get(cow, []))
+        exact, covered = exact_days(intervals), fully_covered(covered_seconds(intervals))
         undated = [(row["kind"], int(row["grams"])) for row in rows[cow] if not row["date"]]
         assert undated == [(kind, grams) for kind, grams in remainders.items() if grams], cow
         days = [(date.fromisoformat(row["date"]), int(row["grams"]), row["kind"]) for row in rows[cow] if row["date"]]
@@ -241,8 +262,9 @@ def check_report(herd, away, log, full_days, by_kind):
     vanished = old.flagged - new.flagged
     unjudged = {(cow, day) for cow, day in vanished if day in full_days[cow] and not new.judges(cow, day)}
     notes = dict.fromkeys(unjudged, "not judged")
+    intervals = spread_intervals(herd, away)
     for cow, day in new.flagged:
-        if note := long_interval_note(herd[cow], away.get(cow, []), day):
+        if note := long_interval_note(intervals[cow], day):
             notes[cow, day] = note
     expected = [
         warning_section("appear", new.flagged - old.flagged, old, new, notes),
@@ -274,10 +296,11 @@ def has_slowed(yesterday, grams, seconds, covered):
 def morning_groups(herd, away, now, overdue_hours, fallback):
     """Returns each group's (sort key, cells), for visits that all end by `now`."""
     today = local(now).date()
+    intervals = spread_intervals(herd, away)
     full_days, in_doubt = {}, set()
-    for cow, visits in herd.items():
-        grams = whole_gram_days(visits, away.get(cow, []))
-        _, seconds, covered, _ = model(visits, away.get(cow, []))
+    for cow in herd:
+        grams, seconds = whole_gram_days(intervals[cow]), covered_seconds(intervals[cow])
+        covered = fully_covered(seconds)
         full_days[cow] = {day: grams[day] for day in covered}
         recent_totals = [grams[day] for day in [today - 2 * DAY, today - DAY] if day in covered]
         if has_slowed(today - DAY, grams, seconds, covered) or recent_totals[-1:] == [0]:
@@ -304,7 +327,7 @@ def morning_groups(herd, away, now, overdue_hours, fallback):
             down = math.floor(100 - Fraction(100 * verdict.totals[cow][day], verdict.usual[cow, day]))
             days = next(back for back in count() if (cow, day - back * DAY) not in flagged_by)
             cells += [str(day), *verdict.cells(cow, day, ""), f"{down}%", str(days)]
-            note = long_interval_note(visits, left_on, day) if verdict is spread else "midnight total"
+            note = long_interval_note(intervals[cow], day) if verdict is spread else "midnight total"
             groups["Dropping"].append((-down, [cow, *cells, note]))
         elif seconds > overdue_hours * HOUR:
             groups["Overdue"].append((-seconds, [cow, *cells]))
