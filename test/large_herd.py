@@ -40,6 +40,10 @@ KINDS = {
 Interval = namedtuple("Interval", "start end grams")
 Production = namedtuple("Production", "intervals remainders")
 
+# What the model and the program each get. `herd` has each cow's visits, `away` the dates that she
+# left on, and `files` the arguments that name the same in the files that were written.
+Records = namedtuple("Records", "herd away files")
+
 
 def midnight(day):
     return int(datetime.combine(day, time(), ZONE).timestamp())
@@ -156,15 +160,15 @@ def long_interval_note(intervals, day):
     return f"{longest // HOUR}h interval" if longest > 24 * HOUR else ""
 
 
-def run(command, away, *options):
-    arguments = [command, "log.csv", "--zone", ZONE.key, "--max-gap", f"{MAX_GAP_HOURS}h", *options]
-    arguments += ["--away", "away.csv"] if away else []
+def run(command, records, *options):
+    arguments = [command, *records.files, "--zone", ZONE.key, "--max-gap", f"{MAX_GAP_HOURS}h", *options]
     return subprocess.check_output([os.environ["PROGRAM"], *arguments], text=True)
 
 
-def check_totals(herd, away):
+def check_totals(records):
     """Returns the program's totals for the fully covered days, and its grams of each kind."""
-    sheet = list(csv.DictReader(run("totals", away).splitlines()))
+    herd, away = records.herd, records.away
+    sheet = list(csv.DictReader(run("totals", records).splitlines()))
     assert sheet == sorted(sheet, key=lambda row: row["cow"])
 
     rows, by_kind = {cow: [] for cow in herd}, Counter()
@@ -240,10 +244,10 @@ def cow_section(old, new, unjudged):
     return ["Cows flagged on fully covered days", *table(rows)]
 
 
-def milk_section(log, by_kind, away):
+def milk_section(herd, by_kind, away):
     kinds = [kind for kind in KINDS if away or kind != "unassigned_away"]
     assert all(by_kind[kind] for kind in kinds), "the herd should have milk of each kind"
-    rows = [["Milk collected", in_grams(sum(grams for _, _, grams, _ in log))]]
+    rows = [["Milk collected", in_grams(sum(map(collected, herd.values())))]]
     rows += [[f"  {KINDS[kind]}", in_grams(by_kind[kind])] for kind in kinds]
     return table(rows, right_columns=[1])
 
@@ -256,8 +260,10 @@ def midnight_verdict(herd):
     return Verdict(by_date)
 
 
-def check_report(herd, away, log, full_days, by_kind):
-    """Checks every line that `compare` prints."""
+def check_totals_and_report(records):
+    """Checks every row of `totals`, and then every line that `compare` prints."""
+    herd, away = records.herd, records.away
+    full_days, by_kind = check_totals(records)
     old, new = midnight_verdict(herd), Verdict(full_days)
     vanished = old.flagged - new.flagged
     unjudged = {(cow, day) for cow, day in vanished if day in full_days[cow] and not new.judges(cow, day)}
@@ -272,9 +278,9 @@ def check_report(herd, away, log, full_days, by_kind):
         warning_section("stay", old.flagged & new.flagged, old, new, notes),
         ["A long interval may be a dry period or a hole in the log. See --max-gap."],
         cow_section(old, new, unjudged),
-        milk_section(log, by_kind, away),
+        milk_section(herd, by_kind, away),
     ]
-    for section, expected_lines in zip(run("compare", away).split("\n\n"), expected, strict=True):
+    for section, expected_lines in zip(run("compare", records).split("\n\n"), expected, strict=True):
         for line, expected_line in zip(section.splitlines(), expected_lines, strict=True):
             assert line == expected_line, (line, expected_line)
 
@@ -338,8 +344,9 @@ def morning_groups(herd, away, now, overdue_hours, fallback):
     return groups
 
 
-def check_morning(herd, away, now, overdue_hours, fallback):
+def check_morning(records, now, overdue_hours, fallback):
     """Checks every line that `morning` prints."""
+    herd, away = records.herd, records.away
     seen = {cow: [visit for visit in visits if visit[0] <= now] for cow, visits in herd.items() if visits[0][0] <= now}
     expected = [f"Cows at {local(now):%Y-%m-%d %H:%M}: {len(seen)}"]
     for title, members in morning_groups(seen, away, now, overdue_hours, fallback).items():
@@ -355,54 +362,80 @@ def check_morning(herd, away, now, overdue_hours, fallback):
             expected.append(", ".join(cow for [cow] in rows))
 
     options = ["--at", local(now).isoformat(), "--overdue", f"{overdue_hours}h"] + ["--fallback"] * fallback
-    output = run("morning", away, *options)
+    output = run("morning", records, *options)
     for line, expected_line in zip(output.splitlines(), expected, strict=True):
         assert line == expected_line, (line, expected_line)
     return output
 
 
-def write_log(herd, rng):
-    log = [(cow, local(at), grams, outcome) for cow, visits in herd.items() for at, grams, outcome in visits]
-    rng.shuffle(log)
-    with open("log.csv", "w") as file:
-        file.write("cow,ended_at,grams,outcome\n")
-        file.writelines(f"{cow},{at.isoformat()},{grams},{outcome}\n" for cow, at, grams, outcome in log)
-    return log
+def draw_herd(rng):
+    herd = {f"cow{number}": visits_between(date(2026, 1, 1), date(2026, 12, 31), rng) for number in range(COWS)}
+    for number in range(SHORT_STAYS):
+        arrival = date(2026, 1, 1) + rng.randrange(365) * DAY
+        herd[f"guest{number}"] = visits_between(arrival, arrival + rng.randrange(12) * DAY, rng)
+
+    # Some cows give nothing for up to three weeks, which end around the morning list of 26 October.
+    for number in range(COWS // 6):
+        first, last = midnight(date(2026, 10, 5) + number * DAY), midnight(date(2026, 10, 24) + number % 4 * DAY)
+        cow = f"cow{number}"
+        herd[cow] = [(at, 0 if first <= at < last else grams, outcome) for at, grams, outcome in herd[cow]]
+    return herd
 
 
-rng = random.Random(1)
-herd = {f"cow{number}": visits_between(date(2026, 1, 1), date(2026, 12, 31), rng) for number in range(COWS)}
-for number in range(SHORT_STAYS):
-    arrival = date(2026, 1, 1) + rng.randrange(365) * DAY
-    herd[f"guest{number}"] = visits_between(arrival, arrival + rng.randrange(12) * DAY, rng)
+def with_outage(herd):
+    """A copy whose log is down from 25 January until the afternoon of the 29th, for all but a few cows."""
+    down, back = midnight(date(2026, 1, 25)), midnight(date(2026, 1, 29)) + 15 * HOUR
+    cows = [f"cow{number}" for number in range(COWS // 10, COWS)]
+    return herd | {cow: [visit for visit in herd[cow] if not down <= visit[0] < back] for cow in cows}
 
-# Some cows give nothing for up to three weeks, which end around the morning list of 26 October.
-for number in range(COWS // 6):
-    first, last = midnight(date(2026, 10, 5) + number * DAY), midnight(date(2026, 10, 24) + number % 4 * DAY)
-    cow = f"cow{number}"
-    herd[cow] = [(at, 0 if first <= at < last else grams, outcome) for at, grams, outcome in herd[cow]]
-log = write_log(herd, rng)
 
-departures = {cow: departures_of(visits, rng) for cow, visits in herd.items()} | {"stranger": [date(2026, 6, 1)]}
-rows = [f"{cow},{day}\n" for cow, days in departures.items() for day in days for _ in range(rng.randint(1, 2))]
-rng.shuffle(rows)
-with open("away.csv", "w") as file:
-    file.writelines(["cow,left_on\n", *rows])
+def write_shuffled(name, header, rows, rng):
+    rng.shuffle(rows)
+    Path(name).write_text("\n".join([header, *rows, ""]))
 
-for away in [{}, departures]:
-    check_report(herd, away, log, *check_totals(herd, away))
 
-# The first is just after a midnight, and the others follow the changes of the clocks.
-for day, hours, overdue_hours in [(date(2026, 2, 1), 0, 12), (date(2026, 3, 29), 5, 9), (date(2026, 10, 26), 6, 12)]:
-    for fallback in [False, True]:
-        check_morning(herd, departures, midnight(day) + hours * HOUR + 59, overdue_hours, fallback)
+def write_log(name, herd, rng):
+    rows = [f"{cow},{local(at).isoformat()},{grams},{outcome}" for cow in herd for at, grams, outcome in herd[cow]]
+    write_shuffled(name, "cow,ended_at,grams,outcome", rows, rng)
 
-# For all but a few cows, the log is down from 25 January until the afternoon of the 29th. The old report
-# flags most of them on that day, which isn't fully covered. The spread totals judge again from 2 February.
-down, back = midnight(date(2026, 1, 25)), midnight(date(2026, 1, 29)) + 15 * HOUR
-for number in range(COWS // 10, COWS):
-    herd[f"cow{number}"] = [visit for visit in herd[f"cow{number}"] if not down <= visit[0] < back]
-write_log(herd, rng)
-for day in [date(2026, 1, 31), date(2026, 2, 2), date(2026, 2, 3)]:
-    output = check_morning(herd, departures, midnight(day) + 6 * HOUR, 12, fallback=True)
-    assert "midnight total" in output, "the herd should have a cow that only the midnight totals flag"
+
+def write_away(name, away, rng):
+    rows = [f"{cow},{day}" for cow, days in away.items() for day in days for _ in range(rng.randint(1, 2))]
+    write_shuffled(name, "cow,left_on", rows, rng)
+
+
+def check_usual_mornings(records):
+    # The first is just after a midnight, and the others follow the changes of the clocks.
+    for day, hours, overdue_hours in [(date(2026, 2, 1), 0, 12), (date(2026, 3, 29), 5, 9), (date(2026, 10, 26), 6, 12)]:
+        for fallback in [False, True]:
+            check_morning(records, midnight(day) + hours * HOUR + 59, overdue_hours, fallback)
+
+
+def check_mornings_after_outage(records):
+    # The old report flags most cows on 29 January, which isn't fully covered. The spread totals judge
+    # again from 2 February.
+    for day in [date(2026, 1, 31), date(2026, 2, 2), date(2026, 2, 3)]:
+        output = check_morning(records, midnight(day) + 6 * HOUR, 12, fallback=True)
+        assert "midnight total" in output, "the herd should have a cow that only the midnight totals flag"
+
+
+def main():
+    rng = random.Random(1)
+    herd = draw_herd(rng)
+    write_log("year.csv", herd, rng)
+    away = {cow: departures_of(visits, rng) for cow, visits in herd.items()} | {"stranger": [date(2026, 6, 1)]}
+    write_away("away.csv", away, rng)
+    outage_herd = with_outage(herd)
+    write_log("outage.csv", outage_herd, rng)
+
+    year = Records(herd, {}, ["year.csv"])
+    year_with_away = Records(herd, away, ["year.csv", "--away", "away.csv"])
+    outage_with_away = Records(outage_herd, away, ["outage.csv", "--away", "away.csv"])
+
+    check_totals_and_report(year)
+    check_totals_and_report(year_with_away)
+    check_usual_mornings(year_with_away)
+    check_mornings_after_outage(outage_with_away)
+
+
+main()
