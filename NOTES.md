@@ -28,72 +28,66 @@ None.
     ever moves a cow into Dropping.
 
 ## Other rules
-- A day is fully covered if intervals span it from midnight to midnight. It may be 23 or 25 hours
-  long. Its total isn't scaled to 24, which the old totals aren't either. So a cow who is only 17%
-  down is flagged on the day that the clocks go forward.
-- A partly covered day keeps its milk in `totals`, but isn't part of any usual yield for the spread
-  totals. A midnight warning on such a day is listed as vanished, and marked "not covered".
-- The old function only judges a day if three of the seven dates before it have a total. It rounds
-  their average down to a whole gram before it compares.
-- A vanished warning gets the note `not judged` if its day is fully covered, but the old function
-  skips it in the spread totals. The note follows the old module's three days and its seven.
-- A warning that appears or stays gets a note such as `96h interval` if a spread interval longer than
-  24 hours overlaps its day, and doesn't just touch it at midnight. The note gives the longest one's
-  whole length, in hours that really passed, rounded down. One line after the three lists then
-  explains it.
-- A list of warnings only has the column `note` if one of its rows has a note.
-- The midnight totals count interrupted attempts too, and have no total for a date with no visit.
-- `compare` exits with 4 if the old module gives two totals for one cow's day, or none for a date on
-  which she made a visit, or if her totals don't add up to her milk.
-- The summary of flagged cows leaves out warnings on days that aren't fully covered. A warning that's
-  `not judged` doesn't count as a midnight one either. Each cow who has one is on a last line, even
-  if she's on another too, and that line is left out if there's no such cow.
-- An interval's running total is rounded down at each midnight, so an odd gram goes to a later day.
-- An interval of exactly `--max-gap` is still spread. The default, 365 days of 24 hours, works just as
-  if it were given, and a value that's given replaces it, even a longer one.
-- `totals` has no row for an empty remainder, or for a day that no interval reaches.
+
+### Reading the files and the options
 - One bad row refuses the whole log, and so do two visits by one cow that end at the same instant, and
   two columns with one name, even if they'd be ignored. A row of empty cells is skipped.
 - A log is refused if any cell holds an LF or a CR, even in the header or an ignored column. The
   message gives the line on which the first such cell begins. It comes before any about a bad value.
 - Grams are whole numbers from 0 to 4,294,967,295, and times are in the years 2 to 9998.
-- Other columns are ignored, and plain spaces and tabs around a cell are dropped.
-- Around a cow's name, no-break, zero-width and other spaces are dropped too. Names are otherwise
-  compared exactly, and sorted as text. So `Bella` and `bella` are two cows, as are two encodings of
-  one name.
-- A row is bad if the cow's name has a control character, a line break or a mark that sets the
-  direction of text.
-- In `totals`, a name that a spreadsheet would run as a formula gets a `'` before it.
-
-### Time away
-- An interval that starts on or before one of the cow's `left_on` dates, and ends on a later date,
-  isn't spread. That includes one that ends just at midnight. Its milk, with any pooled attempts, is
-  `unassigned_away`, her last row in `totals`, even if it's also longer than `--max-gap`.
-- With `--away`, the account in `compare` ends with `unassigned, after time away`, even if that's 0 g.
-- Each file is read by the log's rules, and `-` reads it from standard input. Repeats, and cows that
-  aren't in the log, are ignored, but their rows have to be valid. A message about a file begins with
+- Other columns are ignored, and plain spaces and tabs around a cell are dropped. Around a cow's name,
+  no-break, zero-width and other spaces are dropped too. Names are sorted as text.
+- A row is bad if the cow's name is blank, or has a control character, a line break or a mark that sets
+  the direction of text.
+- Each `--away` file has its own header, and is read by the log's rules. A cow may have several rows.
+  Repeats, and cows that aren't in the log, have to be valid too. A message about a file begins with
   its name.
 - The log is read first, and then the files in the order given. The first that's bad or unreadable
   fails the run. Naming `-` more than once, counting the log, exits with 2 before any is read.
+- For any option but `--away` that's repeated, the last value wins. Only `morning` takes `--at`,
+  `--overdue` and `--fallback`.
+
+### The spread totals
+- A day may be 23 or 25 hours long, and its total isn't scaled to 24. So a cow who is only 17% down is
+  flagged on the day that the clocks go forward.
+- An interval's running total is rounded down at each midnight, so an odd gram goes to a later day.
+- An interval of exactly `--max-gap` is still spread. Its days are of 24 hours, and a value that's
+  given replaces the default, even a longer one.
+- An interval that starts on or before one of the cow's `left_on` dates, and ends on a later date,
+  isn't spread. That includes one that ends just at midnight. Its milk, with any pooled attempts, is
+  `unassigned_away`, her last row in `totals`, even if it's also longer than `--max-gap`.
 - For time away and the morning list, a time's date is the one that the barn's clock shows, even in
   an hour that's repeated across midnight.
+- A partly covered day keeps its milk in `totals`, but isn't part of any usual yield for the spread
+  totals. `totals` has no row for an empty remainder, or for a day that no interval reaches.
+- In `totals`, a name that a spreadsheet would run as a formula gets a `'` before it.
+
+### The comparison
+- The midnight totals count interrupted attempts too, and have no total for a date with no visit.
+- The old function rounds the average of the earlier totals down to a whole gram before it compares.
+- A note such as `96h interval` only counts intervals that are spread, and not one that just touches
+  the day at midnight. It gives the longest one's whole length, in hours that really passed, rounded
+  down. One line after the three lists then explains it.
+- A list of warnings only has the column `note` if one of its rows has a note.
+- The summary of flagged cows leaves out warnings on days that aren't fully covered. A warning that's
+  `not judged` doesn't count as a midnight one either. Each cow who has one is on a last line, even
+  if she's on another too, and that line is left out if there's no such cow.
+- With `--away`, the account of the milk ends with `unassigned, after time away`, even if that's 0 g.
 
 ### The morning list
-- `--at` takes just the times that `ended_at` does. A visit that ends at that very time counts.
-  Without `--at`, a log with no visits exits with 2.
-- The whole log has to be valid, even after `--at`.
-- A cow is only Away from the date after her `left_on`. Any visit on a later date brings her back,
-  even an interrupted one.
-- A wait of exactly `--overdue` isn't overdue.
-- The fifth in rule 9 goes by the whole grams that `totals` shows, and the time that really passed,
-  with no further rounding. Covered time on both sides of a hole counts. Exactly a fifth is Fine.
-- Dropping shows her latest flagged recent day, and is sorted by `down` as shown, greatest first.
-  Overdue has `never` first, and then the longest exact wait. Ties, and the other lists, go by name.
-- Dropping only has the column `note` if one of its rows has a note, and no line explains it.
+- A visit that ends at the very time of `--at` counts. The whole log has to be valid, even after that
+  time. Without `--at`, a log with no visits exits with 2.
+- An interrupted visit brings a cow back from Away, as a complete one does.
+- The fifth in rule 9 is fixed, whatever the old module's threshold. It goes by the whole grams that
+  `totals` shows, and the time that really passed, with no further rounding. Covered time on both sides
+  of a hole counts.
+- Dropping is sorted by `down` as shown, greatest first. Overdue has `never` first, and then the
+  longest exact wait. Ties, and the other lists, go by name.
+- A drop in the spread totals has the note of a long interval as it would in `compare`. Dropping only
+  has the column `note` if one of its rows has a note, and no line explains it.
 - `morning` exits with 4 if a drop that it would show has no percentage, as with a usual yield of 0 g,
   which today's module never flags.
-- Only with `--fallback` does `morning` ask the old module for midnight totals. It checks them as
-  `compare` does, and exits with 4 if they're refused.
-- With `--fallback`, a day also counts as flagged if `compare` would note its warning as `not judged`,
-  on the visits up to the list's time. The usual yield of its midnight total is the old report's, so
-  it may include days that aren't fully covered, and days from before her time away.
+- Only with `--fallback` does `morning` ask the old module for midnight totals, and check them.
+- With `--fallback`, one run of `days` may have days that either set of totals flagged. The usual yield
+  of a midnight total is the old report's, so it may include days that aren't fully covered, and days
+  from before her time away.
