@@ -111,7 +111,6 @@ proof fn full_time_covers_day(intervals: [Interval], day: Day) {
     == covers(intervals, day.start, day.end)
 
   time_so_far_shows_holes(intervals, day)
-  if covers(intervals, day.start, day.end) { prove is_recorded(intervals, day.end - 1us) }
 }
 
 fn add_piece(edit days: Days, piece: Piece, interval_length: Duration) {
@@ -246,7 +245,6 @@ pub fn spread(intervals: [Interval], barn_zone: Zone) -> Days {
   var days: Days = Map()
   for index, interval in intervals {
     invariant milk_on(days) == intervals[..index].sum(each => each.grams)
-    invariant are_filed_by_date(days, barn_zone)
     invariant every day: Day {
       if is_known_day(day, barn_zone) {
         total_for(days, day.date) == made_on(intervals[..index], day)

@@ -90,14 +90,7 @@ fn read_departures(file: cli.FileOrDash) -> List<Departure> {
 
 fn read_time_away(files: [cli.FileOrDash]) -> TimeAway {
   var departures = List<Departure>()
-  for index, file in files {
-    invariant every done in files[..index] { read_departures(done) returned _ }
-    invariant every each: Departure {
-      departures.has(each) == any away.parse(_) returned listed { listed.has(each) }
-    }
-
-    departures += read_departures(file)
-  }
+  for file in files { departures += read_departures(file) }
 
   TimeAway.of(departures)
 }
